@@ -1,0 +1,16 @@
+# Notes
+
+## Open questions about the spec
+1. **Does an overlap need a grant even if the shared host ID is the same user ID in both containers?** The spec's second paragraph refuses only a host user who "could appear as different users", but its third refuses any host ID that falls in both ranges. The broker follows the third, which is stricter: user 1000 of one tenant isn't user 1000 of another.
+2. **Which ranges are "both tenants' ranges"?** The broker compares the containers that would be attached to the volume, including those that already are. A tenant's other containers can't reach the volume, so they don't count.
+3. **Is one tenant's admin enough for a grant?** The spec says "a tenant admin", so an admin of either tenant may record it, and an admin of either may revoke it. One tenant can therefore allow the sharing without the other's consent, though it still takes an operator to attach.
+4. **Which attachments "relied on" a grant?** The broker detaches both sides of each overlap between the two tenants, whichever was attached first. Otherwise a tenant who revokes could lose the volume while the other kept its files.
+5. **Should group IDs be compared too?** The spec speaks only of user IDs, so that's all the broker knows of.
+
+## Rules that must always hold
+1. No ID in a container stands for two host IDs, no host ID stands for two of its IDs, and no mapping runs past ID 4294967295.
+2. Another tenant's container never shares both a volume and a host ID with mine, unless there's a grant for exactly that volume and our two tenants.
+3. When a grant is revoked, every attachment that relied on it goes in the same change, and no other does.
+4. An attach that's safe succeeds, and one that's refused attaches nothing.
+5. Only an admin of one of its two tenants records or revokes a grant, and only an operator attaches.
+6. A host sees and changes only what it registered, and a key that has been revoked does nothing.
