@@ -1,0 +1,24 @@
+// The tables, and the settings for people's accounts.
+import server/db
+import server/idempotency_sql
+import server/members_sql
+import server/session_sql
+
+pub const accounts = members_sql.Accounts {}
+
+pub type Migrations {}
+
+// At startup the server runs any of these that it hasn't run before. To change a table, add a step
+// at the end, and never edit one that has run.
+pub Migrations is db.Schema {
+  steps = [
+    db.app_id("65cf019d847a15fd"),
+    idempotency_sql.create_table,
+    members_sql.create_table,
+    session_sql.create_table,
+    db.step(
+      "create_tenant",
+      "create table tenant (id bigserial primary key, name text not null unique)",
+    ),
+  ]
+}

@@ -1,0 +1,49 @@
+// A broker that decides when a volume may be attached to several tenants' containers. Any number of
+// copies can share the database. NOTES.md lists the rules that must always hold.
+
+import cores
+import settings
+import system
+import server/config
+import server/db { Db }
+import server/http
+import server/members
+import server/session
+import server/session_sql
+import ./access
+import ./accounts
+import ./database
+import ./tenants
+
+fn add_routes(edit router: http.Router<Text>) {
+  accounts.add_routes(edit router)
+  tenants.add_routes(edit router)
+  router.health("/healthz", () => true)
+}
+
+// HOSTS lists the names that the server answers to, and DATABASE_URL names the database.
+pub fn main() {
+  system.private_file_modes()
+  host = settings.host("HOST") else "127.0.0.1"
+  port = settings.port("PORT") else 8080
+  http_config = http.Config { max_body: 65_536, staff_role: access.operator_role }
+
+  // Check the settings first, since a migration can't be undone.
+  http_config.validate(host)
+
+  var opened = db.open_from_settings(db.all_read_committed())
+  opened.migrate<database.Migrations>()
+
+  with Db = opened, session.Sessions = session_sql.in_db() {
+    members.add_admin_from_env(
+      "OPERATOR_NAME",
+      "OPERATOR_PASSWORD",
+      database.accounts,
+      access.operator_role,
+    )
+
+    cores.each(config.core_count(port), _ => {
+      http.serve(host, port, http_config, access.sign_in, http.json_errors, add_routes)
+    })
+  }
+}

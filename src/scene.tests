@@ -1,0 +1,28 @@
+// Helpers for the tests that run the real server beside an empty database.
+import json
+import server/db { Schema }
+import server/scenarios { Reply, TestClient, anonymous, as_user }
+import server/test_db
+import ./database
+import ./main
+
+pub const password: Str = "a password for tests"
+
+pub fn with_server(scene: fn()) {
+  settings = ["OPERATOR_NAME=olga", "OPERATOR_PASSWORD={password}"]
+  test_db.run(main.main, database.Migrations.steps, settings: settings, scene)
+}
+
+pub fn try_login(name: Str, with_password: Str) -> Reply {
+  anonymous()
+    .post("/login", json.object().put("name", name).put("password", with_password).finish())
+}
+
+pub fn log_in(name: Str) -> TestClient { as_user(name).with_login(try_login(name, password)) }
+
+pub fn log_in_operator() -> TestClient { log_in("olga") }
+
+pub fn named(name: Str) -> Text { json.object().put("name", name).finish() }
+
+// The status and the error's code, as in "409 name_taken".
+pub fn refusal(reply: Reply) -> Text { "{reply.status()} {reply.text_at("code")}" }
