@@ -1,4 +1,5 @@
 // The tables, and the settings for people's accounts.
+import server/api_keys_sql
 import server/db
 import server/idempotency_sql
 import server/members_sql
@@ -19,6 +20,11 @@ pub Migrations is db.Schema {
     db.step(
       "create_tenant",
       "create table tenant (id bigserial primary key, name text not null unique)",
+    ),
+    api_keys_sql.create_table,
+    db.step(
+      "create_host",
+      "create table host (id bigserial primary key, name text not null unique)",
     ),
   ]
 }

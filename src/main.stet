@@ -13,11 +13,13 @@ import server/session_sql
 import ./access
 import ./accounts
 import ./database
+import ./hosts
 import ./tenants
 
 fn add_routes(edit router: http.Router<Text>) {
   accounts.add_routes(edit router)
   tenants.add_routes(edit router)
+  hosts.add_routes(edit router)
   router.health("/healthz", () => true)
 }
 

@@ -24,5 +24,15 @@ pub fn log_in_operator() -> TestClient { log_in("olga") }
 
 pub fn named(name: Str) -> Text { json.object().put("name", name).finish() }
 
+pub fn issue_key(operator: TestClient, host_id: Int) -> TestClient {
+  reply = operator.post("/hosts/{host_id}/key", json.object().put("password", password).finish())
+  as_user("host {host_id}").with_header("authorization", "Bearer {reply.text_at("key")}")
+}
+
+// Returns a client that signs in with the new host's key.
+pub fn add_host(operator: TestClient, name: Str) -> TestClient {
+  issue_key(operator, operator.post("/hosts", named(name)).int_at("id"))
+}
+
 // The status and the error's code, as in "409 name_taken".
 pub fn refusal(reply: Reply) -> Text { "{reply.status()} {reply.text_at("code")}" }
