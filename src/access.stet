@@ -1,8 +1,10 @@
 // Who is calling, and which rows they may reach. A statement can't name a table, and has to take
 // its rows from one of these functions.
+import error
 import sql
 import server/api_keys_sql
 import server/auth
+import server/db { Tx }
 import server/http { SignedIn }
 import server/members_sql
 import server/row_ids
@@ -37,6 +39,28 @@ pub fn calling_host(caller: SignedIn<Text>) -> Host {
   host_of_device(api_keys_sql.device_of(caller))
 }
 
+// Like `calling_host`, for a change. Revoking the host's key then waits until that has ended.
+pub fn lock_host(edit tx: Tx, caller: SignedIn<Text>) -> Host {
+  host_of_device(api_keys_sql.lock_device(edit tx, caller))
+}
+
+// Both people and hosts may use the routes that are added under these options.
+pub const for_viewers = http.Options { caller_kinds: ["_", "device"] }
+
+type Party = operator | host(Int)
+
+// Whoever is reading a list, which shows each party its own rows.
+pub check Viewer { party: Party }
+
+pub fn viewer(caller: SignedIn<Text>) -> Viewer {
+  if api_keys_sql.caller_key_id(caller) is not none {
+    return Viewer { party: :host(calling_host(caller).id) }
+  }
+
+  if caller.role < operator_role { fail error.forbidden() }
+  Viewer { party: :operator }
+}
+
 // ## Tables
 
 pub type Tenants {}
@@ -48,6 +72,10 @@ pub Tenants is row_ids.Table {
 }
 
 pub fn tenants(_: Operator) -> sql.Writable<Tenants, sql.Everyone> { Tenants.rows() }
+
+pub fn has_tenant(edit tx: Tx, id: Int) -> Bool {
+  tx.one<Int>("select id from {Tenants.rows()} where id = {id}") is not none
+}
 
 pub type Hosts {}
 Hosts is tables.Shared { name = "host" }
@@ -61,4 +89,23 @@ pub fn hosts(_: Operator) -> sql.Writable<Hosts, sql.Everyone> { Hosts.rows() }
 
 pub fn own_host(host: Host) -> sql.Writable<Hosts, sql.Everyone> {
   Hosts.rows().where("id = {host.id}")
+}
+
+pub type Containers {}
+Containers is tables.Shared { name = "container" }
+
+pub Containers is row_ids.Table {
+  Key = Int
+  fn column() -> row_ids.Column { Containers.whole().ids_in("id") }
+}
+
+pub fn own_containers(host: Host) -> sql.Writable<Containers, sql.Everyone> {
+  Containers.rows().restrict_to("host_id = {host.id}")
+}
+
+pub fn visible_containers(reader: Viewer) -> sql.Rows<Containers> {
+  match reader.party {
+    :operator => Containers.rows().read_only()
+    :host(id) => Containers.rows().where("host_id = {id}").read_only()
+  }
 }

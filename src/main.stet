@@ -12,6 +12,7 @@ import server/session
 import server/session_sql
 import ./access
 import ./accounts
+import ./containers
 import ./database
 import ./hosts
 import ./tenants
@@ -20,6 +21,7 @@ fn add_routes(edit router: http.Router<Text>) {
   accounts.add_routes(edit router)
   tenants.add_routes(edit router)
   hosts.add_routes(edit router)
+  containers.add_routes(edit router)
   router.health("/healthz", () => true)
 }
 

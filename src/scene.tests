@@ -34,5 +34,27 @@ pub fn add_host(operator: TestClient, name: Str) -> TestClient {
   issue_key(operator, operator.post("/hosts", named(name)).int_at("id"))
 }
 
+pub fn add_tenant(operator: TestClient, name: Str) -> Int {
+  operator.post("/tenants", named(name)).int_at("id")
+}
+
+// Each mapping is a container start, a host start and a count.
+pub fn register(host: TestClient, name: Str, tenant_id: Int, mappings: [(Int, Int, Int)]) -> Reply {
+  items = mappings.map(((container_start, host_start, count)) => {
+    "\{\"container_start\":{container_start},\"host_start\":{host_start},\"count\":{count}}"
+  })
+
+  host.post(
+    "/containers",
+    "\{\"name\":{json.quote(name)},\"tenant_id\":{tenant_id},\"mappings\":[{items.join(",")}]}",
+  )
+}
+
+// One field of each item in a list's first page.
+pub fn listed(client: TestClient, path: Str, field: Str = "id") -> List<Int> {
+  page = client.get(path)
+  List.filled_by(page.int_at("items.size"), i => page.int_at("items.{i}.{field}"))
+}
+
 // The status and the error's code, as in "409 name_taken".
 pub fn refusal(reply: Reply) -> Text { "{reply.status()} {reply.text_at("code")}" }

@@ -1,0 +1,86 @@
+// Hosts register their containers, each with its tenant and its mappings.
+import error
+import json { Json }
+import sql { Row }
+import server/db { Page, Tx }
+import server/http { Created, SignedIn }
+import server/row_ids { Id }
+import server/verbs { Verbs }
+import ./access { Containers }
+import ./api { Name, Paging }
+import ./id_map { Flaw, IdMap, Mapping, Mappings }
+
+pub fn add_routes(edit router: http.Router<Text>) {
+  router.with(access.for_hosts, group => {
+    group.change("POST /containers", register)
+    group.change("DELETE /containers/:id", unregister)
+  })
+
+  router.with(access.for_viewers, group => group.read("GET /containers", list))
+}
+
+data NewContainer is Json { name: Name, tenant_id: Int, mappings: Mappings }
+
+data Container is Row {
+  id: Id<Containers>,
+  host_id: Int,
+  tenant_id: Int,
+  name: Text,
+  id_map: json.AsText<IdMap>,
+}
+
+data ContainerView is Json {
+  id: Id<Containers>,
+  host_id: Int,
+  tenant_id: Int,
+  name: Text,
+  mappings: List<Mapping>,
+}
+
+fn Container.view(self) -> ContainerView {
+  ContainerView {
+    id: @id,
+    host_id: @host_id,
+    tenant_id: @tenant_id,
+    name: @name,
+    mappings: @id_map.value.mappings,
+  }
+}
+
+fn explain(flaw: Flaw) -> error.Error {
+  match flaw {
+    :no_mappings => error.bad_request("a container needs a mapping", code: "no_mappings")
+    :past_last_id(at) =>
+      error.bad_request("mapping {at} runs past the last 32-bit ID", code: "past_last_id")
+    :container_overlap(first, second) => error.bad_request(
+      "mappings {first} and {second} overlap in the container",
+      code: "container_overlap",
+    )
+    :host_overlap(first, second) =>
+      error.bad_request("mappings {first} and {second} overlap on the host", code: "host_overlap")
+  }
+}
+
+fn register(caller: SignedIn<Text>, edit tx: Tx, new: NewContainer) -> Created<ContainerView> {
+  host = access.lock_host(edit tx, caller)
+  ids = IdMap(new.mappings) catch flaw { fail explain(flaw) }
+  error.check(access.has_tenant(edit tx, new.tenant_id), "there's no such tenant", "unknown_tenant")
+  container = tx.execute_one<Container>("""
+    insert into {access.own_containers(host)} (host_id, tenant_id, name, id_map)
+    values ({host.id}, {new.tenant_id}, {new.name}, {json.AsText(ids)})
+    on conflict (host_id, name) do nothing returning *
+    """)
+    else fail error.conflict("this host has a container of that name", code: "name_taken")
+  Created(container.view())
+}
+
+fn unregister(caller: SignedIn<Text>, edit tx: Tx, id: Int) {
+  host = access.lock_host(edit tx, caller)
+  tx.must_change("delete from {access.own_containers(host)} where id = {id}")
+}
+
+fn list(caller: SignedIn<Text>, paging: Paging) -> Page<ContainerView> {
+  rows = access.visible_containers(access.viewer(caller))
+  page = db.page<Container>(rows, "id", paging.page())
+  Page { items: page.items.map(container => container.view()), next: page.next }
+}

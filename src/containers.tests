@@ -1,0 +1,63 @@
+import server/scenarios
+import ./scene { add_host, add_tenant, listed, log_in_operator, refusal, with_server }
+
+with scenarios
+
+test "a host registers a container with its mappings" {
+  with_server(() => {
+    operator = log_in_operator()
+    (host, acme) = (add_host(operator, "north"), add_tenant(operator, "acme"))
+    reply = scene.register(host, "web", acme, [(0, 200_000, 1), (1, 100_000, 65_535)])
+    expect reply.status() == 201
+    expect reply.json_at("mappings.0") == `{"container_start":1,"host_start":100000,"count":65535}`
+    expect reply.json_at("mappings.1") == `{"container_start":0,"host_start":200000,"count":1}`
+    expect host.get("/containers").json_at("items.0") == reply.body
+
+    expect refusal(scene.register(host, "web", acme, [(0, 0, 1)])) == "409 name_taken"
+    expect refusal(scene.register(host, "db", acme + 1, [(0, 0, 1)])) == "400 unknown_tenant"
+    expect scene.register(operator, "db", acme, [(0, 0, 1)]).status() == 401
+  })
+}
+
+test "mappings that overlap, or leave the 32-bit IDs, are refused" {
+  with_server(() => {
+    operator = log_in_operator()
+    (host, acme) = (add_host(operator, "north"), add_tenant(operator, "acme"))
+    flawed: List<(List<(Int, Int, Int)>, Text)> = [
+      ([], "400 no_mappings"),
+      ([(0, 100, 10), (9, 200, 10)], "400 container_overlap"),
+      ([(0, 100, 10), (10, 109, 10)], "400 host_overlap"),
+      ([(0, 4_294_967_295, 2)], "400 past_last_id"),
+      ([(4_294_967_295, 0, 2)], "400 past_last_id"),
+    ]
+    for (mappings, expected) in flawed {
+      expect refusal(scene.register(host, "web", acme, mappings)) == expected
+    }
+
+    for mapping in [(-1, 0, 1), (0, -1, 1), (0, 0, 0), (0, 1 << 32, 1), (0, 1, Int.max_value())] {
+      expect scene.register(host, "web", acme, [mapping]).status() == 400
+    }
+
+    too_many = List.filled_by(341, i => (Int(i), Int(i), 1))
+    expect scene.register(host, "web", acme, too_many).status() == 400
+    expect listed(operator, "/containers").is_empty()
+    expect scene.register(host, "web", acme, too_many[..340]).status() == 201
+    expect scene.register(host, "whole", acme, [(0, 0, 1 << 32)]).status() == 201
+  })
+}
+
+test "a host sees and removes only its own containers" {
+  with_server(() => {
+    operator = log_in_operator()
+    (north, south) = (add_host(operator, "north"), add_host(operator, "south"))
+    acme = add_tenant(operator, "acme")
+    first = scene.register(north, "web", acme, [(0, 100, 10)]).int_at("id")
+    second = scene.register(south, "web", acme, [(0, 100, 10)]).int_at("id")
+    expect listed(north, "/containers") == [first] and listed(south, "/containers") == [second]
+    expect listed(operator, "/containers") == [first, second]
+
+    expect south.delete("/containers/{first}").status() == 404
+    expect north.delete("/containers/{first}").status() == 204
+    expect listed(operator, "/containers") == [second]
+  })
+}
