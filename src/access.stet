@@ -109,3 +109,22 @@ pub fn visible_containers(reader: Viewer) -> sql.Rows<Containers> {
     :host(id) => Containers.rows().where("host_id = {id}").read_only()
   }
 }
+
+pub type Volumes {}
+Volumes is tables.Shared { name = "volume" }
+
+pub Volumes is row_ids.Table {
+  Key = Int
+  fn column() -> row_ids.Column { Volumes.whole().ids_in("id") }
+}
+
+pub fn own_volumes(host: Host) -> sql.Writable<Volumes, sql.Everyone> {
+  Volumes.rows().restrict_to("host_id = {host.id}")
+}
+
+pub fn visible_volumes(reader: Viewer) -> sql.Rows<Volumes> {
+  match reader.party {
+    :operator => Volumes.rows().read_only()
+    :host(id) => Volumes.rows().where("host_id = {id}").read_only()
+  }
+}

@@ -49,5 +49,22 @@ pub Migrations is db.Schema {
       "(select count(*) from container where host_id = host.id) <= 10000",
       message: "a host can have at most 10,000 containers",
     ),
+    db.step(
+      "create_volume",
+      """
+        create table volume (
+          id bigserial primary key,
+          host_id bigint not null references host,
+          name text not null,
+          unique (host_id, name),
+          unique (host_id, id))
+        """,
+    ),
+    db_rules.always(
+      "volume_quota",
+      "host",
+      "(select count(*) from volume where host_id = host.id) <= 10000",
+      message: "a host can have at most 10,000 volumes",
+    ),
   ]
 }

@@ -16,12 +16,14 @@ import ./containers
 import ./database
 import ./hosts
 import ./tenants
+import ./volumes
 
 fn add_routes(edit router: http.Router<Text>) {
   accounts.add_routes(edit router)
   tenants.add_routes(edit router)
   hosts.add_routes(edit router)
   containers.add_routes(edit router)
+  volumes.add_routes(edit router)
   router.health("/healthz", () => true)
 }
 

@@ -50,6 +50,10 @@ pub fn register(host: TestClient, name: Str, tenant_id: Int, mappings: [(Int, In
   )
 }
 
+pub fn add_volume(host: TestClient, name: Str) -> Int {
+  host.post("/volumes", named(name)).int_at("id")
+}
+
 // One field of each item in a list's first page.
 pub fn listed(client: TestClient, path: Str, field: Str = "id") -> List<Int> {
   page = client.get(path)

@@ -1,0 +1,41 @@
+// Hosts register the volumes that they hold.
+import error
+import json { Json }
+import sql { Row }
+import server/db { Page, Tx }
+import server/http { Created, SignedIn }
+import server/row_ids { Id }
+import server/verbs { Verbs }
+import ./access { Volumes }
+import ./api { Name, Paging }
+
+pub fn add_routes(edit router: http.Router<Text>) {
+  router.with(access.for_hosts, group => {
+    group.change("POST /volumes", register)
+    group.change("DELETE /volumes/:id", unregister)
+  })
+
+  router.with(access.for_viewers, group => group.read("GET /volumes", list))
+}
+
+data NewVolume is Json { name: Name }
+data VolumeView is Json, Row { id: Id<Volumes>, host_id: Int, name: Text }
+
+fn register(caller: SignedIn<Text>, edit tx: Tx, new: NewVolume) -> Created<VolumeView> {
+  host = access.lock_host(edit tx, caller)
+  volume = tx.execute_one<VolumeView>("""
+    insert into {access.own_volumes(host)} (host_id, name) values ({host.id}, {new.name})
+    on conflict (host_id, name) do nothing returning *
+    """)
+    else fail error.conflict("this host has a volume of that name", code: "name_taken")
+  Created(volume)
+}
+
+fn unregister(caller: SignedIn<Text>, edit tx: Tx, id: Int) {
+  host = access.lock_host(edit tx, caller)
+  tx.must_change("delete from {access.own_volumes(host)} where id = {id}")
+}
+
+fn list(caller: SignedIn<Text>, paging: Paging) -> Page<VolumeView> {
+  db.page<VolumeView>(access.visible_volumes(access.viewer(caller)), "id", paging.page())
+}
