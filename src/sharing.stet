@@ -1,0 +1,213 @@
+// The rules for sharing one volume, on plain values.
+import json
+import maps
+import sql { Row }
+import ./id_map { IdMap, shared_host_id }
+
+// Every change to a volume compares each pair of its attachments.
+pub const max_attachments = 256
+pub const max_grants = 1_000
+
+// This keeps one tenant from using up a volume's grants.
+pub const max_grants_per_tenant = 100
+
+// What the rules need to know of a container. None of it changes once it's registered.
+pub data Container is Row { host_id: Int, tenant_id: Int, id_map: json.AsText<IdMap> }
+
+// Lets two tenants share host IDs on one volume. An admin of `tenant_id` recorded it.
+pub data Grant is Row { tenant_id: Int, other_tenant_id: Int, recorded_by: Text }
+
+pub data Location is Row { host_id: Int = 0 }
+
+pub data Volume {
+  location: Location = Location {},
+  attached: Map<Int, Container> = Map(),  // by the container's id
+  grants: Map<Int, Grant> = Map(),
+}
+
+// ## The terms that the claims use
+// These are written from the spec, apart from the code that they judge.
+
+// The containers are two tenants', and some host ID falls in the ranges of both.
+pub spec fn aliases(a: Container, b: Container) -> Bool {
+  a.tenant_id != b.tenant_id and any id: Int {
+    a.id_map.value.has_host_id(id) and b.id_map.value.has_host_id(id)
+  }
+}
+
+pub spec fn names_pair(grant: Grant, a: Int, b: Int) -> Bool {
+  (grant.tenant_id, grant.other_tenant_id) == (a, b)
+    or (grant.tenant_id, grant.other_tenant_id) == (b, a)
+}
+
+pub spec fn is_granted(volume: Volume, a: Int, b: Int) -> Bool {
+  any _, grant in volume.grants { names_pair(grant, a, b) }
+}
+
+pub spec fn may_share(volume: Volume, a: Container, b: Container) -> Bool {
+  not aliases(a, b) or is_granted(volume, a.tenant_id, b.tenant_id)
+}
+
+pub spec fn all_may_share(volume: Volume) -> Bool {
+  every _, a in volume.attached {
+    every _, b in volume.attached { may_share(volume, a, b) }
+  }
+}
+
+spec fn relies_on(volume: Volume, container: Container, grant: Grant) -> Bool {
+  any _, other in volume.attached {
+    aliases(container, other) and names_pair(grant, container.tenant_id, other.tenant_id)
+  }
+}
+
+// ## Comparing containers
+
+fn Grant.is_for(self, a: Int, b: Int) -> Bool {
+  min(@tenant_id, @other_tenant_id) == min(a, b) and max(@tenant_id, @other_tenant_id) == max(a, b)
+}
+
+fn Volume.has_grant(self, a: Int, b: Int) -> Bool {
+  claim result == is_granted(self, a, b)
+
+  @grants.any((_, grant) => grant.is_for(a, b))
+}
+
+fn aliased_host_id(a: Container, b: Container) -> Int? {
+  claim (result is not none) == aliases(a, b)
+
+  if a.tenant_id == b.tenant_id { return none }
+  shared_host_id(a.id_map.value, b.id_map.value)
+}
+
+// Returns a host ID that keeps these two from sharing the volume, if there is one.
+fn Volume.ungranted_host_id(self, a: Container, b: Container) -> Int? {
+  claim (result is none) == may_share(self, a, b)
+
+  host_id = try aliased_host_id(a, b)
+  if @has_grant(a.tenant_id, b.tenant_id) { none } else { host_id }
+}
+
+pub fn Volume.is_safe(self) -> Bool {
+  claim result == all_may_share(self)
+
+  @attached.all((_, a) => @attached.all((_, b) => @ungranted_host_id(a, b) is none))
+}
+
+// ## Changes
+
+// `shared_id` is a host ID that both containers map.
+pub data Clash { container_id: Int, other_id: Int, shared_id: Int }
+
+pub type Refusal =
+  | other_host(Int)
+  | clash(Clash)
+  | too_many_attachments
+  | not_attached
+  | same_tenant
+  | already_granted
+  | too_many_grants
+  | no_such_grant
+
+// Attaching a container that's already attached does nothing.
+pub fn Volume.attach(edit self, container_id: Int, container: Container) {
+  spec before = old self
+  spec is_new = not before.attached.has(container_id)
+  claim succeeds
+    == (not is_new
+      or (container.host_id == before.location.host_id
+        and before.attached.size < max_attachments
+        and every _, other in before.attached { may_share(before, container, other) }))
+  claim if succeeds and is_new {
+    @attached.get(container_id) == some(container)
+  } else {
+    identical(self, before)
+  }
+
+  claim every id: Int {
+    id == container_id or @attached.get(id) == before.attached.get(id)
+  }
+
+  claim identical(self, Volume { ..before, attached: @attached })
+  claim if all_may_share(before) { all_may_share(self) }
+
+  if @attached.has(container_id) { return }
+  if container.host_id != @location.host_id { fail Refusal.other_host(container_id) }
+  if @attached.size >= max_attachments { fail Refusal.too_many_attachments }
+  for other_id, other in @attached {
+    if @ungranted_host_id(container, other) is some(shared_id) {
+      fail Refusal.clash(Clash { container_id, other_id, shared_id })
+    }
+  }
+
+  @attached[container_id] = container
+}
+
+pub fn Volume.detach(edit self, container_id: Int) {
+  claim succeeds == (old @attached).has(container_id)
+  claim not @attached.has(container_id)
+  claim every id: Int {
+    id == container_id or @attached.get(id) == (old @attached).get(id)
+  }
+
+  claim identical(self, Volume { ..old self, attached: @attached })
+  claim if all_may_share(old self) { all_may_share(self) }
+
+  _ = @attached.swap_remove(container_id) else fail Refusal.not_attached
+}
+
+fn Volume.has_room_for_grant_by(self, tenant_id: Int) -> Bool {
+  @grants.size < max_grants
+    and @grants.count((_, grant) => grant.tenant_id == tenant_id) < max_grants_per_tenant
+}
+
+pub fn Volume.record_grant(edit self, grant: Grant) {
+  claim succeeds
+    == (grant.tenant_id != grant.other_tenant_id
+      and not is_granted(old self, grant.tenant_id, grant.other_tenant_id)
+      and (old self).has_room_for_grant_by(grant.tenant_id))
+  claim if succeeds { is_granted(self, grant.tenant_id, grant.other_tenant_id) }
+  claim every a: Int {
+    every b: Int {
+      names_pair(grant, a, b) or is_granted(self, a, b) == is_granted(old self, a, b)
+    }
+  }
+
+  claim identical(@attached, old @attached)
+  claim if all_may_share(old self) { all_may_share(self) }
+
+  if grant.tenant_id == grant.other_tenant_id { fail Refusal.same_tenant }
+  if @has_grant(grant.tenant_id, grant.other_tenant_id) { fail Refusal.already_granted }
+  if not @has_room_for_grant_by(grant.tenant_id) { fail Refusal.too_many_grants }
+  maps.add(edit @grants, grant)
+}
+
+// Revokes a grant for one of its two tenants, and detaches both sides of each overlap between them.
+pub fn Volume.revoke_grant(edit self, grant_id: Int, tenant_id: Int) {
+  spec before = old self
+  claim succeeds
+    == (before.grants.get(grant_id) is some(grant)
+      and (tenant_id == grant.tenant_id or tenant_id == grant.other_tenant_id))
+  claim if fails { identical(self, before) } else { not @grants.has(grant_id) }
+  claim every id: Int { id == grant_id or @grants.get(id) == before.grants.get(id) }
+  claim if succeeds and before.grants.get(grant_id) is some(grant) {
+    every id, container in before.attached {
+      @attached.has(id) == not relies_on(before, container, grant)
+    }
+  }
+
+  claim every id, container in @attached { before.attached.get(id) == some(container) }
+  claim if all_may_share(before) { all_may_share(self) }
+
+  grant = @grants.get(grant_id) else fail Refusal.no_such_grant
+  if tenant_id != grant.tenant_id and tenant_id != grant.other_tenant_id {
+    fail Refusal.no_such_grant
+  }
+
+  attached = copy @attached
+  @attached.retain((_, container) => not attached.any((_, other) => {
+    grant.is_for(container.tenant_id, other.tenant_id)
+      and aliased_host_id(container, other) is not none
+  }))
+
+  _ = @grants.swap_remove(grant_id)
+}

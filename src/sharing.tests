@@ -1,0 +1,80 @@
+import ./id_map { Mapping, UserId }
+
+const acme = 1
+const globex = 2
+const initech = 3
+
+// Maps ten IDs, from 0 in the container.
+fn container(tenant_id: Int, host_start: UserId) -> Container {
+  ids = IdMap([Mapping { container_start: 0, host_start, count: 10 }])
+  Container { host_id: 0, tenant_id, id_map: json.AsText(ids) }
+}
+
+fn grant(tenant_id: Int, other_tenant_id: Int) -> Grant {
+  Grant { tenant_id, other_tenant_id, recorded_by: "ann" }
+}
+
+test "only two tenants' overlap needs a grant" {
+  var volume = Volume {}
+  volume.attach(1, container(acme, 100))
+  volume.attach(2, container(acme, 95))
+  volume.attach(3, container(globex, 110))
+  expect volume.attach(4, container(globex, 109)) fails :clash(Clash {
+    container_id: 4,
+    other_id: 1,
+    shared_id: 109,
+  })
+
+  volume.record_grant(grant(acme, initech))
+  expect volume.attach(4, container(globex, 109)) fails :clash(_)
+  volume.record_grant(grant(globex, acme))
+  volume.attach(4, container(globex, 109))
+
+  // Grants don't chain: both of these have one with acme, but none with each other.
+  expect volume.attach(5, container(initech, 109)) fails :clash(_)
+}
+
+test "the same mapping in two tenants' containers needs a grant too" {
+  var volume = Volume {}
+  volume.attach(1, container(acme, 100))
+  expect volume.attach(2, container(globex, 100)) fails :clash(_)
+}
+
+test "revoking a grant detaches both sides of its overlaps, and nothing else" {
+  var volume = Volume {
+    grants: Map.of_pairs([(1, grant(acme, globex)), (2, grant(acme, initech))]),
+  }
+
+  volume.attach(1, container(acme, 100))
+  volume.attach(2, container(globex, 105))
+  volume.attach(3, container(globex, 500))
+  volume.attach(4, container(acme, 200))
+  volume.attach(5, container(initech, 205))
+
+  expect volume.revoke_grant(1, initech) fails :no_such_grant
+  volume.revoke_grant(1, globex)
+  expect volume.attached.keys().sorted() == [3, 4, 5] and volume.grants.keys() == [2]
+}
+
+test "a pair of tenants has one grant, whichever of them records it" {
+  var volume = Volume {}
+  volume.record_grant(grant(acme, globex))
+  expect volume.record_grant(grant(globex, acme)) fails :already_granted
+  expect volume.record_grant(grant(acme, acme)) fails :same_tenant
+}
+
+test "a volume takes 256 attachments" {
+  var volume = Volume {}
+  for id in 0..256 { volume.attach(id, container(acme, 100)) }
+  expect volume.attach(256, container(acme, 100)) fails :too_many_attachments
+}
+
+test "a volume takes 1,000 grants, and 100 from each tenant" {
+  var volume = Volume {}
+  for tenant in 0..10 {
+    for other in 100..200 { volume.record_grant(grant(tenant, other)) }
+    expect volume.record_grant(grant(tenant, 200)) fails :too_many_grants
+  }
+
+  expect volume.record_grant(grant(10, 200)) fails :too_many_grants
+}
