@@ -7,4 +7,6 @@ limits src/main.stet
 
   // One file says which rows a statement can reach. Plain SQL can reach any (stet doc POSTGRES).
   only src/access may use server/tables
-  nobody may use db.unchecked
+
+  // Attachments and grants are written in one file, where the rules are proved.
+  only src/volume_store may use db.unchecked, server/db_group

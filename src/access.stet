@@ -103,6 +103,8 @@ pub fn own_containers(host: Host) -> sql.Writable<Containers, sql.Everyone> {
   Containers.rows().restrict_to("host_id = {host.id}")
 }
 
+pub fn all_containers(_: Operator) -> sql.Rows<Containers> { Containers.rows().read_only() }
+
 pub fn visible_containers(reader: Viewer) -> sql.Rows<Containers> {
   match reader.party {
     :operator => Containers.rows().read_only()
@@ -126,5 +128,20 @@ pub fn visible_volumes(reader: Viewer) -> sql.Rows<Volumes> {
   match reader.party {
     :operator => Volumes.rows().read_only()
     :host(id) => Volumes.rows().where("host_id = {id}").read_only()
+  }
+}
+
+// These can only be read from here. src/volume_store.stet writes them.
+pub type Attachments {}
+Attachments is tables.Shared { name = "attachment" }
+
+pub fn own_attachments(host: Host) -> sql.Rows<Attachments> {
+  Attachments.rows().where("host_id = {host.id}").read_only()
+}
+
+pub fn visible_attachments(reader: Viewer) -> sql.Rows<Attachments> {
+  match reader.party {
+    :operator => Attachments.rows().read_only()
+    :host(id) => Attachments.rows().where("host_id = {id}").read_only()
   }
 }

@@ -74,8 +74,14 @@ fn register(caller: SignedIn<Text>, edit tx: Tx, new: NewContainer) -> Created<C
   Created(container.view())
 }
 
+// If an attach races with this, a foreign key refuses one of the two.
 fn unregister(caller: SignedIn<Text>, edit tx: Tx, id: Int) {
   host = access.lock_host(edit tx, caller)
+  attachments = access.own_attachments(host).where("container_id = {id}")
+  if tx.one<Int>("select volume_id from {attachments} limit 1") is not none {
+    fail error.conflict("an operator has to detach it first", code: "attached")
+  }
+
   tx.must_change("delete from {access.own_containers(host)} where id = {id}")
 }
 

@@ -1,6 +1,7 @@
 // The tables, and the settings for people's accounts.
 import server/api_keys_sql
 import server/db
+import server/db_group
 import server/db_rules
 import server/idempotency_sql
 import server/members_sql
@@ -66,5 +67,32 @@ pub Migrations is db.Schema {
       "(select count(*) from volume where host_id = host.id) <= 10000",
       message: "a host can have at most 10,000 volumes",
     ),
+    db_group.create_table,
+    // An attachment has a copy of its container's tenant and mappings, so that a volume's own rows
+    // are all that its rules need. The keys and the two rules below keep that copy true.
+    db.step(
+      "create_attachment",
+      """
+        create table attachment (
+          volume_id bigint not null,
+          container_id bigint not null,
+          host_id bigint not null,
+          tenant_id bigint not null,
+          id_map jsonb not null,
+          primary key (volume_id, container_id),
+          foreign key (host_id, volume_id) references volume (host_id, id),
+          foreign key (host_id, tenant_id, container_id)
+            references container (host_id, tenant_id, id));
+        create index attachment_by_container on attachment (container_id);
+        create index attachment_by_host on attachment (host_id, volume_id, container_id);
+        create index attachment_by_tenant on attachment (tenant_id, volume_id, container_id)
+        """,
+    ),
+    db_rules.on_insert(
+      "attachment_has_its_mappings",
+      "attachment",
+      "new.id_map = (select id_map from container where container.id = new.container_id)",
+    ),
+    db_rules.on_update("attachment_is_final", "attachment", "false"),
   ]
 }

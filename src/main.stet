@@ -12,6 +12,7 @@ import server/session
 import server/session_sql
 import ./access
 import ./accounts
+import ./attachments
 import ./containers
 import ./database
 import ./hosts
@@ -24,6 +25,7 @@ fn add_routes(edit router: http.Router<Text>) {
   hosts.add_routes(edit router)
   containers.add_routes(edit router)
   volumes.add_routes(edit router)
+  attachments.add_routes(edit router)
   router.health("/healthz", () => true)
 }
 

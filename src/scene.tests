@@ -54,6 +54,32 @@ pub fn add_volume(host: TestClient, name: Str) -> Int {
   host.post("/volumes", named(name)).int_at("id")
 }
 
+// Registers a container with one mapping of ten IDs, and returns its id.
+pub fn add_container(host: TestClient, tenant_id: Int, host_start: Int) -> Int {
+  register(host, "{tenant_id} at {host_start}", tenant_id, [(0, host_start, 10)]).int_at("id")
+}
+
+pub fn attach(client: TestClient, volume_id: Int, container_ids: [Int]) -> Reply {
+  client.post(
+    "/volumes/{volume_id}/attachments",
+    json.object().put("container_ids", container_ids).finish(),
+  )
+}
+
+pub fn attached(client: TestClient, volume_id: Int) -> List<Int> {
+  listed(client, "/attachments?volume_id={volume_id}", "container_id")
+}
+
+// Two tenants, and a host with one volume.
+pub data Site { operator: TestClient, host: TestClient, acme: Int, globex: Int, volume: Int }
+
+pub fn set_up_site() -> Site {
+  operator = log_in_operator()
+  host = add_host(operator, "north")
+  (acme, globex) = (add_tenant(operator, "acme"), add_tenant(operator, "globex"))
+  Site { operator, host, acme, globex, volume: add_volume(host, "data") }
+}
+
 // One field of each item in a list's first page.
 pub fn listed(client: TestClient, path: Str, field: Str = "id") -> List<Int> {
   page = client.get(path)

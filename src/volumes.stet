@@ -31,8 +31,14 @@ fn register(caller: SignedIn<Text>, edit tx: Tx, new: NewVolume) -> Created<Volu
   Created(volume)
 }
 
+// If an attach races with this, a foreign key refuses one of the two.
 fn unregister(caller: SignedIn<Text>, edit tx: Tx, id: Int) {
   host = access.lock_host(edit tx, caller)
+  attachments = access.own_attachments(host).where("volume_id = {id}")
+  if tx.one<Int>("select volume_id from {attachments} limit 1") is not none {
+    fail error.conflict("an operator has to detach it first", code: "attached")
+  }
+
   tx.must_change("delete from {access.own_volumes(host)} where id = {id}")
 }
 

@@ -1,0 +1,58 @@
+// Operators attach volumes to containers, and hosts read what they may mount.
+import error
+import json { Json }
+import sql { Row }
+import server/db { Page, Tx }
+import server/http { SignedIn }
+import server/verbs { Verbs }
+import ./access { Operator }
+import ./api { Paging }
+import ./sharing { Container }
+import ./volume_store
+
+pub fn add_routes(edit router: http.Router<Text>) {
+  router.with(volume_store.limits, group => {
+    group.change("POST /volumes/:id/attachments", attach)
+    group.change("DELETE /volumes/:id/attachments/:container_id", detach)
+  })
+
+  router.with(access.for_viewers, group => group.read("GET /attachments", list))
+}
+
+type ContainerIds = List<Int> where 1 <= it.size <= sharing.max_attachments
+
+data NewAttachments is Json { container_ids: ContainerIds }
+data Attached is Json { volume_id: Int, container_ids: List<Int> }
+data Registered is Row { id: Int, container: Container }
+
+// Attaches all of the containers or none, and replies with all that the volume now has. They can be
+// read before the volume is locked, since a container never changes.
+fn attach(operator: Operator, edit tx: Tx, id: Int, new: NewAttachments) -> Attached {
+  found = tx.all<Registered>("""
+    select * from {access.all_containers(operator)} where id = any({new.container_ids}) order by id
+    """)
+  if new.container_ids.first_where(wanted => not found.any(row => row.id == wanted))
+      is some(missing) {
+    fail error.bad_request("there's no container {missing}", code: "unknown_container")
+  }
+
+  (_, saved) = volume_store.update(edit tx, id, volume => {
+    for row in found { volume.attach(row.id, row.container) }
+  })
+
+  Attached { volume_id: id, container_ids: saved.attached.keys() }
+}
+
+fn detach(_: Operator, edit tx: Tx, id: Int, container_id: Int) {
+  _ = volume_store.update(edit tx, id, volume => volume.detach(container_id))
+}
+
+data Filter is http.Query { volume_id: Int? = none, container_id: Int? = none }
+data AttachmentView is Json, Row { volume_id: Int, container_id: Int, tenant_id: Int }
+
+fn list(caller: SignedIn<Text>, filter: Filter, paging: Paging) -> Page<AttachmentView> {
+  var rows = access.visible_attachments(access.viewer(caller))
+  if filter.volume_id is some(id) { rows = rows.where("volume_id = {id}") }
+  if filter.container_id is some(id) { rows = rows.where("container_id = {id}") }
+  db.page<AttachmentView>(rows, "volume_id, container_id", paging.page())
+}

@@ -1,0 +1,68 @@
+import server/scenarios
+import ./scene { Site, add_container, attached, listed, refusal, set_up_site, with_server }
+
+with scenarios
+
+test "two tenants share a volume only if their host ranges are apart" {
+  with_server(() => {
+    Site { operator, host, acme, globex, volume } = set_up_site()
+    first = add_container(host, acme, 100)
+    (apart, overlapping) = (add_container(host, globex, 110), add_container(host, globex, 109))
+    expect scene.attach(operator, volume, [first, apart]).json_at("container_ids") == "[1,2]"
+
+    refused = scene.attach(operator, volume, [overlapping])
+    expect refusal(refused) == "409 needs_grant"
+    expect refused.contains("containers 3 and 1 both map host ID 109")
+    expect attached(host, volume) == [first, apart]
+
+    expect operator.delete("/volumes/{volume}/attachments/{first}").status() == 204
+    expect operator.delete("/volumes/{volume}/attachments/{first}").status() == 404
+    expect scene.attach(operator, volume, [overlapping]).json_at("container_ids") == "[2,3]"
+  })
+}
+
+test "a refused attach attaches nothing, and a repeated one changes nothing" {
+  with_server(() => {
+    Site { operator, host, acme, globex, volume } = set_up_site()
+    (first, second) = (add_container(host, acme, 100), add_container(host, globex, 105))
+    expect refusal(scene.attach(operator, volume, [first, second])) == "409 needs_grant"
+    expect refusal(scene.attach(operator, volume, [first, 99])) == "400 unknown_container"
+    expect scene.attach(operator, volume, []).status() == 400
+    expect scene.attach(operator, volume + 1, [first]).status() == 404
+    expect scene.attach(host, volume, [first]).status() == 401
+    expect listed(operator, "/attachments", "container_id").is_empty()
+
+    for _ in 0..2 {
+      expect scene.attach(operator, volume, [first, first]).status() == 200
+    }
+
+    expect attached(operator, volume) == [first]
+  })
+}
+
+test "a volume and its attachments stay on one host" {
+  with_server(() => {
+    Site { operator, host, acme, volume, .. } = set_up_site()
+    south = scene.add_host(operator, "south")
+    (near, far) = (add_container(host, acme, 100), add_container(south, acme, 100))
+    expect refusal(scene.attach(operator, volume, [far])) == "409 other_host"
+    expect scene.attach(operator, volume, [near]).status() == 200
+    expect attached(south, volume).is_empty()
+    expect listed(host, "/attachments?container_id={near}", "volume_id") == [volume]
+    expect listed(operator, "/attachments?container_id={far}", "volume_id").is_empty()
+    expect south.delete("/volumes/{volume}").status() == 404
+    expect south.delete("/containers/{near}").status() == 404
+  })
+}
+
+test "a container or a volume can't be removed while it's attached" {
+  with_server(() => {
+    Site { operator, host, acme, volume, .. } = set_up_site()
+    container = add_container(host, acme, 100)
+    paths = ["/containers/{container}", "/volumes/{volume}"]
+    _ = scene.attach(operator, volume, [container])
+    for path in paths { expect refusal(host.delete(path)) == "409 attached" }
+    _ = operator.delete("/volumes/{volume}/attachments/{container}")
+    for path in paths { expect host.delete(path).status() == 204 }
+  })
+}
