@@ -13,7 +13,7 @@ import ./database
 
 // ## Callers
 
-// The role of an operator's account.
+// The role of an operator's account. A tenant admin's is 0.
 pub const operator_role = 1
 
 pub type Operator = http.Staff<Text>
@@ -47,7 +47,7 @@ pub fn lock_host(edit tx: Tx, caller: SignedIn<Text>) -> Host {
 // Both people and hosts may use the routes that are added under these options.
 pub const for_viewers = http.Options { caller_kinds: ["_", "device"] }
 
-type Party = operator | host(Int)
+type Party = operator | host(Int) | tenant(Int)
 
 // Whoever is reading a list, which shows each party its own rows.
 pub check Viewer { party: Party }
@@ -57,8 +57,10 @@ pub fn viewer(caller: SignedIn<Text>) -> Viewer {
     return Viewer { party: :host(calling_host(caller).id) }
   }
 
-  if caller.role < operator_role { fail error.forbidden() }
-  Viewer { party: :operator }
+  if caller.role >= operator_role { return Viewer { party: :operator } }
+  tenant_id =
+    db.one<Int>("select tenant_id from {own_admin_row(caller)}") else fail error.forbidden()
+  Viewer { party: :tenant(tenant_id) }
 }
 
 // ## Tables
@@ -75,6 +77,17 @@ pub fn tenants(_: Operator) -> sql.Writable<Tenants, sql.Everyone> { Tenants.row
 
 pub fn has_tenant(edit tx: Tx, id: Int) -> Bool {
   tx.one<Int>("select id from {Tenants.rows()} where id = {id}") is not none
+}
+
+pub type Admins {}
+Admins is tables.Shared { name = "tenant_admin" }
+
+pub fn admins_of(_: Operator, tenant_id: Int) -> sql.Writable<Admins, sql.Everyone> {
+  Admins.rows().restrict_to("tenant_id = {tenant_id}")
+}
+
+fn own_admin_row(caller: SignedIn<Text>) -> sql.Rows<Admins> {
+  Admins.rows().where("member_id = {caller.id}").read_only()
 }
 
 pub type Hosts {}
@@ -109,6 +122,7 @@ pub fn visible_containers(reader: Viewer) -> sql.Rows<Containers> {
   match reader.party {
     :operator => Containers.rows().read_only()
     :host(id) => Containers.rows().where("host_id = {id}").read_only()
+    :tenant(id) => Containers.rows().where("tenant_id = {id}").read_only()
   }
 }
 
@@ -128,6 +142,7 @@ pub fn visible_volumes(reader: Viewer) -> sql.Rows<Volumes> {
   match reader.party {
     :operator => Volumes.rows().read_only()
     :host(id) => Volumes.rows().where("host_id = {id}").read_only()
+    :tenant(_) => fail error.forbidden()  // A volume's name may be another tenant's business.
   }
 }
 
@@ -143,5 +158,6 @@ pub fn visible_attachments(reader: Viewer) -> sql.Rows<Attachments> {
   match reader.party {
     :operator => Attachments.rows().read_only()
     :host(id) => Attachments.rows().where("host_id = {id}").read_only()
+    :tenant(id) => Attachments.rows().where("tenant_id = {id}").read_only()
   }
 }

@@ -94,5 +94,14 @@ pub Migrations is db.Schema {
       "new.id_map = (select id_map from container where container.id = new.container_id)",
     ),
     db_rules.on_update("attachment_is_final", "attachment", "false"),
+    db.step(
+      "create_tenant_admin",
+      """
+        create table tenant_admin (
+          member_id text primary key references st_member on delete cascade,
+          tenant_id bigint not null references tenant);
+        create index admin_by_tenant on tenant_admin (tenant_id, member_id)
+        """,
+    ),
   ]
 }

@@ -12,6 +12,7 @@ import server/session
 import server/session_sql
 import ./access
 import ./accounts
+import ./admins
 import ./attachments
 import ./containers
 import ./database
@@ -26,6 +27,7 @@ fn add_routes(edit router: http.Router<Text>) {
   containers.add_routes(edit router)
   volumes.add_routes(edit router)
   attachments.add_routes(edit router)
+  admins.add_routes(edit router)
   router.health("/healthz", () => true)
 }
 

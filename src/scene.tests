@@ -13,9 +13,12 @@ pub fn with_server(scene: fn()) {
   test_db.run(main.main, database.Migrations.steps, settings: settings, scene)
 }
 
+pub fn credentials(name: Str, with_password: Str) -> Text {
+  json.object().put("name", name).put("password", with_password).finish()
+}
+
 pub fn try_login(name: Str, with_password: Str) -> Reply {
-  anonymous()
-    .post("/login", json.object().put("name", name).put("password", with_password).finish())
+  anonymous().post("/login", credentials(name, with_password))
 }
 
 pub fn log_in(name: Str) -> TestClient { as_user(name).with_login(try_login(name, password)) }
@@ -36,6 +39,11 @@ pub fn add_host(operator: TestClient, name: Str) -> TestClient {
 
 pub fn add_tenant(operator: TestClient, name: Str) -> Int {
   operator.post("/tenants", named(name)).int_at("id")
+}
+
+pub fn add_admin(operator: TestClient, tenant_id: Int, name: Str) -> TestClient {
+  expect operator.post("/tenants/{tenant_id}/admins", credentials(name, password)).status() == 201
+  log_in(name)
 }
 
 // Each mapping is a container start, a host start and a count.
