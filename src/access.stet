@@ -9,6 +9,7 @@ import server/http { SignedIn }
 import server/members_sql
 import server/row_ids
 import server/tables
+import server/verbs
 import ./database
 
 // ## Callers
@@ -22,6 +23,18 @@ pub fn sign_in(request: http.SignInRequest) -> auth.SignIn<Text> {
   match members_sql.identify_caller(request, database.accounts) {
     :unknown => api_keys_sql.by_api_key(request.bearer(), members_sql.account_of)
     person => person
+  }
+}
+
+// A person who speaks for one tenant. An operator isn't one.
+pub check Admin { pub readonly id: Text, pub readonly tenant_id: Int }
+
+pub Admin is verbs.Caller<Text> {
+  checks = ["tenant_admin"]
+
+  fn admit(take by: SignedIn<Text>, _given: (), edit tx: Tx) -> Admin {
+    tenant_id = tx.one<Int>("select tenant_id from {own_admin_row(by)}") else fail error.forbidden()
+    Admin { id: by.id, tenant_id }
   }
 }
 
@@ -52,6 +65,8 @@ type Party = operator | host(Int) | tenant(Int)
 // Whoever is reading a list, which shows each party its own rows.
 pub check Viewer { party: Party }
 
+pub fn Admin.as_viewer(self) -> Viewer { Viewer { party: :tenant(@tenant_id) } }
+
 pub fn viewer(caller: SignedIn<Text>) -> Viewer {
   if api_keys_sql.caller_key_id(caller) is not none {
     return Viewer { party: :host(calling_host(caller).id) }
@@ -77,6 +92,11 @@ pub fn tenants(_: Operator) -> sql.Writable<Tenants, sql.Everyone> { Tenants.row
 
 pub fn has_tenant(edit tx: Tx, id: Int) -> Bool {
   tx.one<Int>("select id from {Tenants.rows()} where id = {id}") is not none
+}
+
+// For a tenant's id that came in a request's body.
+pub fn check_tenant_exists(edit tx: Tx, id: Int) {
+  error.check(has_tenant(edit tx, id), "there's no tenant {id}", code: "unknown_tenant")
 }
 
 pub type Admins {}
@@ -138,6 +158,13 @@ pub fn own_volumes(host: Host) -> sql.Writable<Volumes, sql.Everyone> {
   Volumes.rows().restrict_to("host_id = {host.id}")
 }
 
+// An admin may record a grant for the volumes of any host that has one of their containers.
+pub fn may_grant(edit tx: Tx, admin: Admin, volume_id: Int) -> Bool {
+  containers = visible_containers(admin.as_viewer())
+  volumes = Volumes.rows().where("host_id in (select container.host_id from {containers})")
+  tx.one<Int>("select id from {volumes} where id = {volume_id}") is not none
+}
+
 pub fn visible_volumes(reader: Viewer) -> sql.Rows<Volumes> {
   match reader.party {
     :operator => Volumes.rows().read_only()
@@ -146,7 +173,8 @@ pub fn visible_volumes(reader: Viewer) -> sql.Rows<Volumes> {
   }
 }
 
-// These can only be read from here. src/volume_store.stet writes them.
+// ## Tables that only src/volume_store.stet writes
+
 pub type Attachments {}
 Attachments is tables.Shared { name = "attachment" }
 
@@ -159,5 +187,24 @@ pub fn visible_attachments(reader: Viewer) -> sql.Rows<Attachments> {
     :operator => Attachments.rows().read_only()
     :host(id) => Attachments.rows().where("host_id = {id}").read_only()
     :tenant(id) => Attachments.rows().where("tenant_id = {id}").read_only()
+  }
+}
+
+pub type Grants {}
+Grants is tables.Shared { name = "sharing_grant" }
+
+pub Grants is row_ids.Table {
+  Key = Int
+  fn column() -> row_ids.Column { Grants.whole().ids_in("id") }
+}
+
+pub fn visible_grants(reader: Viewer) -> sql.Rows<Grants> {
+  match reader.party {
+    :operator => Grants.rows().read_only()
+    :host(_) => Grants.rows()
+      .where("volume_id in (select volume.id from {visible_volumes(reader)})")
+      .read_only()
+    :tenant(id) =>
+      Grants.rows().where_any(["tenant_id = {id}", "other_tenant_id = {id}"]).read_only()
   }
 }

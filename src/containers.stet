@@ -64,7 +64,7 @@ fn explain(flaw: Flaw) -> error.Error {
 fn register(caller: SignedIn<Text>, edit tx: Tx, new: NewContainer) -> Created<ContainerView> {
   host = access.lock_host(edit tx, caller)
   ids = IdMap(new.mappings) catch flaw { fail explain(flaw) }
-  error.check(access.has_tenant(edit tx, new.tenant_id), "there's no such tenant", "unknown_tenant")
+  access.check_tenant_exists(edit tx, new.tenant_id)
   container = tx.execute_one<Container>("""
     insert into {access.own_containers(host)} (host_id, tenant_id, name, id_map)
     values ({host.id}, {new.tenant_id}, {new.name}, {json.AsText(ids)})

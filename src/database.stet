@@ -103,5 +103,23 @@ pub Migrations is db.Schema {
         create index admin_by_tenant on tenant_admin (tenant_id, member_id)
         """,
     ),
+    // A grant is its tenants', and outlasts the admin in recorded_by, so that has no foreign key.
+    db.step(
+      "create_sharing_grant",
+      """
+        create table sharing_grant (
+          id bigserial primary key,
+          volume_id bigint not null references volume on delete cascade,
+          tenant_id bigint not null references tenant,
+          other_tenant_id bigint not null references tenant,
+          recorded_by text not null,
+          recorded_at timestamptz not null default now(),
+          check (tenant_id <> other_tenant_id));
+        create unique index one_grant_for_a_pair on sharing_grant
+          (volume_id, least(tenant_id, other_tenant_id), greatest(tenant_id, other_tenant_id));
+        create index grant_by_tenant on sharing_grant (tenant_id, id);
+        create index grant_by_other_tenant on sharing_grant (other_tenant_id, id)
+        """,
+    ),
   ]
 }

@@ -16,6 +16,7 @@ import ./admins
 import ./attachments
 import ./containers
 import ./database
+import ./grants
 import ./hosts
 import ./tenants
 import ./volumes
@@ -28,6 +29,7 @@ fn add_routes(edit router: http.Router<Text>) {
   volumes.add_routes(edit router)
   attachments.add_routes(edit router)
   admins.add_routes(edit router)
+  grants.add_routes(edit router)
   router.health("/healthz", () => true)
 }
 

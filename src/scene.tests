@@ -78,6 +78,17 @@ pub fn attached(client: TestClient, volume_id: Int) -> List<Int> {
   listed(client, "/attachments?volume_id={volume_id}", "container_id")
 }
 
+pub fn grant(admin: TestClient, volume_id: Int, other_tenant_id: Int) -> Reply {
+  admin.post(
+    "/volumes/{volume_id}/grants",
+    json.object().put("other_tenant_id", other_tenant_id).finish(),
+  )
+}
+
+pub fn revoke(admin: TestClient, volume_id: Int, grant_id: Int) -> Reply {
+  admin.delete("/volumes/{volume_id}/grants/{grant_id}")
+}
+
 // Two tenants, and a host with one volume.
 pub data Site { operator: TestClient, host: TestClient, acme: Int, globex: Int, volume: Int }
 

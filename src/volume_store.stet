@@ -11,6 +11,7 @@ pub const limits = http.Options { cpu: 5s }
 fn tables_of(edit volume: Volume, edit tables: db_group.Tables) {
   tables.required_row("volume (id)", edit volume.location)
   tables.rows("attachment (volume_id, container_id)", edit volume.attached)
+  tables.rows("sharing_grant (volume_id, id)", edit volume.grants)
 }
 
 // This is proved for every change that the program passes to `update`.

@@ -1,0 +1,63 @@
+// Tenant admins record and revoke the grants that let two tenants share host IDs on a volume.
+import error
+import json { Json }
+import maps
+import sql { Row }
+import server/db { Page, Tx }
+import server/http { Created, SignedIn }
+import server/row
+import server/row_ids { Id }
+import server/verbs { Verbs }
+import ./access { Admin, Grants }
+import ./api { Paging }
+import ./sharing { Grant }
+import ./volume_store
+
+pub fn add_routes(edit router: http.Router<Text>) {
+  router.with(volume_store.limits, group => {
+    group.change("POST /volumes/:id/grants", record)
+    group.change("DELETE /volumes/:id/grants/:grant_id", revoke)
+  })
+
+  router.with(access.for_viewers, group => group.read("GET /grants", list))
+}
+
+data NewGrant is Json { other_tenant_id: Int }
+
+data GrantView is Json, Row {
+  id: Id<Grants>,
+  volume_id: Int,
+  tenant_id: Int,
+  other_tenant_id: Int,
+  recorded_by: Text,
+  recorded_at: Moment,
+}
+
+fn record(admin: Admin, edit tx: Tx, id: Int, new: NewGrant) -> Created<GrantView> {
+  if not access.may_grant(edit tx, admin, id) { fail error.not_found() }
+  access.check_tenant_exists(edit tx, new.other_tenant_id)
+  grant = Grant {
+    tenant_id: admin.tenant_id,
+    other_tenant_id: new.other_tenant_id,
+    recorded_by: admin.id,
+  }
+
+  (_, saved) = volume_store.update(edit tx, id, volume => volume.record_grant(grant))
+  grants = access.visible_grants(admin.as_viewer())
+  Created(row.required(tx.find<GrantView>(grants, maps.last_key(saved.grants))))
+}
+
+// The grant is looked up first so that an admin can't hold the lock of a stranger's volume.
+fn revoke(admin: Admin, edit tx: Tx, id: Int, grant_id: Int) {
+  grants = access.visible_grants(admin.as_viewer()).where("volume_id = {id}")
+  _ = error.found(tx.find<GrantView>(grants, grant_id))
+  _ = volume_store.update(edit tx, id, volume => volume.revoke_grant(grant_id, admin.tenant_id))
+}
+
+data Filter is http.Query { volume_id: Int? = none }
+
+fn list(caller: SignedIn<Text>, filter: Filter, paging: Paging) -> Page<GrantView> {
+  var rows = access.visible_grants(access.viewer(caller))
+  if filter.volume_id is some(id) { rows = rows.where("volume_id = {id}") }
+  db.page<GrantView>(rows, "id", paging.page())
+}
