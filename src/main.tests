@@ -1,0 +1,193 @@
+// Tests of the whole server: against a plain model, under races and under failures.
+import tasks
+import server/scenarios { kill, start }
+import ./scene {
+  Site, add_admin, add_container, attach, attached, grant, listed, revoke, set_up_site, with_server,
+}
+
+with scenarios
+
+// ## A model
+// It lists every host ID of each container, and shares no code with the server.
+
+type Tenant = Int where 0 <= it < 3
+type Slot = Int where 0 <= it < 6
+type Disk = Int where 0 <= it < 2
+
+type Action =
+  | attach(Disk, Slot, Slot)
+  | detach(Disk, Slot)
+  | grant(Disk, Tenant, Tenant)
+  | revoke(Tenant)
+
+type Actions = List<Action> where it.size <= 24
+
+data ModelContainer { tenant: Int, host_ids: List<Int> }
+data ModelGrant { id: Int, disk: Int, tenants: Set<Int> }
+
+const model_containers: List<ModelContainer> = [
+  ModelContainer { tenant: 0, host_ids: [1, 2] },
+  ModelContainer { tenant: 1, host_ids: [2, 3] },
+  ModelContainer { tenant: 2, host_ids: [4, 3, 1] },
+  ModelContainer { tenant: 0, host_ids: [5, 1] },
+  ModelContainer { tenant: 1, host_ids: [6] },
+  ModelContainer { tenant: 2, host_ids: [5] },
+]
+
+// Returns the pair of tenants that needs a grant for these two to share a volume.
+fn needed_pair(a: Int, b: Int) -> Set<Int>? {
+  (first, second) = (model_containers[a], model_containers[b])
+  if first.tenant == second.tenant or not first.host_ids.any(id => second.host_ids.has(id)) {
+    return none
+  }
+
+  Set.of([first.tenant, second.tenant])
+}
+
+data Model { slots: List<Set<Int>> = [Set(), Set()], grants: List<ModelGrant> = [] }
+
+fn Model.has_grant(self, disk: Int, pair: Set<Int>) -> Bool {
+  @grants.any(each => each.disk == disk and each.tenants == pair)
+}
+
+fn Model.attach(edit self, disk: Int, added: [Int]) -> Bool {
+  slots = @slots[disk].union(Set.of(added))
+  for a in slots {
+    for b in slots {
+      if needed_pair(a, b) is some(pair) and not @has_grant(disk, pair) { return false }
+    }
+  }
+
+  @slots[disk] = slots
+  true
+}
+
+fn Model.revoke_oldest(edit self) {
+  revoked = @grants.remove(0)
+  before = copy @slots[revoked.disk]
+  @slots[revoked.disk].retain(a => not before.any(b => needed_pair(a, b) == some(revoked.tenants)))
+}
+
+// The server numbers tenants, containers and volumes from 1, and the model from 0.
+test "the server agrees with a plain model" (actions: Actions) {
+  set_time_limit(10m)
+  with_server(() => {
+    Site { operator, host, .. } = set_up_site()
+    _ = (scene.add_tenant(operator, "initech"), scene.add_volume(host, "logs"))
+    admins = List.filled_by(3, i => add_admin(operator, i + 1, "admin{i}"))
+    for slot, container in model_containers {
+      mappings = container.host_ids.map(id => (10 - id, id, 1))
+      expect scene.register(host, "{slot}", container.tenant + 1, mappings).int_at("id") == slot + 1
+    }
+
+    var model = Model {}
+    for action in actions {
+      match action {
+        :attach(disk, a, b) => {
+          status = attach(operator, disk + 1, [a + 1, b + 1]).status()
+          expect status == if model.attach(disk, [a, b]) { 200 } else { 409 }
+        }
+        :detach(disk, slot) => {
+          status = operator.delete("/volumes/{disk + 1}/attachments/{slot + 1}").status()
+          expect status == if model.slots[disk].has(slot) { 204 } else { 404 }
+          model.slots[disk].retain(other => other != slot)
+        }
+        :grant(disk, by, other) => {
+          (reply, tenants) = (grant(admins[by], disk + 1, other + 1), Set<Int>.of([by, other]))
+          expected = if by == other {
+            400
+          } else if model.has_grant(disk, tenants) {
+            409
+          } else {
+            201
+          }
+
+          expect reply.status() == expected
+          if expected == 201 {
+            model.grants.push(ModelGrant { id: reply.int_at("id"), disk, tenants })
+          }
+        }
+        :revoke(by) => if model.grants.first() is some(oldest) {
+          is_party = oldest.tenants.has(by)
+          expect revoke(admins[by], oldest.disk + 1, oldest.id).status()
+            == if is_party { 204 } else { 404 }
+          if is_party { model.revoke_oldest() }
+        }
+      }
+
+      expect listed(host, "/grants") == model.grants.map(each => each.id)
+      for disk, slots in model.slots {
+        expect attached(host, disk + 1) == slots.keys().map(slot => slot + 1).sorted()
+      }
+    }
+  })
+}
+
+// ## Races and failures
+
+test "of overlapping containers that are attached at once, only one gets the volume" {
+  with_server(() => {
+    Site { operator, host, acme, globex, volume } = set_up_site()
+    pair = [add_container(host, acme, 100), add_container(host, globex, 105)]
+    statuses = simulate(only: [], () => {
+      tasks.map_index(2, i => attach(operator, volume, [pair[i]]).status())
+    })
+
+    expect statuses.sorted() == [200, 409] and attached(host, volume).size == 1
+  })
+}
+
+test "an attach that races with a revocation doesn't outlast the grant" {
+  with_server(() => {
+    Site { operator, host, acme, globex, volume } = set_up_site()
+    ann = add_admin(operator, acme, "ann")
+    pair = [add_container(host, acme, 100), add_container(host, globex, 105)]
+    id = grant(ann, volume, globex).int_at("id")
+    statuses = simulate(only: [], () => tasks.map_index(2, i => {
+      if i == 0 {
+        attach(operator, volume, pair).status()
+      } else {
+        revoke(ann, volume, id).status()
+      }
+    }))
+
+    expect statuses is [200 | 409, 204] and attached(host, volume).is_empty()
+  })
+}
+
+test "an attach and a container's removal can't both succeed" {
+  with_server(() => {
+    Site { operator, host, acme, volume, .. } = set_up_site()
+    id = add_container(host, acme, 100)
+    statuses = simulate(only: [], () => tasks.map_index(2, i => {
+      if i == 0 {
+        attach(operator, volume, [id]).status()
+      } else {
+        host.delete("/containers/{id}").status()
+      }
+    }))
+
+    expect statuses is [200, 409] | [400 | 409, 204]
+    expect attached(host, volume) == listed(host, "/containers")
+  })
+}
+
+test "whatever fails, a grant and its attachments go together" {
+  set_time_limit(10m)
+  with_server(() => {
+    Site { operator, host, acme, globex, volume } = set_up_site()
+    ann = add_admin(operator, acme, "ann").with_header("idempotency-key", "revoke")
+    pair = [add_container(host, acme, 100), add_container(host, globex, 105)]
+    id = grant(scene.log_in("ann"), volume, globex).int_at("id")
+    expect attach(operator, volume, pair).status() == 200
+
+    reply = simulate(() => revoke(ann, volume, id))
+    state = (listed(host, "/grants"), attached(host, volume))
+    expect state == ([], []) or (state == ([id], pair) and reply.end is not :status(204))
+
+    expect revoke(ann, volume, id).status() == 204
+    kill()
+    start([])
+    expect listed(host, "/grants").is_empty() and attached(host, volume).is_empty()
+  })
+}
