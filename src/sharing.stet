@@ -90,7 +90,10 @@ fn Volume.ungranted_host_id(self, a: Container, b: Container) -> Int? {
 pub fn Volume.is_safe(self) -> Bool {
   claim result == all_may_share(self)
 
-  @attached.all((_, a) => @attached.all((_, b) => @ungranted_host_id(a, b) is none))
+  // Comparing the ids leaves one order of each pair, which halves the work.
+  @attached.all((a_id, a) => {
+    @attached.all((b_id, b) => a_id >= b_id or @ungranted_host_id(a, b) is none)
+  })
 }
 
 // ## Changes
