@@ -24,13 +24,25 @@ spec fn Mapping.has_container_id(self, id: Int) -> Bool {
 
 spec fn Mapping.has_host_id(self, id: Int) -> Bool { @host_start <= id < @host_start + @count }
 
-fn Mapping.fits(self) -> Bool { max(@container_end(), @host_end()) <= last_id + 1 }
+fn Mapping.fits(self) -> Bool {
+  claim result == (@container_start + @count <= 1 << 32 and @host_start + @count <= 1 << 32)
+
+  max(@container_end(), @host_end()) <= last_id + 1
+}
 
 fn overlap_in_container(a: Mapping, b: Mapping) -> Bool {
+  claim result == any id: Int { a.has_container_id(id) and b.has_container_id(id) }
+
+  spec first = max(a.container_start, b.container_start)
+  prove a.has_container_id(first) or b.has_container_id(first)
   a.container_start < b.container_end() and b.container_start < a.container_end()
 }
 
 fn overlap_on_host(a: Mapping, b: Mapping) -> Bool {
+  claim result == any id: Int { a.has_host_id(id) and b.has_host_id(id) }
+
+  spec first = max(a.host_start, b.host_start)
+  prove a.has_host_id(first) or b.has_host_id(first)
   a.host_start < b.host_end() and b.host_start < a.host_end()
 }
 
