@@ -123,6 +123,7 @@ pub fn shared_host_id(a: IdMap, b: IdMap) -> Int? {
 
   var i = 0, j = 0
   while i < a.mappings.size and j < b.mappings.size {
+    // A mapping that has been passed overlaps none of the other container's.
     invariant every x in 0..a.mappings.size {
       every y in 0..b.mappings.size {
         if x < i or y < j { not overlap_on_host(a.mappings[x], b.mappings[y]) }
