@@ -14,3 +14,19 @@
 4. An attach that's safe succeeds, and one that's refused attaches nothing.
 5. Only an admin of one of its two tenants records or revokes a grant, and only an operator attaches.
 6. A host sees and changes only what it registered, and a key that has been revoked does nothing.
+
+## Other rules
+- A container's tenant and mappings never change. To change them, its host removes it and registers it again.
+- A container needs at least one mapping. One that isn't remapped has to say so, by mapping 4294967296 IDs from 0 to 0.
+- A host is trusted about its own containers, and may name any tenant. The broker only decides, so it's up to the host to unmount what's no longer attached.
+- Host IDs mean nothing across machines, so a volume attaches only to containers on its own host.
+- One tenant's containers may overlap each other freely.
+- Attaching a container that's already attached does nothing. Recording a grant again after a revocation attaches nothing.
+- A container or a volume can't be removed while it's attached. A volume's grants are removed with it.
+- A pair of tenants has one grant on a volume, whichever of them records it. It outlasts the admin who recorded it.
+- An admin can record a grant only on a host that has one of their tenant's containers, but can always revoke one that names their tenant.
+- An operator sees everything, a host what's on it, and an admin their tenant's containers, attachments and grants. An admin can't list volumes or tenants, and gets those ids from an operator.
+- A host has one key. A new one ends the last at once, and leaves the host's containers and attachments alone.
+- An operator is added by starting the broker with a new `OPERATOR_NAME` and `OPERATOR_PASSWORD`, and no route removes one. An operator chooses each admin's first password, so is trusted not to act as them.
+- Tenants' names are unique, and so are hosts'. A container's or a volume's is unique on its host. Each has 1 to 253 characters.
+- A container has at most 340 mappings, as in Linux. A host has at most 10,000 containers and 10,000 volumes. A volume has at most 256 attachments and 1,000 grants, of which one tenant may record 100.
