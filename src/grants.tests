@@ -68,6 +68,33 @@ test "only its tenants' admins record or revoke a grant" {
   })
 }
 
+test "an admin records a grant only on a host that has one of their tenant's containers" {
+  with_server(() => {
+    operator = scene.log_in_operator()
+    tenants = List.filled_by(3, i => add_tenant(operator, "tenant {i}"))
+    admins = List.filled_by(3, i => add_admin(operator, tenants[i], "admin{i}"))
+    partner = add_tenant(operator, "partner")
+
+    // Each host runs one tenant. A stranger's host comes before, between and after a tenant's own.
+    runs = [0, 1, 2, 1, 0]
+    hosts = List.filled_by(runs.size, at => scene.add_host(operator, "host {at}"))
+    containers = List.filled_by(runs.size, at => add_container(hosts[at], tenants[runs[at]], 100))
+    for at, host in hosts {
+      volume = scene.add_volume(host, "data")
+      for i, admin in admins {
+        expect grant(admin, volume, partner).status() == if i == runs[at] { 201 } else { 404 }
+      }
+
+      expect listed(host, "/grants", "tenant_id") == [tenants[runs[at]]]
+    }
+
+    // The right ends with the tenant's last container on that host.
+    expect hosts[1].delete("/containers/{containers[1]}").status() == 204
+    expect grant(admins[1], scene.add_volume(hosts[1], "logs"), partner).status() == 404
+    expect grant(admins[1], scene.add_volume(hosts[3], "logs"), partner).status() == 201
+  })
+}
+
 test "a grant needs another tenant, and is recorded once" {
   with_server(() => {
     Site { operator, host, acme, globex, volume } = set_up_site()
