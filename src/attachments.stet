@@ -36,10 +36,8 @@ fn attach(operator: Operator, edit tx: Tx, id: Int, new: NewAttachments) -> Atta
     fail error.bad_request("there's no container {missing}", code: "unknown_container")
   }
 
-  (_, saved) = volume_store.update(edit tx, id, volume => {
-    for row in found { volume.attach(row.id, row.container) }
-  })
-
+  containers = Map.of(found, row => (row.id, row.container))
+  (_, saved) = volume_store.update(edit tx, id, volume => volume.attach_all(containers))
   Attached { volume_id: id, container_ids: saved.attached.keys() }
 }
 

@@ -60,6 +60,21 @@ spec fn relies_on(volume: Volume, container: Container, grant: Grant) -> Bool {
   }
 }
 
+// The container is on the volume's host, and may share the volume with each that's attached.
+spec fn may_join(volume: Volume, container: Container) -> Bool {
+  container.host_id == volume.location.host_id
+    and every _, other in volume.attached { may_share(volume, container, other) }
+}
+
+// Those of `wanted` that aren't attached yet may join the volume, and share it with each other.
+spec fn may_all_join(volume: Volume, wanted: Map<Int, Container>) -> Bool {
+  every a_id, a in wanted {
+    volume.attached.has(a_id)
+      or (may_join(volume, a)
+        and every b_id, b in wanted { volume.attached.has(b_id) or may_share(volume, a, b) })
+  }
+}
+
 // ## Comparing containers
 
 fn Grant.is_for(self, a: Int, b: Int) -> Bool {
@@ -112,16 +127,12 @@ pub type Refusal =
   | no_such_grant
 
 // Attaching a container that's already attached does nothing.
-pub fn Volume.attach(edit self, container_id: Int, container: Container) {
+fn Volume.attach(edit self, container_id: Int, container: Container) {
   spec before = old self
   spec is_new = not before.attached.has(container_id)
-  claim succeeds
-    == (not is_new
-      or (container.host_id == before.location.host_id
-        and before.attached.size < max_attachments
-        and every _, other in before.attached { may_share(before, container, other) }))
+  claim succeeds == (not is_new or (may_join(before, container) and before.attached.size < 256))
   claim if succeeds and is_new {
-    @attached.get(container_id) == some(container)
+    @attached.get(container_id) == some(container) and @attached.size == before.attached.size + 1
   } else {
     identical(self, before)
   }
@@ -143,6 +154,51 @@ pub fn Volume.attach(edit self, container_id: Int, container: Container) {
   }
 
   @attached[container_id] = container
+}
+
+// Attaches all of the containers, or none.
+pub fn Volume.attach_all(edit self, wanted: Map<Int, Container>) {
+  spec before = old self
+  spec new_count = wanted.count((id, _) => not before.attached.has(id))
+  claim succeeds
+    == (may_all_join(before, wanted)
+      and (new_count == 0 or before.attached.size + new_count <= 256))
+  claim if fails { identical(self, before) }
+  claim every id: Int {
+    if succeeds {
+      @attached.get(id)
+        == if before.attached.has(id) { before.attached.get(id) } else { wanted.get(id) }
+    }
+  }
+
+  claim identical(self, Volume { ..before, attached: @attached })
+  claim if all_may_share(before) { all_may_share(self) }
+
+  var changed = copy self
+  for id, container in wanted {
+    // What's attached so far is what was there, and the part of `wanted` that has been passed.
+    invariant identical(changed, Volume { ..before, attached: changed.attached })
+    invariant every other: Int {
+      changed.attached.get(other)
+        == if before.attached.has(other) or _rest.has(other) {
+          before.attached.get(other)
+        } else {
+          wanted.get(other)
+        }
+    }
+
+    invariant changed.attached.size
+        + _rest.entry_list().count(entry => not before.attached.has(entry.key))
+      == before.attached.size + new_count
+    invariant changed.attached.size == before.attached.size or changed.attached.size <= 256
+    invariant every a_id, a in changed.attached {
+      before.attached.has(a_id) or may_join(changed, a)
+    }
+
+    changed.attach(id, container)
+  }
+
+  self = changed
 }
 
 pub fn Volume.detach(edit self, container_id: Int) {

@@ -10,6 +10,12 @@ fn container(tenant_id: Int, host_start: UserId) -> Container {
   Container { host_id: 0, tenant_id, id_map: json.AsText(ids) }
 }
 
+fn acme_containers(first_id: Int, end_id: Int) -> Map<Int, Container> {
+  var containers = Map<Int, Container>()
+  for id in first_id..end_id { containers[id] = container(acme, 100) }
+  containers
+}
+
 fn grant(tenant_id: Int, other_tenant_id: Int) -> Grant {
   Grant { tenant_id, other_tenant_id, recorded_by: "ann" }
 }
@@ -38,6 +44,27 @@ test "the same mapping in two tenants' containers needs a grant too" {
   var volume = Volume {}
   volume.attach(1, container(acme, 100))
   expect volume.attach(2, container(globex, 100)) fails :clash(_)
+}
+
+test "a list is attached whole or not at all" {
+  var volume = Volume {}
+  clashing = Map.of_pairs([(1, container(acme, 100)), (2, container(globex, 109))])
+  expect volume.attach_all(clashing) fails :clash(_)
+  expect volume.attached.is_empty()
+
+  volume.record_grant(grant(acme, globex))
+  volume.attach_all(clashing)
+  expect volume.attached == clashing
+}
+
+test "only a list's new containers need room on the volume" {
+  var volume = Volume {}
+  volume.attach_all(acme_containers(0, 255))
+  expect volume.attach_all(acme_containers(250, 257)) fails :too_many_attachments
+  expect volume.attached.size == 255
+
+  for _ in 0..2 { volume.attach_all(acme_containers(250, 256)) }
+  expect volume.attached.size == 256
 }
 
 test "revoking a grant detaches both sides of its overlaps, and nothing else" {
