@@ -26,7 +26,8 @@ pub data Volume {
 }
 
 // ## The terms that the claims use
-// These are written from the spec, apart from the code that they judge.
+// These are written from the spec, apart from the code that they judge. For the same reason, a
+// claim gives each limit as a number, and not as the code's constant.
 
 // The containers are two tenants', and some host ID falls in the ranges of both.
 pub spec fn aliases(a: Container, b: Container) -> Bool {
@@ -42,6 +43,10 @@ pub spec fn names_pair(grant: Grant, a: Int, b: Int) -> Bool {
 
 pub spec fn is_granted(volume: Volume, a: Int, b: Int) -> Bool {
   any _, grant in volume.grants { names_pair(grant, a, b) }
+}
+
+spec fn count_recorded_by(volume: Volume, tenant_id: Int) -> Int {
+  volume.grants.count((_, grant) => grant.tenant_id == tenant_id)
 }
 
 pub spec fn may_share(volume: Volume, a: Container, b: Container) -> Bool {
@@ -220,19 +225,28 @@ fn Volume.has_room_for_grant_by(self, tenant_id: Int) -> Bool {
 }
 
 pub fn Volume.record_grant(edit self, grant: Grant) {
+  spec before = old self
   claim succeeds
     == (grant.tenant_id != grant.other_tenant_id
-      and not is_granted(old self, grant.tenant_id, grant.other_tenant_id)
-      and (old self).has_room_for_grant_by(grant.tenant_id))
+      and not is_granted(before, grant.tenant_id, grant.other_tenant_id)
+      and before.grants.size < 1_000
+      and count_recorded_by(before, grant.tenant_id) < 100)
+  claim if fails { identical(self, before) }
+
+  // The grant is stored once, just as it was given, and the others are kept as they were.
+  claim if succeeds { @grants.size == before.grants.size + 1 }
+  claim every id, stored in @grants { before.grants.has(id) or stored == grant }
+  claim every id, kept in before.grants { @grants.get(id) == some(kept) }
+
   claim if succeeds { is_granted(self, grant.tenant_id, grant.other_tenant_id) }
   claim every a: Int {
     every b: Int {
-      names_pair(grant, a, b) or is_granted(self, a, b) == is_granted(old self, a, b)
+      names_pair(grant, a, b) or is_granted(self, a, b) == is_granted(before, a, b)
     }
   }
 
-  claim identical(@attached, old @attached)
-  claim if all_may_share(old self) { all_may_share(self) }
+  claim identical(self, Volume { ..before, grants: @grants })
+  claim if all_may_share(before) { all_may_share(self) }
 
   if grant.tenant_id == grant.other_tenant_id { fail Refusal.same_tenant }
   if @has_grant(grant.tenant_id, grant.other_tenant_id) { fail Refusal.already_granted }
@@ -255,6 +269,7 @@ pub fn Volume.revoke_grant(edit self, grant_id: Int, tenant_id: Int) {
   }
 
   claim every id, container in @attached { before.attached.get(id) == some(container) }
+  claim identical(self, Volume { ..before, attached: @attached, grants: @grants })
   claim if all_may_share(before) { all_may_share(self) }
 
   grant = @grants.get(grant_id) else fail Refusal.no_such_grant
