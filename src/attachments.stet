@@ -37,12 +37,13 @@ fn attach(operator: Operator, edit tx: Tx, id: Int, new: NewAttachments) -> Atta
   }
 
   containers = Map.of(found, row => (row.id, row.container))
-  (_, saved) = volume_store.update(edit tx, id, volume => volume.attach_all(containers))
+  (_, saved) =
+    volume_store.update_as_operator(edit tx, operator, id, volume => volume.attach_all(containers))
   Attached { volume_id: id, container_ids: saved.attached.keys() }
 }
 
-fn detach(_: Operator, edit tx: Tx, id: Int, container_id: Int) {
-  _ = volume_store.update(edit tx, id, volume => volume.detach(container_id))
+fn detach(operator: Operator, edit tx: Tx, id: Int, container_id: Int) {
+  _ = volume_store.update_as_operator(edit tx, operator, id, volume => volume.detach(container_id))
 }
 
 data Filter is http.Query { volume_id: Int? = none, container_id: Int? = none }

@@ -36,13 +36,16 @@ data GrantView is Json, Row {
 fn record(admin: Admin, edit tx: Tx, id: Int, new: NewGrant) -> Created<GrantView> {
   if not access.may_grant(edit tx, admin, id) { fail error.not_found() }
   access.check_tenant_exists(edit tx, new.other_tenant_id)
-  grant = Grant {
-    tenant_id: admin.tenant_id,
-    other_tenant_id: new.other_tenant_id,
-    recorded_by: admin.id,
-  }
+  (_, saved) = volume_store.update_as_admin(edit tx, admin, id, (volume, by) => {
+    grant = Grant {
+      tenant_id: by.tenant_id,
+      other_tenant_id: new.other_tenant_id,
+      recorded_by: by.id,
+    }
 
-  (_, saved) = volume_store.update(edit tx, id, volume => volume.record_grant(grant))
+    volume.record_grant(grant)
+  })
+
   grants = access.visible_grants(admin.as_viewer())
   Created(row.required(tx.find<GrantView>(grants, maps.last_key(saved.grants))))
 }
@@ -51,7 +54,9 @@ fn record(admin: Admin, edit tx: Tx, id: Int, new: NewGrant) -> Created<GrantVie
 fn revoke(admin: Admin, edit tx: Tx, id: Int, grant_id: Int) {
   grants = access.visible_grants(admin.as_viewer()).where("volume_id = {id}")
   _ = error.found(tx.find<GrantView>(grants, grant_id))
-  _ = volume_store.update(edit tx, id, volume => volume.revoke_grant(grant_id, admin.tenant_id))
+  _ = volume_store.update_as_admin(edit tx, admin, id, (volume, by) => {
+    volume.revoke_grant(grant_id, by.tenant_id)
+  })
 }
 
 data Filter is http.Query { volume_id: Int? = none }

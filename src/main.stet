@@ -6,6 +6,7 @@ import settings
 import system
 import server/config
 import server/db { Db }
+import server/db_group
 import server/http
 import server/members
 import server/session
@@ -19,7 +20,14 @@ import ./database
 import ./grants
 import ./hosts
 import ./tenants
+import ./volume_store
 import ./volumes
+
+// Every change to a volume is an operator's or an admin's, and so is held to that role's rules.
+claim never uses db_group.update except [
+  volume_store.update_as_operator,
+  volume_store.update_as_admin,
+]
 
 fn add_routes(edit router: http.Router<Text>) {
   accounts.add_routes(edit router)

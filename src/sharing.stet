@@ -59,7 +59,7 @@ pub spec fn all_may_share(volume: Volume) -> Bool {
   }
 }
 
-spec fn relies_on(volume: Volume, container: Container, grant: Grant) -> Bool {
+pub spec fn relies_on(volume: Volume, container: Container, grant: Grant) -> Bool {
   any _, other in volume.attached {
     aliases(container, other) and names_pair(grant, container.tenant_id, other.tenant_id)
   }

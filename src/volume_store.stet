@@ -3,9 +3,10 @@ import error
 import server/db { Tx }
 import server/db_group
 import server/http
+import ./access { Admin, Operator }
 import ./sharing { Refusal, Volume }
 
-// For the routes that call `update`, since a full volume takes more than the usual CPU time.
+// For the routes that change a volume, since a full volume takes more than the usual CPU time.
 pub const limits = http.Options { cpu: 5s }
 
 fn tables_of(edit volume: Volume, edit tables: db_group.Tables) {
@@ -14,16 +15,96 @@ fn tables_of(edit volume: Volume, edit tables: db_group.Tables) {
   tables.rows("sharing_grant (volume_id, id)", edit volume.grants)
 }
 
-// This is proved for every change that the program passes to `update`.
+// ## The rules
+// These are proved for every change that the program passes to this module, so a new route that
+// could break one isn't released.
+
 fn keep_rules<T: Owned>(edit volume: Volume, change: pure fn(edit Volume) -> T fails Refusal) -> T {
-  claim if succeeds and sharing.all_may_share(old volume) { sharing.all_may_share(volume) }
+  spec before = old volume
+  claim if succeeds and sharing.all_may_share(before) { sharing.all_may_share(volume) }
+
+  // A volume stays on its host, and gains only that host's containers.
+  claim if succeeds { volume.location == before.location }
+  claim every id, container in volume.attached {
+    if succeeds {
+      before.attached.get(id) == some(container) or container.host_id == before.location.host_id
+    }
+  }
 
   change(edit volume)
 }
 
-// Locks the volume, changes it and saves it, or else saves nothing. Returns what `change` returns,
-// and the volume as it's now stored.
-pub fn update<T: Owned>(
+fn keep_operator_rules<T: Owned>(
+  edit volume: Volume,
+  change: pure fn(edit Volume) -> T fails Refusal,
+) -> T {
+  claim if succeeds { identical(volume.grants, (old volume).grants) }
+
+  change(edit volume)
+}
+
+fn keep_admin_rules<T: Owned>(
+  edit volume: Volume,
+  admin: Admin,
+  change: pure fn(edit Volume, Admin) -> T fails Refusal,
+) -> T {
+  spec before = old volume
+
+  // An admin attaches nothing.
+  claim every id, container in volume.attached {
+    if succeeds { before.attached.get(id) == some(container) }
+  }
+
+  // They record grants only in their own name, and take away only those that name their tenant.
+  claim every id, grant in volume.grants {
+    if succeeds and not before.grants.has(id) {
+      grant.tenant_id == admin.tenant_id and grant.recorded_by == admin.id
+    }
+  }
+
+  claim every id, grant in before.grants {
+    if succeeds and volume.grants.get(id) != some(grant) {
+      not volume.grants.has(id)
+        and (grant.tenant_id == admin.tenant_id or grant.other_tenant_id == admin.tenant_id)
+    }
+  }
+
+  // A container is detached exactly if it relied on a grant that they took away.
+  claim every id, container in before.attached {
+    if succeeds {
+      volume.attached.has(id) == every grant_id, grant in before.grants {
+        volume.grants.has(grant_id) or not sharing.relies_on(before, container, grant)
+      }
+    }
+  }
+
+  change(edit volume, admin)
+}
+
+// ## Changing a volume
+// Each of these locks the volume, changes it and saves it, or else saves nothing. It returns what
+// `change` returns, and the volume as it's now stored.
+
+pub fn update_as_operator<T: Owned>(
+  edit tx: Tx,
+  _: Operator,
+  volume_id: Int,
+  change: pure fn(edit Volume) -> T fails Refusal,
+) -> (T, Volume) {
+  update(edit tx, volume_id, volume => keep_operator_rules(edit volume, change))
+}
+
+// `change` is handed the admin, since its proof knows nothing of the values that it captures.
+pub fn update_as_admin<T: Owned>(
+  edit tx: Tx,
+  admin: Admin,
+  volume_id: Int,
+  change: pure fn(edit Volume, Admin) -> T fails Refusal,
+) -> (T, Volume) {
+  update(edit tx, volume_id, volume => keep_admin_rules(edit volume, admin, change))
+}
+
+fn update<T: Owned>(
   edit tx: Tx,
   volume_id: Int,
   change: pure fn(edit Volume) -> T fails Refusal,
