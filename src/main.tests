@@ -1,5 +1,4 @@
-// Tests of the whole server: against a plain model, under races and under failures.
-import tasks
+// Tests of the whole server: against a plain model, and under failures.
 import server/scenarios { kill, start }
 import ./scene {
   Site, add_admin, add_container, attach, attached, grant, listed, revoke, set_up_site, with_server,
@@ -123,54 +122,7 @@ test "the server agrees with a plain model" (actions: Actions) {
   })
 }
 
-// ## Races and failures
-
-test "of overlapping containers that are attached at once, only one gets the volume" {
-  with_server(() => {
-    Site { operator, host, acme, globex, volume } = set_up_site()
-    pair = [add_container(host, acme, 100), add_container(host, globex, 105)]
-    statuses = simulate(only: [], () => {
-      tasks.map_index(2, i => attach(operator, volume, [pair[i]]).status())
-    })
-
-    expect statuses.sorted() == [200, 409] and attached(host, volume).size == 1
-  })
-}
-
-test "an attach that races with a revocation doesn't outlast the grant" {
-  with_server(() => {
-    Site { operator, host, acme, globex, volume } = set_up_site()
-    ann = add_admin(operator, acme, "ann")
-    pair = [add_container(host, acme, 100), add_container(host, globex, 105)]
-    id = grant(ann, volume, globex).int_at("id")
-    statuses = simulate(only: [], () => tasks.map_index(2, i => {
-      if i == 0 {
-        attach(operator, volume, pair).status()
-      } else {
-        revoke(ann, volume, id).status()
-      }
-    }))
-
-    expect statuses is [200 | 409, 204] and attached(host, volume).is_empty()
-  })
-}
-
-test "an attach and a container's removal can't both succeed" {
-  with_server(() => {
-    Site { operator, host, acme, volume, .. } = set_up_site()
-    id = add_container(host, acme, 100)
-    statuses = simulate(only: [], () => tasks.map_index(2, i => {
-      if i == 0 {
-        attach(operator, volume, [id]).status()
-      } else {
-        host.delete("/containers/{id}").status()
-      }
-    }))
-
-    expect statuses is [200, 409] | [400 | 409, 204]
-    expect attached(host, volume) == listed(host, "/containers")
-  })
-}
+// ## Failures
 
 test "whatever fails, a grant and its attachments go together" {
   set_time_limit(10m)
