@@ -106,3 +106,66 @@ test "an attach and a container's removal can't both succeed" {
     })
   })
 }
+
+test "an attach and its volume's removal can't both succeed" {
+  set_time_limit(10m)
+  with_server(() => {
+    Site { operator, host, acme, globex, .. } = set_up_site()
+    ann = add_admin(operator, acme, "ann")
+    pair = [add_container(host, acme, 100), add_container(host, globex, 105)]
+    play_rounds(round => {
+      volume = add_volume(host, "{round.number}")
+      id = grant(ann, volume, globex).int_at("id")
+      statuses = round.race(
+        () => attach(operator, volume, pair).status(),
+        () => host.delete("/volumes/{volume}").status(),
+      )
+
+      // A removal that's refused mustn't take away the grant that the attachments rely on.
+      expect statuses is (200, 409) | (404 | 409, 204)
+      is_attached = statuses.0 == 200
+      expect attached(operator, volume) == if is_attached { pair[..] } else { [] }
+      expect listed(operator, "/grants").has(id) == is_attached
+      expect listed(operator, "/volumes").has(volume) == is_attached
+      is_attached
+    })
+  })
+}
+
+test "a grant that races with its volume's removal doesn't outlast the volume" {
+  set_time_limit(10m)
+  with_server(() => {
+    Site { operator, host, acme, globex, volume } = set_up_site()
+    ann = add_admin(operator, acme, "ann")
+    _ = add_container(host, acme, 100)
+    play_rounds(round => {
+      doomed = add_volume(host, "doomed")
+      statuses = round.race(
+        () => grant(ann, doomed, globex).status(),
+        () => host.delete("/volumes/{doomed}").status(),
+      )
+
+      expect statuses is (201 | 404 | 409, 204)
+      expect listed(operator, "/grants").is_empty() and listed(operator, "/volumes") == [volume]
+      statuses.0 == 201
+    })
+  })
+}
+
+test "two tenants who record their grant at once get one between them" {
+  set_time_limit(10m)
+  with_server(() => {
+    Site { operator, host, acme, globex, .. } = set_up_site()
+    (ann, gus) = (add_admin(operator, acme, "ann"), add_admin(operator, globex, "gus"))
+    _ = (add_container(host, acme, 100), add_container(host, globex, 105))
+    play_rounds(round => {
+      volume = add_volume(host, "{round.number}")
+      (anns, guss) = round.race(() => grant(ann, volume, globex), () => grant(gus, volume, acme))
+      has_ann_won = anns.status() == 201
+      (won, lost) = if has_ann_won { (anns, guss) } else { (guss, anns) }
+      expect won.status() == 201 and scene.refusal(lost) == "409 already_granted"
+      expect listed(host, "/grants?volume_id={volume}") == [won.int_at("id")]
+      has_ann_won
+    })
+  })
+}
