@@ -41,20 +41,17 @@ pub Admin is verbs.Caller<Text> {
 // A host's key works only on the routes that are added under these options.
 pub const for_hosts = http.Options { caller_kinds: ["device"] }
 
-// A host machine that signed in with its own key.
+fn host_id_of(device: Str) -> Int { device.to_int() else panic("a key's device is a host's id") }
+
+fn calling_host_id(caller: SignedIn<Text>) -> Int { host_id_of(api_keys_sql.device_of(caller)) }
+
+// A host machine whose key is locked. It takes one of these to change a host's rows, so only
+// `lock_host` may make one.
 pub check Host { pub readonly id: Int }
 
-fn host_of_device(device: Str) -> Host {
-  Host { id: device.to_int() else panic("a key's device is a host's id") }
-}
-
-pub fn calling_host(caller: SignedIn<Text>) -> Host {
-  host_of_device(api_keys_sql.device_of(caller))
-}
-
-// Like `calling_host`, for a change. Revoking the host's key then waits until that has ended.
+// Revoking the host's key then waits until the transaction has ended.
 pub fn lock_host(edit tx: Tx, caller: SignedIn<Text>) -> Host {
-  host_of_device(api_keys_sql.lock_device(edit tx, caller))
+  Host { id: host_id_of(api_keys_sql.lock_device(edit tx, caller)) }
 }
 
 // Both people and hosts may use the routes that are added under these options.
@@ -69,7 +66,7 @@ pub fn Admin.as_viewer(self) -> Viewer { Viewer { party: :tenant(@tenant_id) } }
 
 pub fn viewer(caller: SignedIn<Text>) -> Viewer {
   if api_keys_sql.caller_key_id(caller) is not none {
-    return Viewer { party: :host(calling_host(caller).id) }
+    return Viewer { party: :host(calling_host_id(caller)) }
   }
 
   if caller.role >= operator_role { return Viewer { party: :operator } }
@@ -120,8 +117,8 @@ pub Hosts is row_ids.Table {
 
 pub fn hosts(_: Operator) -> sql.Writable<Hosts, sql.Everyone> { Hosts.rows() }
 
-pub fn own_host(host: Host) -> sql.Writable<Hosts, sql.Everyone> {
-  Hosts.rows().where("id = {host.id}")
+pub fn own_host(caller: SignedIn<Text>) -> sql.Rows<Hosts> {
+  Hosts.rows().where("id = {calling_host_id(caller)}").read_only()
 }
 
 pub type Containers {}

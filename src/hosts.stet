@@ -41,8 +41,7 @@ fn list_hosts(operator: Operator, paging: Paging) -> Page<HostView> {
 }
 
 fn show_own_host(caller: SignedIn<Text>) -> HostView {
-  host = access.calling_host(caller)
-  row.required(db.one<HostView>("select * from {access.own_host(host)}"))
+  row.required(db.one<HostView>("select * from {access.own_host(caller)}"))
 }
 
 // A key outlasts the session that made it, so this asks for the operator's password.

@@ -1,6 +1,6 @@
 import tasks
-import server/scenarios { anonymous }
-import ./scene { issue_key, log_in_operator, named, refusal, with_server }
+import server/scenarios { TestClient, anonymous, wait }
+import ./scene { Site, issue_key, log_in_operator, named, refusal, registered, with_server }
 
 with scenarios
 
@@ -38,6 +38,64 @@ test "a key stops working when it's replaced or revoked" {
     expect first.get("/host").status() == 401 and second.get("/host").status() == 200
     expect operator.delete("/hosts/1/key").status() == 204
     expect second.get("/host").status() == 401 and other.get("/host").status() == 200
+  })
+}
+
+test "a key that has been revoked or replaced reads and changes nothing" {
+  with_server(() => {
+    Site { operator, host, acme, volume, .. } = scene.set_up_site()
+    container = scene.add_container(host, acme, 100)
+    repeater = host.with_header("idempotency-key", "once")
+    expect repeater.post("/volumes", named("logs")).status() == 201
+    before = registered(operator)
+
+    if each(true, false) {
+      expect operator.delete("/hosts/1/key").status() == 204
+    } else {
+      _ = issue_key(operator, 1)
+    }
+
+    for path in ["/host", "/containers", "/volumes", "/attachments", "/grants"] {
+      expect host.get(path).status() == 401
+    }
+
+    expect repeater.post("/volumes", named("logs")).status() == 401
+    expect try_each_change(host, acme, container, volume) == [401, 401, 401, 401]
+    expect registered(operator) == before
+
+    // It was only the key that was wrong with those.
+    expect try_each_change(issue_key(operator, 1), acme, container, volume) == [201, 201, 204, 204]
+  })
+}
+
+fn try_each_change(host: TestClient, tenant_id: Int, container: Int, volume: Int) -> List<Int> {
+  [
+    scene.register(host, "new", tenant_id, [(0, 0, 1)]).status(),
+    host.post("/volumes", named("new")).status(),
+    host.delete("/containers/{container}").status(),
+    host.delete("/volumes/{volume}").status(),
+  ]
+}
+
+test "a request that's still arriving when its key is revoked changes nothing" {
+  with_server(() => {
+    Site { operator, host, .. } = scene.set_up_site()
+
+    // If a body took several seconds, the library says that nothing was done, and to try again.
+    (duration, refused_status) = each((1s, 401), (4s, 503))
+    slow = host.with_slow_body(duration)
+    expect slow.post("/volumes", named("in time")).status() == 201
+    before = registered(operator)
+
+    statuses = tasks.all(
+      () => slow.post("/volumes", named("late")).status(),
+      () => {
+        wait(duration / 2)
+        operator.delete("/hosts/1/key").status()
+      },
+    )
+
+    expect statuses == (refused_status, 204) and registered(operator) == before
   })
 }
 

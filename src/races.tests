@@ -169,3 +169,67 @@ test "two tenants who record their grant at once get one between them" {
     })
   })
 }
+
+table HostChange   | done_status: Int {
+  add_container    | 201
+  add_volume       | 201
+  remove_container | 204
+  remove_volume    | 204
+}
+
+test "a host's change that races with its key's revocation is saved before that, or never" {
+  set_time_limit(10m)
+  with_server(() => {
+    Site { operator, acme, .. } = set_up_site()
+    play_rounds(round => {
+      host = scene.issue_key(operator, 1)
+      container = add_container(host, acme, round.number)
+      volume = add_volume(host, "{round.number}")
+      before = scene.registered(operator)
+
+      change = HostChange.all[round.number % HostChange.all.size]
+      name = "raced {round.number}"
+      (status, at_revocation) = round.race(
+        () => match change {
+          :add_container => scene.register(host, name, acme, [(0, 0, 1)]).status()
+          :add_volume => host.post("/volumes", scene.named(name)).status()
+          :remove_container => host.delete("/containers/{container}").status()
+          :remove_volume => host.delete("/volumes/{volume}").status()
+        },
+        () => {
+          expect operator.delete("/hosts/1/key").status() == 204
+          scene.registered(operator)
+        },
+      )
+
+      expect scene.registered(operator) == at_revocation
+      expect status == if at_revocation == before { 401 } else { change.done_status }
+      status != 401
+    })
+  })
+}
+
+test "a grant that races with its admin's removal is saved before that, or never" {
+  set_time_limit(10m)
+  with_server(() => {
+    Site { operator, host, acme, globex, .. } = set_up_site()
+    _ = add_container(host, acme, 100)
+    play_rounds(round => {
+      admin = add_admin(operator, acme, "admin{round.number}")
+      admin_id = operator.get("/tenants/{acme}/admins").text_at("items.0.id")
+      volume = add_volume(host, "{round.number}")
+      path = "/grants?volume_id={volume}"
+      (status, at_removal) = round.race(
+        () => grant(admin, volume, globex).status(),
+        () => {
+          expect operator.delete("/tenants/{acme}/admins/{admin_id}").status() == 204
+          listed(operator, path)
+        },
+      )
+
+      expect listed(operator, path) == at_removal
+      expect (status, at_removal.size) is (201, 1) | (401 | 403, 0)
+      status == 201
+    })
+  })
+}

@@ -105,5 +105,10 @@ pub fn listed(client: TestClient, path: Str, field: Str = "id") -> List<Int> {
   List.filled_by(page.int_at("items.size"), i => page.int_at("items.{i}.{field}"))
 }
 
+// The ids of the containers and of the volumes that a client can see.
+pub fn registered(client: TestClient) -> (List<Int>, List<Int>) {
+  (listed(client, "/containers"), listed(client, "/volumes"))
+}
+
 // The status and the error's code, as in "409 name_taken".
 pub fn refusal(reply: Reply) -> Text { "{reply.status()} {reply.text_at("code")}" }
