@@ -1,4 +1,7 @@
+import tasks
+import server/db { Db }
 import server/scenarios
+import server/test_db
 import ./scene { add_host, add_tenant, listed, log_in_operator, refusal, with_server }
 
 with scenarios
@@ -59,5 +62,45 @@ test "a host sees and removes only its own containers" {
     expect south.delete("/containers/{first}").status() == 404
     expect north.delete("/containers/{first}").status() == 204
     expect listed(operator, "/containers") == [second]
+  })
+}
+
+test "a host has at most 10,000 containers, even if requests race for the last" {
+  with_server(() => {
+    operator = log_in_operator()
+    (north, south) = (add_host(operator, "north"), add_host(operator, "south"))
+    (acme, globex) = (add_tenant(operator, "acme"), add_tenant(operator, "globex"))
+    first = scene.add_container(north, acme, 100)
+    with db.Pool = db.new_pool(), Db = test_db.of_scene() {
+      _ = db.execute("""
+        insert into container (host_id, tenant_id, name, id_map)
+        select host_id, tenant_id, n::text, id_map from container, generate_series(2, 9999) n
+        """)
+    }
+
+    // The limit is the host's, so it's no help that these are another tenant's.
+    replies = tasks.map_index(3, i => scene.register(north, "last {i}", globex, [(0, 0, 1)]))
+    expect replies.map(reply => reply.status()).sorted() == [201, 409, 409]
+    expect replies.count(reply => reply.contains("at most 10,000 containers")) == 2
+    expect test_db.rows("select count(*) from container") == [[some("10000")]]
+    expect scene.register(south, "web", acme, [(0, 0, 1)]).status() == 201
+
+    expect north.delete("/containers/{first}").status() == 204
+    expect scene.register(north, "web", acme, [(0, 0, 1)]).status() == 201
+    expect scene.register(north, "db", acme, [(0, 0, 1)]).status() == 409
+  })
+}
+
+test "a name has 1 to 253 characters, however many bytes they take" {
+  with_server(() => {
+    operator = log_in_operator()
+    (host, acme) = (add_host(operator, "north"), add_tenant(operator, "acme"))
+    for (size, status) in [(0, 400), (1, 201), (253, 201), (254, 400)] {
+      name = "é".repeat(size)
+      expect scene.register(host, name, acme, [(0, 0, 1)]).status() == status
+      for (client, path) in [(host, "/volumes"), (operator, "/tenants"), (operator, "/hosts")] {
+        expect client.post(path, scene.named(name)).status() == status
+      }
+    }
   })
 }
