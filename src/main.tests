@@ -143,3 +143,17 @@ test "whatever fails, a grant and its attachments go together" {
     expect listed(host, "/grants").is_empty() and attached(host, volume).is_empty()
   })
 }
+
+test "whatever fails, a list of containers is attached whole or not at all" {
+  set_time_limit(10m)
+  with_server(() => {
+    Site { operator, host, acme, globex, volume } = set_up_site()
+    pair = [add_container(host, acme, 100), add_container(host, globex, 200)]
+
+    reply = simulate(() => attach(operator, volume, pair))
+    found = attached(host, volume)
+    expect found == pair or (found.is_empty() and reply.end is not :status(200))
+
+    expect attach(operator, volume, pair).status() == 200 and attached(host, volume) == pair
+  })
+}
