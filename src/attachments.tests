@@ -66,3 +66,45 @@ test "a container or a volume can't be removed while it's attached" {
     for path in paths { expect host.delete(path).status() == 204 }
   })
 }
+
+// Each of three hosts has three containers and three volumes, and only its middle ones are free. So
+// whatever the middle host removes has its own rows and strangers' on both sides.
+test "a host removes just the container or volume that it names, and only its own" {
+  with_server(() => {
+    operator = scene.log_in_operator()
+    acme = scene.add_tenant(operator, "acme")
+    hosts = List.filled_by(3, i => scene.add_host(operator, "host {i}"))
+    for host in hosts {
+      for i in 0..3 {
+        (container, volume) = (add_container(host, acme, i), scene.add_volume(host, "{i}"))
+        if i != 1 {
+          expect scene.attach(operator, volume, [container]).status() == 200
+        }
+      }
+    }
+
+    for path in ["/containers", "/volumes"] {
+      statuses = List.filled_by(11, id => hosts[1].delete("{path}/{id}").status())
+      expect statuses == [404, 404, 404, 404, 409, 204, 409, 404, 404, 404, 404]
+      expect listed(operator, path) == [1, 2, 3, 4, 6, 7, 8, 9]
+    }
+  })
+}
+
+test "an attach or a detach affects just the container and volume that it names" {
+  with_server(() => {
+    Site { operator, host, acme, volume, .. } = set_up_site()
+    volumes = [volume, scene.add_volume(host, "logs"), scene.add_volume(host, "cache")]
+    containers = List.filled_by(3, i => add_container(host, acme, i))
+    expect scene.attach(operator, volumes[1], [containers[1]]).status() == 200
+    expect volumes.map(id => attached(host, id)) == [[], [containers[1]], []]
+
+    for id in volumes {
+      expect scene.attach(operator, id, containers).status() == 200
+    }
+
+    expect operator.delete("/volumes/{volumes[1]}/attachments/{containers[1]}").status() == 204
+    expect volumes.map(id => attached(host, id))
+      == [containers, [containers[0], containers[2]], containers]
+  })
+}

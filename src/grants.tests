@@ -79,13 +79,13 @@ test "an admin records a grant only on a host that has one of their tenant's con
     runs = [0, 1, 2, 1, 0]
     hosts = List.filled_by(runs.size, at => scene.add_host(operator, "host {at}"))
     containers = List.filled_by(runs.size, at => add_container(hosts[at], tenants[runs[at]], 100))
-    for at, host in hosts {
-      volume = scene.add_volume(host, "data")
+    volumes = hosts.map(host => scene.add_volume(host, "data"))
+    for at, volume in volumes {
       for i, admin in admins {
         expect grant(admin, volume, partner).status() == if i == runs[at] { 201 } else { 404 }
       }
 
-      expect listed(host, "/grants", "tenant_id") == [tenants[runs[at]]]
+      expect listed(hosts[at], "/grants", "tenant_id") == [tenants[runs[at]]]
     }
 
     // The right ends with the tenant's last container on that host.
@@ -101,7 +101,10 @@ test "a grant needs another tenant, and is recorded once" {
     ann = add_admin(operator, acme, "ann")
     _ = add_container(host, acme, 100)
     expect refusal(grant(ann, volume, acme)) == "400 same_tenant"
-    expect refusal(grant(ann, volume, 99)) == "400 unknown_tenant"
+    for id in [0, 99] {
+      expect refusal(grant(ann, volume, id)) == "400 unknown_tenant"
+    }
+
     expect grant(ann, volume + 1, globex).status() == 404
     expect grant(ann, volume, globex).status() == 201
     expect refusal(grant(ann, volume, globex)) == "409 already_granted"
