@@ -22,11 +22,11 @@
 - Host IDs mean nothing across machines, so a volume attaches only to containers on its own host.
 - One tenant's containers may overlap each other freely.
 - Attaching a container that's already attached does nothing. Recording a grant again after a revocation attaches nothing.
-- A container or a volume can't be removed while it's attached. A volume's grants are removed with it.
+- A container or a volume can't be removed while it's attached. A volume's grants are removed with it. A request that loses a race with a removal may get a 409 with no `code`, in place of its usual refusal.
 - A pair of tenants has one grant on a volume, whichever of them records it. It outlasts the admin who recorded it.
 - An admin can record a grant only on a host that has one of their tenant's containers, but can always revoke one that names their tenant.
 - An operator sees everything, a host what's on it, and an admin their tenant's containers, attachments and grants. An admin can't list volumes or tenants, and gets those ids from an operator.
-- A host has one key. A new one ends the last at once, and leaves the host's containers and attachments alone.
+- A host has one key. A new one ends the last at once, and leaves the host's containers and attachments alone. A key that has ended gets 401, or 503 if it ended while a slow request was arriving.
 - An operator is added by starting the broker with a new `OPERATOR_NAME` and `OPERATOR_PASSWORD`, and no route removes one. An operator chooses each admin's first password, so is trusted not to act as them.
 - Tenants' names are unique, and so are hosts'. A container's or a volume's is unique on its host. Each has 1 to 253 characters.
 - A container has at most 340 mappings, as in Linux. A host has at most 10,000 containers and 10,000 volumes. A volume has at most 256 attachments and 1,000 grants, of which one tenant may record 100.

@@ -51,16 +51,31 @@ It listens on 127.0.0.1:8080, unless `HOST` and `PORT` are set. In another shell
 The body is that of the row's first `POST`. A list has up to 100 `items`, and a `next` to pass as `?after=` if there are more. A refusal has an `error` in words, and usually a `code`. A change to tenants, hosts, containers, volumes, attachments or grants that's repeated with the same `Idempotency-Key` header is done once.
 
 ## What's proved
+Of each decision:
 - A list of up to 340 mappings is accepted exactly if it isn't empty, no two overlap on either side, and none runs past the last 32-bit ID. None of them is lost or altered in the process.
-- No change that the broker makes to a volume brings two tenants' containers to share a host ID on it without a grant for that pair among the volume's grants. That's also checked each time a volume is saved.
-- A container is added to a volume exactly if it's on the volume's host, the volume has room, and each of its overlaps with another tenant there has a grant.
-- Recording a grant allows no other pair of tenants.
-- Only one of a grant's two tenants can revoke it. That removes the grant and exactly the attachments that relied on it.
+- A list of containers is attached exactly if those that are new to the volume are on its host, don't take it past 256, and have a grant for each overlap with another tenant's container, whether that's on the volume or in the list. They're then all attached, and nothing else changes. A list that's refused changes nothing.
+- A detach removes that one container, and changes nothing else.
+- A grant is recorded exactly if it names two tenants who have none on the volume, the volume has fewer than 1,000, and the tenant has recorded fewer than 100 of those. It's stored once, as it was given, and nothing else changes.
+- A grant is revoked exactly if it exists and one of its two tenants asks. That removes the grant and exactly the attachments that relied on it, and changes nothing else.
 
-These proofs are about a volume once it has been loaded, and take the caller's tenant as given.
+Of every change to a volume's attachments or grants, including those of routes that are added later:
+- If no two tenants' containers shared a host ID on the volume without a grant for that pair, none do afterward.
+- The volume stays on its host, and gains only that host's containers.
+- The change is an operator's or an admin's. An operator's leaves the grants alone.
+- An admin's attaches nothing, records grants only in their own name and their tenant's, and takes away only grants that name their tenant. It detaches exactly the containers that relied on those.
+
+The proofs are about a volume once it has been loaded, and stop before it's saved. They take as given who the caller is, which tenant an admin speaks for, and which containers a request named. They don't cover a volume's removal, which takes its grants with it, or another program's writes to the database.
+
+## What's checked at run time
+- Each time a volume is saved, that no two tenants share a host ID on it without a grant. If another program has left it unsafe, only a change that makes it safe is saved.
+- Each time a container's mappings are read from the database, that they're still sound.
+- By the database, on every write: an attachment has its container's real host, tenant and mappings, and neither is ever edited. A container or a volume that's attached isn't removed. A pair of tenants has one grant on a volume. A host has at most 10,000 containers and 10,000 volumes.
 
 ## What's only tested
-- Signing in, who may call each route, and what each caller sees.
-- Loading the right rows, and saving a change whole or not at all, even when requests race, the server crashes or two copies run. The whole server is also compared with a plain model.
-- That an attachment has its container's real tenant and mappings, which the database checks on every write.
-- The limits. On a volume that's at all of them, with 256 containers of 340 mappings each and 1,000 grants, a change takes one or two seconds.
+- Signing in, who may call each route, and on which hosts an admin may record a grant.
+- That a key which has been revoked or replaced reads and changes nothing, even if its request was already under way.
+- Which rows each caller's lists and filters show, and that a request changes only the rows that it names.
+- That no reply, even a refusal, tells an outsider a container's name or mappings, a volume's name, or which other tenants a grant is for. How many there are isn't hidden, since ids count up.
+- Loading the right rows, and saving a change whole or not at all, even when the server crashes or two copies run. The whole server is also compared with a plain model.
+- Races: an attach with another attach, a revocation, or the removal of its container or volume; a grant with another grant, or the removal of its volume or admin; and a host's change with its key's revocation. Each is tried at 40 offsets in time and in a sample of orders, which isn't every order.
+- The limits on names and on the number of mappings. On a volume that's at all of its limits, with 256 containers of 340 mappings each and 1,000 grants, a change takes one or two seconds.
