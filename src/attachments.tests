@@ -108,3 +108,18 @@ test "an attach or a detach affects just the container and volume that it names"
       == [containers, [containers[0], containers[2]], containers]
   })
 }
+
+test "a swap between two pages doesn't show a host two containers that may not share" {
+  with_server(() => {
+    Site { operator, host, acme, globex, volume } = set_up_site()
+    (leaving, coming) = (add_container(host, acme, 100), add_container(host, globex, 105))
+    logs = scene.add_volume(host, "logs")
+    for id in [volume, logs] { expect scene.attach(operator, id, [leaving]).status() == 200 }
+
+    first = host.get("/attachments?limit=1")
+    expect first.int_at("items.0.container_id") == leaving
+    expect operator.delete("/volumes/{volume}/attachments/{leaving}").status() == 204
+    expect scene.attach(operator, volume, [coming]).status() == 200
+    expect listed(host, "/attachments?after={first.text_at("next")}", "volume_id") == [logs]
+  })
+}
