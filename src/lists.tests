@@ -1,7 +1,7 @@
 // Each list has exactly the rows that its caller may see and its filters ask for.
 import json
 import server/scenarios { TestClient }
-import ./scene { add_admin, add_container, add_host, add_tenant, add_volume, with_server }
+import ./scene { Site, add_admin, add_container, add_host, add_tenant, add_volume, with_server }
 
 with scenarios
 
@@ -135,3 +135,55 @@ test "each caller lists exactly its own attachments, by volume, by container or 
 
 // An empty value filters nothing.
 fn text_of(filter: Int?) -> Text { filter.map(id => "{id}") else "" }
+
+// ## Changes between pages
+
+// For each of three volumes, whether each of three containers is attached. The server numbers both
+// from 1.
+type Layout = [[Bool; 3]; 3]
+
+const nothing_attached: Layout = [[false; 3]; 3]
+
+fn rearrange(operator: TestClient, before: Layout, after: Layout) {
+  for disk in 0..3 {
+    for slot in 0..3 {
+      if after[disk][slot] == before[disk][slot] { continue }
+      if after[disk][slot] {
+        expect scene.attach(operator, disk + 1, [slot + 1]).status() == 200
+      } else {
+        expect operator.delete("/volumes/{disk + 1}/attachments/{slot + 1}").status() == 204
+      }
+    }
+  }
+}
+
+type Limit = Int where 1 <= it <= 4
+
+// Only what a volume had at one moment is known to be safe, and a mix of two moments may not be.
+test "whatever changes between pages, each volume is listed as it was at one moment" (
+  limit: Limit,
+  layouts: [Layout; 3],
+) {
+  set_time_limit(10m)
+  with_server(() => {
+    Site { operator, host, acme, .. } = scene.set_up_site()
+    _ = (add_volume(host, "logs"), add_volume(host, "cache"))
+    for slot in 0..3 { _ = add_container(host, acme, slot) }
+
+    var moments = List<Layout>(), shown = nothing_attached, after = ""
+    loop {
+      layout = layouts[moments.size % 3]
+      rearrange(operator, moments.last() else nothing_attached, layout)
+      moments.push(layout)
+
+      page = json.parse(host.get("/attachments?limit={limit}&after={after}").body)
+      for item in page.at("items").items() {
+        shown[item.at("volume_id").int() - 1][item.at("container_id").int() - 1] = true
+      }
+
+      after = page.at("next").opt_text() else break
+    }
+
+    for disk in 0..3 { expect moments.any(moment => moment[disk] == shown[disk]) }
+  })
+}
