@@ -14,11 +14,12 @@
 4. An attach that's safe succeeds, and one that's refused attaches nothing.
 5. Only an admin of one of its two tenants records or revokes a grant, and only an operator attaches.
 6. A host sees and changes only what it registered, and a key that has been revoked does nothing.
+7. A list of attachments never mixes two moments of one volume, since the mix may not be safe to mount.
 
 ## Other rules
 - A container's tenant and mappings never change. To change them, its host removes it and registers it again.
 - A container needs at least one mapping. One that isn't remapped has to say so, by mapping 4294967296 IDs from 0 to 0.
-- A host is trusted about its own containers, and may name any tenant. The broker only decides, so it's up to the host to unmount what's no longer attached.
+- A host is trusted about its own containers, and may name any tenant. The broker only decides, so it's up to the host to unmount what's no longer attached, before it mounts what's new. It should go by a list that has whole volumes, since lists that are filtered by container may be from different moments.
 - Host IDs mean nothing across machines, so a volume attaches only to containers on its own host.
 - One tenant's containers may overlap each other freely.
 - Attaching a container that's already attached does nothing. Recording a grant again after a revocation attaches nothing.

@@ -48,7 +48,7 @@ It listens on 127.0.0.1:8080, unless `HOST` and `PORT` are set. In another shell
 | Operator or host | `GET /volumes` | |
 | Operator, host or admin | `GET /containers`, `/attachments?volume_id=&container_id=` and `/grants?volume_id=` | |
 
-The body is that of the row's first `POST`. A list has up to 100 `items`, and a `next` to pass as `?after=` if there are more. A refusal has an `error` in words, and usually a `code`. A change to tenants, hosts, containers, volumes, attachments or grants that's repeated with the same `Idempotency-Key` header is done once.
+The body is that of the row's first `POST`. A list has up to 100 `items`, and a `next` to pass as `?after=` if there are more. For `/attachments` that limit counts volumes, so that all of a volume's attachments come on one page, as they were at one moment. A refusal has an `error` in words, and usually a `code`. A change to tenants, hosts, containers, volumes, attachments or grants that's repeated with the same `Idempotency-Key` header is done once.
 
 ## What's proved
 Of each decision:
@@ -75,6 +75,7 @@ The proofs are about a volume once it has been loaded, and stop before it's save
 - Signing in, who may call each route, and on which hosts an admin may record a grant.
 - That a key which has been revoked or replaced reads and changes nothing, even if its request was already under way.
 - Which rows each caller's lists and filters show, and that a request changes only the rows that it names.
+- That a list of attachments shows each volume as it was at one moment, whatever changes between its pages.
 - That no reply, even a refusal, tells an outsider a container's name or mappings, a volume's name, or which other tenants a grant is for. How many there are isn't hidden, since ids count up.
 - Loading the right rows, and saving a change whole or not at all, even when the server crashes or two copies run. The whole server is also compared with a plain model.
 - Races: an attach with another attach, a revocation, or the removal of its container or volume; a grant with another grant, or the removal of its volume or admin; and a host's change with its key's revocation. Each is tried at 40 offsets in time and in a sample of orders, which isn't every order.

@@ -48,10 +48,21 @@ fn detach(operator: Operator, edit tx: Tx, id: Int, container_id: Int) {
 
 data Filter is http.Query { volume_id: Int? = none, container_id: Int? = none }
 data AttachmentView is Json, Row { volume_id: Int, container_id: Int, tenant_id: Int }
+data ListedVolume is Row { volume_id: Int }
 
+// This pages by volume, and reads all of a volume's rows in one statement. If they came from two
+// moments, a host could be told to mount it in containers that were never safe together.
 fn list(caller: SignedIn<Text>, filter: Filter, paging: Paging) -> Page<AttachmentView> {
   var rows = access.visible_attachments(access.viewer(caller))
   if filter.volume_id is some(id) { rows = rows.where("volume_id = {id}") }
   if filter.container_id is some(id) { rows = rows.where("container_id = {id}") }
-  db.page<AttachmentView>(rows, "volume_id, container_id", paging.page())
+
+  volumes: sql.Rows<ListedVolume> = "select distinct volume_id from {rows}"
+  page = db.page<ListedVolume>(volumes, "volume_id", paging.page())
+  ids = page.items.map(volume => volume.volume_id)
+  items = db.all<AttachmentView>("""
+    select volume_id, container_id, tenant_id from {rows}
+    where volume_id = any({ids}) order by volume_id, container_id
+    """)
+  Page { items, next: page.next }
 }

@@ -67,7 +67,7 @@ fn set_up_fleet() -> Fleet {
   fleet
 }
 
-// Reads every page of a list, four items at a time, and returns these fields of each item.
+// Reads every page of a list, with a limit of four, and returns these fields of each item.
 fn read_keys(client: TestClient, path: Str, query: Str, fields: [Str]) -> List<List<Int>> {
   var keys = List<List<Int>>(), after = ""
   loop {

@@ -1,5 +1,5 @@
 #!/usr/bin/env python3
-"""Runs two copies of the built broker on one database, races them, and fills a volume to its limits."""
+"""Runs two copies of the built broker on one database, races them, and fills a volume and a page to their limits."""
 import json
 import os
 import subprocess
@@ -56,14 +56,17 @@ class Site:
 
     def __init__(self):
         self.operator = log_in("olga")
-        host_id = self.add(self.operator, "/hosts", name="north")
-        path = f"/hosts/{host_id}/key"
-        self.host = expect(201, self.operator, "POST", path, {"password": PASSWORD})["key"]
+        self.move_to_new_host("north")
         self.tenants = [self.add(self.operator, "/tenants", name=f"t{n}") for n in range(MAX_ATTACHMENTS)]
         self.admins = []
         for tenant in self.tenants[:10]:
             self.add(self.operator, f"/tenants/{tenant}/admins", name=f"admin{tenant}", password=PASSWORD)
             self.admins.append(log_in(f"admin{tenant}"))
+
+    def move_to_new_host(self, name):
+        host_id = self.add(self.operator, "/hosts", name=name)
+        path = f"/hosts/{host_id}/key"
+        self.host = expect(201, self.operator, "POST", path, {"password": PASSWORD})["key"]
 
     def add(self, token, path, **fields):
         return expect(201, token, "POST", path, fields)["id"]
@@ -128,6 +131,21 @@ def fill(site):
     site.add(site.admins[0], f"/volumes/{volume}/grants", other_tenant_id=site.tenants[1])
 
 
+def list_largest_page(site):
+    site.move_to_new_host("south")
+    containers = [site.add_container(f"small {n}", site.tenants[0], [n]) for n in range(MAX_ATTACHMENTS)]
+    volumes = [site.add(site.host, "/volumes", name=f"listed {n}") for n in range(101)]
+    for volume in volumes:
+        assert site.attach(volume, containers) == 200
+
+    first = expect(200, site.host, "GET", "/attachments")
+    last = expect(200, site.host, "GET", f"/attachments?after={first['next']}")
+    for page, listed in [(first, volumes[:100]), (last, volumes[100:])]:
+        found = [(item["volume_id"], item["container_id"]) for item in page["items"]]
+        assert found == [(volume, container) for volume in listed for container in containers]
+    assert "next" not in last
+
+
 brokers = []
 try:
     for port in PORTS:
@@ -138,6 +156,7 @@ try:
     site = Site()
     race(site)
     fill(site)
+    list_largest_page(site)
 except BaseException:
     for port in PORTS[:len(brokers)]:
         with open(f"{port}.log") as log:
