@@ -48,7 +48,7 @@ It listens on 127.0.0.1:8080, unless `HOST` and `PORT` are set. In another shell
 | Operator or host | `GET /volumes` | |
 | Operator, host or admin | `GET /containers`, `/attachments?volume_id=&container_id=` and `/grants?volume_id=` | |
 
-The body is that of the row's first `POST`. A list has up to 100 `items`, and a `next` to pass as `?after=` if there are more. For `/attachments` that limit counts volumes, so that all of a volume's attachments come on one page, as they were at one moment. A refusal has an `error` in words, and usually a `code`. A change to tenants, hosts, containers, volumes, attachments or grants that's repeated with the same `Idempotency-Key` header is done once.
+The body is that of the row's first `POST`. A list has up to 100 `items`, and a `next` to pass as `?after=` if there are more. For `/attachments` that limit counts volumes, so that all of a volume's attachments come on one page, as they were at one moment. A refusal has an `error` in words, and usually a `code`. A change to tenants, hosts, containers, volumes, attachments or grants that's repeated within a day with the same `Idempotency-Key` header is done once. The repeat may get the first reply, even if what that attached has since been detached.
 
 ## What's proved
 Of each decision:
@@ -58,16 +58,16 @@ Of each decision:
 - A grant is recorded exactly if it names two tenants who have none on the volume, the volume has fewer than 1,000, and the tenant has recorded fewer than 100 of those. It's stored once, as it was given, and nothing else changes.
 - A grant is revoked exactly if it exists and one of its two tenants asks. That removes the grant and exactly the attachments that relied on it, and changes nothing else.
 
-Of every change to a volume's attachments or grants, including those of routes that are added later:
+Of every attach, detach, grant and revocation, and of any change that a later route makes through src/volume_store.stet's two `update_as_` functions:
 - If no two tenants' containers shared a host ID on the volume without a grant for that pair, none do afterward.
 - The volume stays on its host, and gains only that host's containers.
 - The change is an operator's or an admin's. An operator's leaves the grants alone.
 - An admin's attaches nothing, records grants only in their own name and their tenant's, and takes away only grants that name their tenant. It detaches exactly the containers that relied on those.
 
-The proofs are about a volume once it has been loaded, and stop before it's saved. They take as given who the caller is, which tenant an admin speaks for, and which containers a request named. They don't cover a volume's removal, which takes its grants with it, or another program's writes to the database.
+The proofs are about a volume once it has been loaded, and stop before it's saved. They take as given who the caller is, which tenant an admin speaks for, and which containers a request named. They don't cover a volume's removal, which takes its grants with it, or SQL that writes attachments or grants directly. No route has such SQL, but the proofs wouldn't notice one that did.
 
 ## What's checked at run time
-- Each time a volume is saved, that no two tenants share a host ID on it without a grant. If another program has left it unsafe, only a change that makes it safe is saved.
+- At each attach, detach, grant and revocation, that no two tenants then share a host ID on the volume without a grant. If another program has left it unsafe, only a change that makes it safe is saved.
 - Each time a container's mappings are read from the database, that they're still sound.
 - By the database, on every write: an attachment has its container's real host, tenant and mappings, and neither is ever edited. A container or a volume that's attached isn't removed. A pair of tenants has one grant on a volume. A host has at most 10,000 containers and 10,000 volumes.
 

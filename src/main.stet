@@ -23,7 +23,8 @@ import ./tenants
 import ./volume_store
 import ./volumes
 
-// Every change to a volume is an operator's or an admin's, and so is held to that role's rules.
+// Each update of a volume is an operator's or an admin's, and so is held to that role's rules. This
+// doesn't see plain SQL, so src/access.stet has to keep attachments and grants read-only.
 claim never uses db_group.update except [
   volume_store.update_as_operator,
   volume_store.update_as_admin,
