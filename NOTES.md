@@ -3,9 +3,14 @@
 ## Open questions about the spec
 1. **Does an overlap need a grant even if the shared host ID is the same user ID in both containers?** The spec's second paragraph refuses only a host user who "could appear as different users", but its third refuses any host ID that falls in both ranges. The broker follows the third, which is stricter: user 1000 of one tenant isn't user 1000 of another.
 2. **Which ranges are "both tenants' ranges"?** The broker compares the containers that would be attached to the volume, including those that already are. A tenant's other containers can't reach the volume, so they don't count.
-3. **Is one tenant's admin enough for a grant?** The spec says "a tenant admin", so an admin of either tenant may record it, and an admin of either may revoke it. One tenant can therefore allow the sharing without the other's consent, though it still takes an operator to attach.
+3. **Is one tenant's admin enough for a grant?** The spec says "a tenant admin", so an admin of either tenant may record it, and an admin of either may revoke it. One tenant can therefore allow the sharing without the other's consent, though it still takes an operator to attach. It can do that on a volume that only the other tenant uses, and again after each revocation, and the operator's attach then succeeds with no warning. If the other tenant revokes, it's detached too (question 4). The alternative is to need both tenants' consent.
 4. **Which attachments "relied on" a grant?** The broker detaches both sides of each overlap between the two tenants, whichever was attached first. Otherwise a tenant who revokes could lose the volume while the other kept its files.
 5. **Should group IDs be compared too?** The spec speaks only of user IDs, so that's all the broker knows of.
+6. **Should a detached container still count?** Its files stay on the volume under its host IDs, but the broker forgets it. Another tenant's container with the same host IDs can then be attached with no grant, and owns those files. The alternative is to remember each volume's past ranges until an operator says that it's been wiped.
+7. **Should an operator be able to clear a volume's grants?** Ten tenants on a host can use up a volume's 1,000 grants without being attached to it. Its real users can then record none, and only those grants' own tenants can revoke them.
+8. **How is an operator removed?** No route does it, so one who leaves keeps their access until someone edits the database.
+9. **Should a detach always work on a volume that another program has left unsafe?** Only a change that makes it safe is saved. If no single change does, as with three tenants who all overlap, each gets 500, and it has to be mended in SQL. Hosts are still shown its attachments.
+10. **Should callers have a rate limit?** They have none. Each change to a volume with 256 containers of 340 mappings takes over half a second, and changes take turns. So any admin on its host can delay a revocation there, by about 9 seconds in a trial, and a change that waits for 30 seconds gets 503.
 
 ## Rules that must always hold
 1. No ID in a container stands for two host IDs, no host ID stands for two of its IDs, and no mapping runs past ID 4294967295.
