@@ -1,6 +1,6 @@
 # Shared Volume Ownership Broker
 
-An HTTP service, on Postgres, that decides when a volume may be attached to the containers of several tenants. Hosts register their containers, ID mappings and volumes. An operator's attach is refused if two tenants' containers would share a host user ID, unless an admin of one of them has recorded a grant for that volume and pair. Hosts read the attachments to learn what they may mount. NOTES.md has the open questions and the finer rules.
+An HTTP service, on Postgres, that decides when a volume may be attached to the containers of several tenants. Hosts register their containers, ID mappings and volumes. An operator's attach is refused if two tenants' containers would share a host user ID, unless an admin of one of them has recorded a grant for that volume and pair. Hosts read the attachments to learn what they may mount. NOTES.md has the finer rules.
 
 ## Running it
 `stet build` writes tmp/main. It needs Postgres 14 or later, and adds its own tables. Any number of copies can share a database.
@@ -49,6 +49,13 @@ It listens on 127.0.0.1:8080, unless `HOST` and `PORT` are set. In another shell
 | Operator, host or admin | `GET /containers`, `/attachments?volume_id=&container_id=` and `/grants?volume_id=` | |
 
 The body is that of the row's first `POST`. A list has up to 100 `items`, and a `next` to pass as `?after=` if there are more. For `/attachments` that limit counts volumes, so that all of a volume's attachments come on one page, as they were at one moment. A refusal has an `error` in words, and usually a `code`. A change to tenants, hosts, containers, volumes, attachments or grants that's repeated within a day with the same `Idempotency-Key` header is done once. The repeat may get the first reply, even if what that attached has since been detached.
+
+## Limits
+- Only user IDs are compared. The broker knows nothing of group IDs.
+- A detached container no longer counts, though its files stay on the volume under its host IDs. Another tenant's container with the same host IDs can then be attached with no grant, and owns those files.
+- An operator can't clear a volume's grants. Ten tenants on a host can use up a volume's 1,000 without being attached to it. Its real users can then record none, and only those grants' own tenants can revoke them.
+- If another program leaves a volume unsafe, only a change that makes it safe is saved. If no single change does, as with three tenants who all overlap, even a detach gets 500, and it has to be mended in SQL. Hosts are still shown its attachments.
+- Callers have no rate limit. Each change to a volume with 256 containers of 340 mappings takes over half a second, and changes take turns. So any admin on its host can delay a revocation there, by about 9 seconds in a trial, and a change that waits for 30 seconds gets 503.
 
 ## What's proved
 Of each decision:
