@@ -2,8 +2,8 @@
 import tasks
 import server/scenarios { set_peer, wait }
 import ./scene {
-  Site, add_admin, add_container, add_volume, attach, attached, grant, listed, revoke, set_up_site,
-  with_server,
+  Site, add_admin, add_container, add_volume, answer, attach, attached, grant, listed, revoke,
+  set_up_site, with_server,
 }
 
 with scenarios
@@ -93,13 +93,13 @@ test "an attach and a container's removal can't both succeed" {
     play_rounds(round => {
       volume = add_volume(host, "{round.number}")
       id = add_container(host, acme, 200 + round.number)
-      statuses = round.race(
-        () => attach(operator, volume, [kept, id]).status(),
-        () => host.delete("/containers/{id}").status(),
+      answers = round.race(
+        () => answer(attach(operator, volume, [kept, id])),
+        () => answer(host.delete("/containers/{id}")),
       )
 
-      expect statuses is (200, 409) | (400 | 409, 204)
-      is_attached = statuses.0 == 200
+      expect answers is ("200", "409 attached") | ("400 unknown_container", "204")
+      is_attached = answers.0 == "200"
       expect attached(host, volume) == if is_attached { [kept, id] } else { [] }
       expect listed(host, "/containers").has(id) == is_attached
       is_attached
@@ -116,14 +116,14 @@ test "an attach and its volume's removal can't both succeed" {
     play_rounds(round => {
       volume = add_volume(host, "{round.number}")
       id = grant(ann, volume, globex).int_at("id")
-      statuses = round.race(
-        () => attach(operator, volume, pair).status(),
-        () => host.delete("/volumes/{volume}").status(),
+      answers = round.race(
+        () => answer(attach(operator, volume, pair)),
+        () => answer(host.delete("/volumes/{volume}")),
       )
 
       // A removal that's refused mustn't take away the grant that the attachments rely on.
-      expect statuses is (200, 409) | (404 | 409, 204)
-      is_attached = statuses.0 == 200
+      expect answers is ("200", "409 attached") | ("404", "204")
+      is_attached = answers.0 == "200"
       expect attached(operator, volume) == if is_attached { pair[..] } else { [] }
       expect listed(operator, "/grants").has(id) == is_attached
       expect listed(operator, "/volumes").has(volume) == is_attached
@@ -145,7 +145,7 @@ test "a grant that races with its volume's removal doesn't outlast the volume" {
         () => host.delete("/volumes/{doomed}").status(),
       )
 
-      expect statuses is (201 | 404 | 409, 204)
+      expect statuses is (201 | 404, 204)
       expect listed(operator, "/grants").is_empty() and listed(operator, "/volumes") == [volume]
       statuses.0 == 201
     })

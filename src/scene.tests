@@ -112,3 +112,9 @@ pub fn registered(client: TestClient) -> (List<Int>, List<Int>) {
 
 // The status and the error's code, as in "409 name_taken".
 pub fn refusal(reply: Reply) -> Text { "{reply.status()} {reply.text_at("code")}" }
+
+// Like `refusal`, for a reply that may have no code, as in "204".
+pub fn answer(reply: Reply) -> Text {
+  has_code = reply.status() >= 400 and json.parse(reply.body).at("code").opt_text() is not none
+  if has_code { refusal(reply) } else { "{reply.status()}" }
+}
