@@ -1,6 +1,6 @@
 // Pairs of requests that touch the same rows at the same time.
 import tasks
-import server/scenarios { set_peer, wait }
+import server/scenarios { TestClient, set_peer, wait }
 import ./scene {
   Site, add_admin, add_container, add_volume, answer, attach, attached, grant, listed, revoke,
   set_up_site, with_server,
@@ -230,6 +230,96 @@ test "a grant that races with its admin's removal is saved before that, or never
       expect listed(operator, path) == at_removal
       expect (status, at_removal.size) is (201, 1) | (401 | 403, 0)
       status == 201
+    })
+  })
+}
+
+// ## Any change to a volume, against any removal
+
+type VolumeChange = attach | detach | grant | revoke_unused | revoke_used
+type Removal = volume | container
+
+// Two tenants' overlapping containers and a volume, on a host of their own.
+data Contest {
+  site: Site,
+  ann: TestClient,
+  pair: List<Int>,
+  grant_id: Int?,
+  change: VolumeChange,
+  removal: Removal,
+}
+
+// Leaves the volume so that the change would succeed.
+fn Contest.new(
+  shared: Site,
+  ann: TestClient,
+  name: Str,
+  change: VolumeChange,
+  removal: Removal,
+) -> Contest {
+  host = scene.add_host(shared.operator, name)
+  site = Site { ..shared, host, volume: add_volume(host, "data") }
+  pair: List<Int> = [add_container(host, site.acme, 100), add_container(host, site.globex, 105)]
+  grant_id = if change is :grant {
+    none
+  } else {
+    some(grant(ann, site.volume, site.globex).int_at("id"))
+  }
+
+  if change is :detach | :revoke_used {
+    expect attach(site.operator, site.volume, pair).status() == 200
+  }
+
+  if change is :detach {
+    expect site.operator.delete("/volumes/{site.volume}/attachments/{pair[1]}").status() == 204
+  }
+
+  Contest { site, ann, pair, grant_id, change, removal }
+}
+
+fn Contest.send_change(self) -> Text {
+  Site { operator, globex, volume, .. } = @site
+  answer(match @change {
+    :attach => attach(operator, volume, @pair)
+    :detach => operator.delete("/volumes/{volume}/attachments/{@pair[0]}")
+    :grant => grant(@ann, volume, globex)
+    :revoke_unused | :revoke_used => revoke(@ann, volume, @grant_id else panic("it has a grant"))
+  })
+}
+
+fn Contest.send_removal(self) -> Text {
+  answer(match @removal {
+    :volume => @site.host.delete("/volumes/{@site.volume}")
+    :container => @site.host.delete("/containers/{@pair[0]}")
+  })
+}
+
+// Both answers, and how many rows of each kind are left on the host.
+fn Contest.outcome(self, of_change: Str, of_removal: Str) -> Text {
+  paths = ["/containers", "/volumes", "/attachments", "/grants"]
+  "{of_change}, {of_removal}, {paths.map(path => @site.host.get(path).int_at("items.size"))}"
+}
+
+test "a change that races with a removal ends as if one of them had come first" {
+  set_time_limit(10m)
+  (change, removal) = (each(VolumeChange.all), each(Removal.all))
+  with_server(() => {
+    site = set_up_site()
+    ann = add_admin(site.operator, site.acme, "ann")
+
+    early = Contest(site, ann, "early", change, removal)
+    change_first = early.outcome(early.send_change(), early.send_removal())
+    late = Contest(site, ann, "late", change, removal)
+    removed = late.send_removal()
+    removal_first = late.outcome(late.send_change(), removed)
+    if change_first == removal_first { return }  // Neither is in the other's way.
+
+    play_rounds(round => {
+      raced = Contest(site, ann, "{round.number}", change, removal)
+      answers = round.race(() => raced.send_change(), () => raced.send_removal())
+      outcome = raced.outcome(answers.0, answers.1)
+      expect [change_first, removal_first].has(outcome)
+      outcome == change_first
     })
   })
 }
