@@ -22,7 +22,7 @@ None.
 - Only the containers that would be attached to the volume are compared, including those that already are. A tenant's other containers don't count.
 - Both sides of each overlap between a grant's two tenants rely on it, so revoking it detaches both, whichever was attached first.
 - Attaching a container that's already attached does nothing. Recording or accepting a grant attaches nothing.
-- A container or a volume can't be removed while it's attached. A volume's grants are removed with it. A request that loses a race with a removal may get a 409 with no `code`, in place of its usual refusal.
+- A container or a volume can't be removed while it's attached. A volume's grants are removed with it. A request that loses a race with a removal gets the reply that it would get a moment later.
 - A pair of tenants has one grant on a volume, whichever of them records it, and whether or not it's been accepted. It outlasts the admin who recorded it, and its acceptance outlasts the admin who accepted it.
 - A grant starts unaccepted, even if it's recorded again after a revocation. An attach that needs it gets 409 `needs_grant`, which says that it's waiting to be accepted.
 - Accepting a grant again changes nothing. An admin of the tenant that recorded it gets 409 `own_grant`, whether or not it's been accepted, and a third tenant's gets 404.

@@ -85,5 +85,5 @@ The proofs are about a volume once it has been loaded, and stop before it's save
 - That a list of attachments shows each volume as it was at one moment, whatever changes between its pages.
 - That no reply, even a refusal, tells an outsider a container's name or mappings, a volume's name, or which other tenants a grant is for. How many there are isn't hidden, since ids count up.
 - Loading the right rows, and saving a change whole or not at all, even when the server crashes or two copies run. The whole server is also compared with a plain model.
-- Races: an attach with another attach, a revocation, or the removal of its container or volume; a grant with another grant, or the removal of its volume or admin; and a host's change with its key's revocation. Each is tried at 40 offsets in time and in a sample of orders, which isn't every order.
+- Races: an attach with another attach, a revocation, or the removal of its container or volume; a grant with another grant, or the removal of its volume or admin; any change to a volume with the removal of the volume or a container, which has to end as if one had come first; and a host's change with its key's revocation. Each is tried at 40 offsets in time and in a sample of orders, which isn't every order.
 - The limits on names and on the number of mappings. On a volume that's at all of its limits, with 256 containers of 340 mappings each and 1,000 grants, a change takes one or two seconds.

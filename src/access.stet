@@ -133,7 +133,11 @@ pub fn own_containers(host: Host) -> sql.Writable<Containers, sql.Everyone> {
   Containers.rows().restrict_to("host_id = {host.id}")
 }
 
-pub fn all_containers(_: Operator) -> sql.Rows<Containers> { Containers.rows().read_only() }
+// Reads those of the containers that exist. Their removal then waits until the transaction has
+// ended.
+pub fn lock_containers<R: sql.Row + Owned>(edit tx: Tx, _: Operator, ids: [Int]) -> List<R> {
+  tx.all<R>("select * from {Containers.rows()} where id = any({ids}) order by id for key share")
+}
 
 pub fn visible_containers(reader: Viewer) -> sql.Rows<Containers> {
   match reader.party {
@@ -153,6 +157,11 @@ pub Volumes is row_ids.Table {
 
 pub fn own_volumes(host: Host) -> sql.Writable<Volumes, sql.Everyone> {
   Volumes.rows().restrict_to("host_id = {host.id}")
+}
+
+// The volume's removal then waits until the transaction has ended. If that came first, this is 404.
+pub fn lock_volume(edit tx: Tx, id: Int) {
+  _ = error.found(tx.one<Int>("select id from {Volumes.rows()} where id = {id} for no key update"))
 }
 
 // An admin may record a grant for the volumes of any host that has one of their containers.

@@ -28,9 +28,7 @@ data Registered is Row { id: Int, container: Container }
 // Attaches all of the containers or none, and replies with all that the volume now has. They can be
 // read before the volume is locked, since a container never changes.
 fn attach(operator: Operator, edit tx: Tx, id: Int, new: NewAttachments) -> Attached {
-  found = tx.all<Registered>("""
-    select * from {access.all_containers(operator)} where id = any({new.container_ids}) order by id
-    """)
+  found = access.lock_containers<Registered>(edit tx, operator, new.container_ids)
   if new.container_ids.first_where(wanted => not found.any(row => row.id == wanted))
       is some(missing) {
     fail error.bad_request("there's no container {missing}", code: "unknown_container")

@@ -74,15 +74,18 @@ fn register(caller: SignedIn<Text>, edit tx: Tx, new: NewContainer) -> Created<C
   Created(container.view())
 }
 
-// If an attach races with this, a foreign key refuses one of the two.
+// The container is locked first, so that an attach that's under way is seen, and a later one waits.
 fn unregister(caller: SignedIn<Text>, edit tx: Tx, id: Int) {
   host = access.lock_host(edit tx, caller)
+  containers = access.own_containers(host)
+  _ = error.found(tx.one<Int>("select id from {containers} where id = {id} for update"))
+
   attachments = access.own_attachments(host).where("container_id = {id}")
   if tx.one<Int>("select volume_id from {attachments} limit 1") is not none {
     fail error.conflict("an operator has to detach it first", code: "attached")
   }
 
-  tx.must_change("delete from {access.own_containers(host)} where id = {id}")
+  tx.must_change("delete from {containers} where id = {id}")
 }
 
 fn list(caller: SignedIn<Text>, paging: Paging) -> Page<ContainerView> {

@@ -22,7 +22,7 @@ test "the database refuses an attachment that differs from its container" {
   })
 }
 
-// The routes look before they remove anything, so only a race would otherwise reach these keys.
+// The routes lock and look before they remove anything, so no request reaches these keys.
 test "the database keeps an attachment's container and volume" {
   with_server(() => {
     Site { operator, host, acme, volume, .. } = set_up_site()

@@ -20,19 +20,24 @@ fn Round.race<A: Owned, B: Owned>(
   first: concurrent fn() -> A,
   second: concurrent fn() -> B,
 ) -> (A, B) {
+  simulate(only: [], () => @race_in_one_order(first, second))
+}
+
+fn Round.race_in_one_order<A: Owned, B: Owned>(
+  self,
+  first: concurrent fn() -> A,
+  second: concurrent fn() -> B,
+) -> (A, B) {
   set_peer("sql", :slow(round_trip))
-  results = simulate(
-    only: [],
-    () => tasks.all(
-      () => {
-        wait(round_trip * @number / 2)
-        first()
-      },
-      () => {
-        wait(round_trip * 10)
-        second()
-      },
-    ),
+  results = tasks.all(
+    () => {
+      wait(round_trip * @number / 2)
+      first()
+    },
+    () => {
+      wait(round_trip * 10)
+      second()
+    },
   )
 
   set_peer("sql", :ok)
@@ -312,14 +317,15 @@ test "a change that races with a removal ends as if one of them had come first" 
     late = Contest(site, ann, "late", change, removal)
     removed = late.send_removal()
     removal_first = late.outcome(late.send_change(), removed)
-    if change_first == removal_first { return }  // Neither is in the other's way.
 
-    play_rounds(round => {
-      raced = Contest(site, ann, "{round.number}", change, removal)
-      answers = round.race(() => raced.send_change(), () => raced.send_removal())
-      outcome = raced.outcome(answers.0, answers.1)
-      expect [change_first, removal_first].has(outcome)
-      outcome == change_first
+    // There are too many pairs to try several orders of each round, as the tests above do.
+    outcomes = List.filled_by(40, number => {
+      raced = Contest(site, ann, "{number}", change, removal)
+      answers =
+        Round { number }.race_in_one_order(() => raced.send_change(), () => raced.send_removal())
+      raced.outcome(answers.0, answers.1)
     })
+
+    expect Set.of(outcomes) == Set.of([change_first, removal_first])
   })
 }

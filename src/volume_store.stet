@@ -109,6 +109,7 @@ fn update<T: Owned>(
   volume_id: Int,
   change: pure fn(edit Volume) -> T fails Refusal,
 ) -> (T, Volume) {
+  access.lock_volume(edit tx, volume_id)  // A removal doesn't take the group's lock.
   key = db_group.key(["{volume_id}"])
   db_group.update(edit tx, key, Volume {}, tables_of, Volume.is_safe, volume => {
     keep_rules(edit volume, change) catch refusal { fail explain(refusal) }

@@ -31,15 +31,18 @@ fn register(caller: SignedIn<Text>, edit tx: Tx, new: NewVolume) -> Created<Volu
   Created(volume)
 }
 
-// If an attach races with this, a foreign key refuses one of the two.
+// The volume is locked first, so that an attach that's under way is seen, and a later one waits.
 fn unregister(caller: SignedIn<Text>, edit tx: Tx, id: Int) {
   host = access.lock_host(edit tx, caller)
+  volumes = access.own_volumes(host)
+  _ = error.found(tx.one<Int>("select id from {volumes} where id = {id} for update"))
+
   attachments = access.own_attachments(host).where("volume_id = {id}")
   if tx.one<Int>("select volume_id from {attachments} limit 1") is not none {
     fail error.conflict("an operator has to detach it first", code: "attached")
   }
 
-  tx.must_change("delete from {access.own_volumes(host)} where id = {id}")
+  tx.must_change("delete from {volumes} where id = {id}")
 }
 
 fn list(caller: SignedIn<Text>, paging: Paging) -> Page<VolumeView> {
