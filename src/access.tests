@@ -12,12 +12,18 @@ fn set_up_customer(name: Str) -> Customer {
   host = scene.add_host(operator, "{name} host")
   (tenant, partner) = (add_tenant(operator, name), add_tenant(operator, "{name} partner"))
   admin = add_admin(operator, tenant, name)
+  partner_admin = add_admin(operator, partner, "{name}3")
   pair = [add_container(host, tenant, 100), add_container(host, partner, 105)]
   for purpose in ["data", "logs"] {
     volume = add_volume(host, "{name} {purpose}")
-    expect scene.grant(admin, volume, partner).status() == 201
+    id = scene.grant(partner_admin, volume, tenant).int_at("id")
+    expect scene.accept(admin, volume, id).status() == 200
     expect scene.attach(operator, volume, pair).status() == 200
   }
+
+  // One grant is left for the partner to accept, and one for the admin.
+  expect scene.grant(admin, add_volume(host, "{name} offered"), partner).status() == 201
+  expect scene.grant(partner_admin, add_volume(host, "{name} asked for"), tenant).status() == 201
 
   // The test copies these requests, which it couldn't make work by itself.
   for purpose in ["spare", "other spare"] {

@@ -121,5 +121,17 @@ pub Migrations is db.Schema {
         create index grant_by_other_tenant on sharing_grant (other_tenant_id, id)
         """,
     ),
+    // The grants that are already stored count as accepted, by nobody. An older build would take
+    // every later one for accepted too, so it mustn't start.
+    db.step(
+      "add_grant_acceptance",
+      """
+        alter table sharing_grant
+          add column accepted boolean not null default true,
+          add column accepted_by text,
+          add column accepted_at timestamptz;
+        alter table sharing_grant alter column accepted set default false
+        """,
+    ).block_rollback(),
   ]
 }

@@ -1,6 +1,8 @@
-import server/db { Db }
+import sql
+import server/db { Db, Schema }
 import server/scenarios
 import server/test_db
+import ./main
 import ./scene { Site, add_container, set_up_site, with_server }
 
 with scenarios
@@ -62,6 +64,38 @@ test "an unsafe volume takes only a change that makes it safe" {
     expect operator.delete("/volumes/{volume}/attachments/{second}").status() == 204
     expect scene.attached(host, volume) == [first]
     expect scene.attach(operator, volume, [apart]).status() == 200
+  })
+}
+
+// What the last build stored for acme's and globex's overlapping containers, on one volume.
+const rows_before_acceptance: Sql = `
+  insert into tenant (name) values ('acme'), ('globex');
+  insert into host (name) values ('north');
+  insert into volume (host_id, name) values (1, 'data');
+  insert into container (host_id, tenant_id, name, id_map) values
+    (1, 1, 'web', '{"mappings":[{"container_start":0,"host_start":100000,"count":65536}]}'),
+    (1, 2, 'batch', '{"mappings":[{"container_start":0,"host_start":165000,"count":65536}]}');
+  insert into sharing_grant (volume_id, tenant_id, other_tenant_id, recorded_by)
+    values (1, 1, 2, 'ann');
+  insert into attachment (volume_id, container_id, host_id, tenant_id, id_map)
+    select 1, id, host_id, tenant_id, id_map from container
+  `
+
+test "a grant that was stored before grants had to be accepted counts as accepted" {
+  settings = ["OPERATOR_NAME=olga", "OPERATOR_PASSWORD={scene.password}"]
+  steps = Migrations.steps[..18]
+  test_db.run(main.main, steps, settings: settings, inserts: [rows_before_acceptance], () => {
+    operator = scene.log_in_operator()
+    gus = scene.add_admin(operator, 2, "gus")
+    listed = gus.get("/grants")
+    expect listed.json_at("items.0.accepted") == "true" and not listed.contains("accepted_")
+    expect scene.attached(operator, 1) == [1, 2]
+    expect scene.accept(gus, 1, 1).body == listed.json_at("items.0")
+
+    expect operator.delete("/volumes/1/attachments/2").status() == 204
+    expect scene.attach(operator, 1, [2]).status() == 200
+    expect scene.revoke(gus, 1, 1).status() == 204 and scene.attached(operator, 1).is_empty()
+    expect scene.grant(gus, 1, 1).json_at("accepted") == "false"
   })
 }
 

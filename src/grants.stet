@@ -1,4 +1,5 @@
-// Tenant admins record and revoke the grants that let two tenants share host IDs on a volume.
+// Tenant admins record, accept and revoke the grants that let two tenants share host IDs on a
+// volume.
 import error
 import json { Json }
 import maps
@@ -16,6 +17,7 @@ import ./volume_store
 pub fn add_routes(edit router: http.Router<Text>) {
   router.with(volume_store.limits, group => {
     group.change("POST /volumes/:id/grants", record)
+    group.change("POST /volumes/:id/grants/:grant_id/accept", accept)
     group.change("DELETE /volumes/:id/grants/:grant_id", revoke)
   })
 
@@ -31,6 +33,9 @@ data GrantView is Json, Row {
   other_tenant_id: Int,
   recorded_by: Text,
   recorded_at: Moment,
+  accepted: Bool,
+  accepted_by: Text?,
+  accepted_at: Moment?,
 }
 
 fn record(admin: Admin, edit tx: Tx, id: Int, new: NewGrant) -> Created<GrantView> {
@@ -50,10 +55,25 @@ fn record(admin: Admin, edit tx: Tx, id: Int, new: NewGrant) -> Created<GrantVie
   Created(row.required(tx.find<GrantView>(grants, maps.last_key(saved.grants))))
 }
 
-// The grant is looked up first so that an admin can't hold the lock of a stranger's volume.
+// A route calls this before it changes a grant, so that an admin can't hold the lock of a
+// stranger's volume.
+fn find_grant(edit tx: Tx, admin: Admin, volume_id: Int, grant_id: Int) -> GrantView {
+  grants = access.visible_grants(admin.as_viewer()).where("volume_id = {volume_id}")
+  error.found(tx.find<GrantView>(grants, grant_id))
+}
+
+fn accept(admin: Admin, edit tx: Tx, id: Int, grant_id: Int) -> GrantView {
+  _ = find_grant(edit tx, admin, id, grant_id)
+  now = row.required(tx.one<Moment>("select now()"))  // The clock that recorded_at comes from.
+  _ = volume_store.update_as_admin(edit tx, admin, id, (volume, by) => {
+    volume.accept_grant(grant_id, by.tenant_id, by.id, now)
+  })
+
+  find_grant(edit tx, admin, id, grant_id)
+}
+
 fn revoke(admin: Admin, edit tx: Tx, id: Int, grant_id: Int) {
-  grants = access.visible_grants(admin.as_viewer()).where("volume_id = {id}")
-  _ = error.found(tx.find<GrantView>(grants, grant_id))
+  _ = find_grant(edit tx, admin, id, grant_id)
   _ = volume_store.update_as_admin(edit tx, admin, id, (volume, by) => {
     volume.revoke_grant(grant_id, by.tenant_id)
   })

@@ -1,4 +1,4 @@
-import server/scenarios
+import server/scenarios { wait }
 import ./scene {
   Site, add_admin, add_container, add_tenant, attach, attached, grant, listed, refusal, set_up_site,
   with_server,
@@ -122,5 +122,73 @@ test "a grant outlasts its admin, but not its volume" {
     expect host.delete("/volumes/{volume}").status() == 204
     expect listed(operator, "/grants").is_empty()
     expect refusal(attach(operator, scene.add_volume(host, "data"), pair)) == "409 needs_grant"
+  })
+}
+
+test "only an admin of the other tenant accepts a grant" {
+  with_server(() => {
+    Site { operator, host, acme, globex, volume } = set_up_site()
+    (ann, amy) = (add_admin(operator, acme, "ann"), add_admin(operator, acme, "amy"))
+    gus = add_admin(operator, globex, "gus")
+    ivy = add_admin(operator, add_tenant(operator, "initech"), "ivy")
+    _ = (add_container(host, acme, 100), add_container(host, globex, 105))
+    logs = scene.add_volume(host, "logs")
+    recorded = grant(ann, volume, globex)
+    id = recorded.int_at("id")
+    expect recorded.json_at("accepted") == "false" and not recorded.contains("accepted_")
+
+    for is_accepted in [false, true] {
+      if is_accepted { expect scene.accept(gus, volume, id).status() == 200 }
+      for admin in [ann, amy] {
+        expect refusal(scene.accept(admin, volume, id)) == "409 own_grant"
+      }
+
+      for (client, status) in [(ivy, 404), (operator, 403), (host, 401)] {
+        expect scene.accept(client, volume, id).status() == status
+      }
+
+      expect scene.accept(gus, logs, id).status() == 404
+        and scene.accept(gus, volume, id + 1).status() == 404
+      expect refusal(grant(gus, volume, acme)) == "409 already_granted"
+      expect ann.get("/grants").json_at("items.0.accepted") == "{is_accepted}"
+    }
+  })
+}
+
+test "a grant is accepted once, which attaches nothing and outlasts its admin" {
+  with_server(() => {
+    Site { operator, host, acme, globex, volume } = set_up_site()
+    (ann, gus) = (add_admin(operator, acme, "ann"), add_admin(operator, globex, "gus"))
+    gus_id = operator.get("/tenants/{globex}/admins").text_at("items.0.id")
+    gil = add_admin(operator, globex, "gil")
+    pair = [add_container(host, acme, 100), add_container(host, globex, 105)]
+    id = grant(ann, volume, globex).int_at("id")
+
+    wait(1h)
+    accepted = scene.accept(gus, volume, id)
+    expect accepted.status() == 200 and accepted.json_at("accepted") == "true"
+    expect accepted.text_at("accepted_by") == gus_id
+    expect accepted.text_at("accepted_at").starts_with("2027-03-01T10:00")
+    expect attached(host, volume).is_empty()
+
+    wait(1h)
+    for admin in [gus, gil] {
+      again = scene.accept(admin, volume, id)
+      expect again.status() == 200 and again.body == accepted.body
+    }
+
+    expect operator.delete("/tenants/{globex}/admins/{gus_id}").status() == 204
+    expect ann.get("/grants").json_at("items.0") == accepted.body
+    expect attach(operator, volume, pair).status() == 200
+    expect refusal(attach(operator, scene.add_volume(host, "logs"), pair)) == "409 needs_grant"
+  })
+}
+
+test "an admin accepts a grant on a host that has none of their tenant's containers" {
+  with_server(() => {
+    Site { operator, host, acme, globex, volume } = set_up_site()
+    (ann, gus) = (add_admin(operator, acme, "ann"), add_admin(operator, globex, "gus"))
+    _ = add_container(host, acme, 100)
+    expect scene.accept(gus, volume, grant(ann, volume, globex).int_at("id")).status() == 200
   })
 }

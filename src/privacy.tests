@@ -25,6 +25,8 @@ test "another tenant or host can't tell a container's name or mappings" {
 
     _ = register(south, "payroll", acme, [(0, 105, 10)])
     _ = grant(gus, volume, acme)
+    (ann, logs) = (add_admin(operator, acme, "ann"), scene.add_volume(host, "logs"))
+    _ = scene.accept(gus, logs, grant(ann, logs, globex).int_at("id"))
   })
 }
 
@@ -46,6 +48,11 @@ test "an admin or another host can't tell a volume's name" {
     expect scene.attach(operator, volume, [container]).status() == 200
     _ = south.post("/volumes", scene.named("payroll"))
     _ = (grant(ann, volume, globex), grant(ann, volume, globex))
+
+    initech = add_tenant(operator, "initech")
+    _ = add_container(host, initech, 200)
+    id = grant(add_admin(operator, initech, "ivy"), volume, acme).int_at("id")
+    _ = scene.accept(ann, volume, id)
   })
 }
 
@@ -66,7 +73,7 @@ test "a third tenant on a volume can't tell whom the others share it with" {
       )
       .int_at("id")
 
-    _ = scene.revoke(ivy, volume, id)
+    _ = (scene.accept(ivy, volume, id), scene.revoke(ivy, volume, id))
     for other in [acme, globex, hooli] { _ = grant(ivy, volume, other) }
   })
 }

@@ -85,6 +85,10 @@ pub fn grant(admin: TestClient, volume_id: Int, other_tenant_id: Int) -> Reply {
   )
 }
 
+pub fn accept(admin: TestClient, volume_id: Int, grant_id: Int) -> Reply {
+  admin.post("/volumes/{volume_id}/grants/{grant_id}/accept", "")
+}
+
 pub fn revoke(admin: TestClient, volume_id: Int, grant_id: Int) -> Reply {
   admin.delete("/volumes/{volume_id}/grants/{grant_id}")
 }

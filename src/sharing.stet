@@ -14,8 +14,17 @@ pub const max_grants_per_tenant = 100
 // What the rules need to know of a container. None of it changes once it's registered.
 pub data Container is Row { host_id: Int, tenant_id: Int, id_map: json.AsText<IdMap> }
 
-// Lets two tenants share host IDs on one volume. An admin of `tenant_id` recorded it.
-pub data Grant is Row { tenant_id: Int, other_tenant_id: Int, recorded_by: Text }
+// Lets two tenants share host IDs on one volume. An admin of `tenant_id` recorded it, and one of
+// `other_tenant_id` has to accept it.
+pub data Grant is Row {
+  tenant_id: Int,
+  other_tenant_id: Int,
+  recorded_by: Text,
+  accepted: Bool = false,
+  // A grant that was stored before grants had to be accepted is accepted, and has neither of these.
+  accepted_by: Text? = none,
+  accepted_at: Moment? = none,
+}
 
 pub data Location is Row { host_id: Int = 0 }
 
@@ -130,6 +139,7 @@ pub type Refusal =
   | already_granted
   | too_many_grants
   | no_such_grant
+  | own_grant
 
 // Attaching a container that's already attached does nothing.
 fn Volume.attach(edit self, container_id: Int, container: Container) {
@@ -252,6 +262,31 @@ pub fn Volume.record_grant(edit self, grant: Grant) {
   if @has_grant(grant.tenant_id, grant.other_tenant_id) { fail Refusal.already_granted }
   if not @has_room_for_grant_by(grant.tenant_id) { fail Refusal.too_many_grants }
   maps.add(edit @grants, grant)
+}
+
+// Accepts a grant for the tenant that didn't record it. Accepting it again does nothing.
+pub fn Volume.accept_grant(edit self, grant_id: Int, tenant_id: Int, admin_id: Text, now: Moment) {
+  spec before = old self
+  claim succeeds
+    == (before.grants.get(grant_id) is some(grant)
+      and tenant_id == grant.other_tenant_id
+      and tenant_id != grant.tenant_id)
+  claim if succeeds and before.grants.get(grant_id) is some(grant) and not grant.accepted {
+    @grants.get(grant_id)
+      == some(Grant { ..grant, accepted: true, accepted_by: admin_id, accepted_at: now })
+  } else {
+    identical(self, before)
+  }
+
+  claim every id: Int { id == grant_id or @grants.get(id) == before.grants.get(id) }
+  claim identical(self, Volume { ..before, grants: @grants })
+  claim if all_may_share(before) { all_may_share(self) }
+
+  grant = @grants.get(grant_id) else fail Refusal.no_such_grant
+  if tenant_id == grant.tenant_id { fail Refusal.own_grant }
+  if tenant_id != grant.other_tenant_id { fail Refusal.no_such_grant }
+  if grant.accepted { return }
+  @grants[grant_id] = Grant { ..grant, accepted: true, accepted_by: admin_id, accepted_at: now }
 }
 
 // Revokes a grant for one of its two tenants, and detaches both sides of each overlap between them.

@@ -4,7 +4,7 @@ import server/db { Tx }
 import server/db_group
 import server/http
 import ./access { Admin, Operator }
-import ./sharing { Refusal, Volume }
+import ./sharing { Grant, Refusal, Volume }
 
 // For the routes that change a volume, since a full volume takes more than the usual CPU time.
 pub const limits = http.Options { cpu: 5s }
@@ -55,17 +55,32 @@ fn keep_admin_rules<T: Owned>(
     if succeeds { before.attached.get(id) == some(container) }
   }
 
-  // They record grants only in their own name, and take away only those that name their tenant.
+  // They record grants only in their own name, and never as accepted.
   claim every id, grant in volume.grants {
     if succeeds and not before.grants.has(id) {
-      grant.tenant_id == admin.tenant_id and grant.recorded_by == admin.id
+      grant.tenant_id == admin.tenant_id and grant.recorded_by == admin.id and not grant.accepted
     }
   }
 
+  // They take away only those that name their tenant.
   claim every id, grant in before.grants {
-    if succeeds and volume.grants.get(id) != some(grant) {
-      not volume.grants.has(id)
-        and (grant.tenant_id == admin.tenant_id or grant.other_tenant_id == admin.tenant_id)
+    if succeeds and not volume.grants.has(id) {
+      grant.tenant_id == admin.tenant_id or grant.other_tenant_id == admin.tenant_id
+    }
+  }
+
+  // They edit one only to accept it, in their own name, if another tenant recorded it for theirs.
+  claim every id, grant in before.grants {
+    if succeeds and volume.grants.get(id) is some(edited) and edited != grant {
+      not grant.accepted
+        and grant.tenant_id != admin.tenant_id
+        and grant.other_tenant_id == admin.tenant_id
+        and edited == Grant {
+          ..grant,
+          accepted: true,
+          accepted_by: admin.id,
+          accepted_at: edited.accepted_at,
+        }
     }
   }
 
@@ -135,6 +150,8 @@ fn explain(refusal: Refusal) -> error.Error {
       "a volume can have at most {sharing.max_grants} grants, and {sharing.max_grants_per_tenant} from one tenant",
       code: "too_many_grants",
     )
+    :own_grant =>
+      error.conflict("an admin of the other tenant has to accept this grant", code: "own_grant")
     :not_attached | :no_such_grant => error.not_found()
   }
 }
