@@ -1,9 +1,9 @@
 # Shared Volume Ownership Broker
 
-An HTTP service, on Postgres, that decides when a volume may be attached to the containers of several tenants. Hosts register their containers, ID mappings and volumes. An operator's attach is refused if two tenants' containers would share a host user ID, unless an admin of one of them has recorded a grant for that volume and pair. Hosts read the attachments to learn what they may mount. NOTES.md has the finer rules.
+An HTTP service, on Postgres, that decides when a volume may be attached to the containers of several tenants. Hosts register their containers, ID mappings and volumes. An operator's attach is refused if two tenants' containers would share a host user ID, unless an admin of one of them has recorded a grant for that volume and pair, and an admin of the other has accepted it. Hosts read the attachments to learn what they may mount. NOTES.md has the finer rules.
 
 ## Running it
-`stet build` writes tmp/main. It needs Postgres 14 or later, and adds its own tables. Any number of copies can share a database.
+`stet build` writes tmp/main. It needs Postgres 14 or later, and adds its own tables. Any number of copies can share a database. To upgrade from a build whose grants didn't have to be accepted, stop all of its copies first, since they'd take every grant for accepted. That build won't start again afterward.
 
     export OPERATOR_NAME=olga OPERATOR_PASSWORD='choose a long password'
     DATABASE_URL=postgres://broker@localhost/broker tmp/main
@@ -18,6 +18,7 @@ It listens on 127.0.0.1:8080, unless `HOST` and `PORT` are set. In another shell
     call $operator POST /tenants '{"name":"acme"}'
     call $operator POST /tenants '{"name":"globex"}'
     call $operator POST /tenants/1/admins '{"name":"ann","password":"one just for ann"}'
+    call $operator POST /tenants/2/admins '{"name":"gus","password":"one just for gus"}'
     call $operator POST /hosts '{"name":"north"}'
     host=$(call $operator POST /hosts/1/key "{\"password\":\"$OPERATOR_PASSWORD\"}" | field key)
 
@@ -28,6 +29,7 @@ It listens on 127.0.0.1:8080, unless `HOST` and `PORT` are set. In another shell
     call $operator POST /volumes/1/attachments '{"container_ids":[1,2]}'   # refused: needs_grant
     ann=$(log_in ann 'one just for ann')
     call $ann POST /volumes/1/grants '{"other_tenant_id":2}'
+    call $(log_in gus 'one just for gus') POST /volumes/1/grants/1/accept
     call $operator POST /volumes/1/attachments '{"container_ids":[1,2]}'   # attached
     call $ann DELETE /volumes/1/grants/1
     call $host GET /attachments                                            # empty again
@@ -61,21 +63,23 @@ The body is that of the row's first `POST`. A list has up to 100 `items`, and a 
 ## What's proved
 Of each decision:
 - A list of up to 340 mappings is accepted exactly if it isn't empty, no two overlap on either side, and none runs past the last 32-bit ID. None of them is lost or altered in the process.
-- A list of containers is attached exactly if those that are new to the volume are on its host, don't take it past 256, and have a grant for each overlap with another tenant's container, whether that's on the volume or in the list. They're then all attached, and nothing else changes. A list that's refused changes nothing.
+- A list of containers is attached exactly if those that are new to the volume are on its host, don't take it past 256, and have an accepted grant for each overlap with another tenant's container, whether that's on the volume or in the list. They're then all attached, and nothing else changes. A list that's refused changes nothing.
 - A detach removes that one container, and changes nothing else.
-- A grant is recorded exactly if it names two tenants who have none on the volume, the volume has fewer than 1,000, and the tenant has recorded fewer than 100 of those. It's stored once, as it was given, and nothing else changes.
-- A grant is revoked exactly if it exists and one of its two tenants asks. That removes the grant and exactly the attachments that relied on it, and changes nothing else.
+- A grant is recorded exactly if it names two tenants who have none on the volume, accepted or not, the volume has fewer than 1,000, and the tenant has recorded fewer than 100 of those. It's stored once, as it was given, and nothing else changes.
+- A grant is accepted exactly if it exists and the tenant that didn't record it asks. The first acceptance stores who gave it and when, and changes nothing else. A later one changes nothing.
+- A grant is revoked exactly if it exists and one of its two tenants asks. That removes the grant and exactly the attachments that relied on it, and changes nothing else. On a safe volume, it detaches nothing if the pair had no accepted grant.
 
-Of every attach, detach, grant and revocation, and of any change that a later route makes through src/volume_store.stet's two `update_as_` functions:
-- If no two tenants' containers shared a host ID on the volume without a grant for that pair, none do afterward.
+Of every attach, detach, grant, acceptance and revocation, and of any change that a later route makes through src/volume_store.stet's two `update_as_` functions:
+- If no two tenants' containers shared a host ID on the volume without an accepted grant for that pair, none do afterward.
 - The volume stays on its host, and gains only that host's containers.
 - The change is an operator's or an admin's. An operator's leaves the grants alone.
-- An admin's attaches nothing, records grants only in their own name and their tenant's, and takes away only grants that name their tenant. It detaches exactly the containers that relied on those.
+- An admin's attaches nothing, records grants only unaccepted and in their own name and their tenant's, and takes away only grants that name their tenant. It detaches exactly the containers that relied on those.
+- An admin's edits a grant only to accept it, in their own name, and only if another tenant recorded it for theirs. So no admin can allow any sharing alone.
 
 The proofs are about a volume once it has been loaded, and stop before it's saved. They take as given who the caller is, which tenant an admin speaks for, and which containers a request named. They don't cover a volume's removal, which takes its grants with it, or SQL that writes attachments or grants directly. No route has such SQL, but the proofs wouldn't notice one that did.
 
 ## What's checked at run time
-- At each attach, detach, grant and revocation, that no two tenants then share a host ID on the volume without a grant. If another program has left it unsafe, only a change that makes it safe is saved.
+- At each attach, detach, grant, acceptance and revocation, that no two tenants then share a host ID on the volume without an accepted grant. If another program has left it unsafe, only a change that makes it safe is saved.
 - Each time a container's mappings are read from the database, that they're still sound.
 - By the database, on every write: an attachment has its container's real host, tenant and mappings, and neither is ever edited. A container or a volume that's attached isn't removed. A pair of tenants has one grant on a volume. A host has at most 10,000 containers and 10,000 volumes.
 
@@ -86,5 +90,6 @@ The proofs are about a volume once it has been loaded, and stop before it's save
 - That a list of attachments shows each volume as it was at one moment, whatever changes between its pages.
 - That no reply, even a refusal, tells an outsider a container's name or mappings, a volume's name, or which other tenants a grant is for. How many there are isn't hidden, since ids count up.
 - Loading the right rows, and saving a change whole or not at all, even when the server crashes or two copies run. The whole server is also compared with a plain model.
-- Races: an attach with another attach, a revocation, or the removal of its container or volume; a grant with another grant, or the removal of its volume or admin; any change to a volume with the removal of the volume or a container, which has to end as if one had come first; and a host's change with its key's revocation. Each is tried at 40 offsets in time and in a sample of orders, which isn't every order.
+- Races: an attach with another attach, a revocation, or the removal of its container or volume; a grant with another grant, or the removal of its volume or admin; an acceptance with another, or with a revocation and a new grant; any change to a volume with the removal of the volume or a container, which has to end as if one had come first; and a host's change with its key's revocation. Each is tried at 40 offsets in time, and most in a sample of orders too, which isn't every order.
+- That the grants which an older build stored count as accepted, and that a refusal says when a grant is waiting.
 - The limits on names and on the number of mappings. On a volume that's at all of its limits, with 256 containers of 340 mappings each and 1,000 grants, a change takes one or two seconds.

@@ -16,8 +16,7 @@ fn set_up_customer(name: Str) -> Customer {
   pair = [add_container(host, tenant, 100), add_container(host, partner, 105)]
   for purpose in ["data", "logs"] {
     volume = add_volume(host, "{name} {purpose}")
-    id = scene.grant(partner_admin, volume, tenant).int_at("id")
-    expect scene.accept(admin, volume, id).status() == 200
+    _ = scene.agree(partner_admin, volume, tenant, admin)
     expect scene.attach(operator, volume, pair).status() == 200
   }
 

@@ -1,7 +1,7 @@
 import server/scenarios { wait }
 import ./scene {
-  Site, add_admin, add_container, add_tenant, attach, attached, grant, listed, refusal, set_up_site,
-  with_server,
+  Site, add_admin, add_container, add_tenant, agree, attach, attached, grant, listed, refusal,
+  set_up_site, with_server,
 }
 
 with scenarios
@@ -11,12 +11,14 @@ test "a grant covers exactly its volume and its pair of tenants" {
     Site { operator, host, acme, globex, volume } = set_up_site()
     (ann, initech) = (add_admin(operator, acme, "ann"), add_tenant(operator, "initech"))
     pair = [add_container(host, acme, 100), add_container(host, globex, 105)]
-    expect grant(ann, scene.add_volume(host, "logs"), globex).status() == 201
-    expect grant(ann, volume, initech).status() == 201
+    (gus, ivy) = (add_admin(operator, globex, "gus"), add_admin(operator, initech, "ivy"))
+    _ = agree(ann, scene.add_volume(host, "logs"), globex, gus)
+    _ = agree(ann, volume, initech, ivy)
     expect refusal(attach(operator, volume, pair)) == "409 needs_grant"
 
     recorded = grant(ann, volume, globex)
     expect recorded.int_at("tenant_id") == acme and recorded.int_at("other_tenant_id") == globex
+    expect scene.accept(gus, volume, recorded.int_at("id")).status() == 200
     expect attach(operator, volume, pair).status() == 200
     expect refusal(attach(operator, volume, [add_container(host, initech, 105)]))
       == "409 needs_grant"
@@ -29,11 +31,11 @@ test "either tenant revokes a grant, which detaches what relied on it" {
     admins = [add_admin(operator, acme, "ann"), add_admin(operator, globex, "gus")]
     pair = [add_container(host, acme, 100), add_container(host, globex, 105)]
     (apart, logs) = (add_container(host, globex, 500), scene.add_volume(host, "logs"))
-    _ = grant(admins[0], logs, globex)
+    _ = agree(admins[0], logs, globex, admins[1])
     _ = attach(operator, logs, pair)
 
     for admin in admins {
-      id = grant(admins[0], volume, globex).int_at("id")
+      id = agree(admins[0], volume, globex, admins[1])
       expect attach(operator, volume, pair + [apart]).status() == 200
       expect scene.revoke(admin, logs, id).status() == 404
       expect scene.revoke(admin, volume, id).status() == 204
@@ -190,5 +192,39 @@ test "an admin accepts a grant on a host that has none of their tenant's contain
     (ann, gus) = (add_admin(operator, acme, "ann"), add_admin(operator, globex, "gus"))
     _ = add_container(host, acme, 100)
     expect scene.accept(gus, volume, grant(ann, volume, globex).int_at("id")).status() == 200
+  })
+}
+
+test "a grant allows nothing until it's accepted, and revoking it then detaches nothing" {
+  with_server(() => {
+    Site { operator, host, acme, globex, volume } = set_up_site()
+    (ann, gus) = (add_admin(operator, acme, "ann"), add_admin(operator, globex, "gus"))
+    (web, batch) = (add_container(host, acme, 100), add_container(host, globex, 105))
+    expect attach(operator, volume, [web]).status() == 200
+
+    for admin in [ann, gus] {
+      id = grant(gus, volume, acme).int_at("id")
+      waiting = attach(operator, volume, [batch])
+      expect refusal(waiting) == "409 needs_grant" and waiting.contains("waiting to be accepted")
+
+      expect scene.revoke(admin, volume, id).status() == 204 and attached(host, volume) == [web]
+      expect attach(operator, volume, [batch]).contains("have no grant")
+    }
+  })
+}
+
+test "a grant that's recorded again has to be accepted again" {
+  with_server(() => {
+    Site { operator, host, acme, globex, volume } = set_up_site()
+    (ann, gus) = (add_admin(operator, acme, "ann"), add_admin(operator, globex, "gus"))
+    pair = [add_container(host, acme, 100), add_container(host, globex, 105)]
+    revoked = agree(gus, volume, acme, ann)
+    expect attach(operator, volume, pair).status() == 200
+    expect scene.revoke(ann, volume, revoked).status() == 204 and attached(host, volume).is_empty()
+
+    again = grant(gus, volume, acme)
+    expect again.int_at("id") != revoked and again.json_at("accepted") == "false"
+    expect scene.accept(ann, volume, revoked).status() == 404
+    expect refusal(attach(operator, volume, pair)) == "409 needs_grant"
   })
 }

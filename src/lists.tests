@@ -54,7 +54,7 @@ fn set_up_fleet() -> Fleet {
       fleet.volumes.push(Made { key: [volume_id], host_id })
       for i, container_id in containers {
         (tenant, next) = (tenants[i], tenants[(i + 1) % 3])
-        id = scene.grant(admins[i], volume_id, next).int_at("id")
+        id = scene.agree(admins[i], volume_id, next, admins[(i + 1) % 3])
         fleet.grants.push(Made { key: [id], host_id, tenant_ids: [tenant, next], volume_id })
         key: List<Int> = [volume_id, container_id]
         fleet.attachments.push(Made { key, host_id, tenant_ids: [tenant], volume_id, container_id })

@@ -1,7 +1,9 @@
 // Tests of the whole server: against a plain model, and under failures.
+import json
 import server/scenarios { kill, start }
 import ./scene {
-  Site, add_admin, add_container, attach, attached, grant, listed, revoke, set_up_site, with_server,
+  Site, accept, add_admin, add_container, agree, attach, attached, grant, listed, revoke,
+  set_up_site, with_server,
 }
 
 with scenarios
@@ -16,13 +18,14 @@ type Disk = Int where 0 <= it < 2
 type Action =
   | attach(Disk, Slot, Slot)
   | detach(Disk, Slot)
-  | grant(Disk, Tenant, Tenant)
+  | grant(Disk, Tenant, Tenant, is_accepted_at_once: Bool)
+  | accept(Tenant)
   | revoke(Tenant)
 
 type Actions = List<Action> where it.size <= 24
 
 data ModelContainer { tenant: Int, host_ids: List<Int> }
-data ModelGrant { id: Int, disk: Int, tenants: Set<Int> }
+data ModelGrant { id: Int, disk: Int, tenants: Set<Int>, recorder: Int, agreed: Set<Int> }
 
 const model_containers: List<ModelContainer> = [
   ModelContainer { tenant: 0, host_ids: [1, 2] },
@@ -49,16 +52,28 @@ fn Model.has_grant(self, disk: Int, pair: Set<Int>) -> Bool {
   @grants.any(each => each.disk == disk and each.tenants == pair)
 }
 
+fn Model.have_both_agreed(self, disk: Int, pair: Set<Int>) -> Bool {
+  @grants.any(each => each.disk == disk and each.agreed == pair)
+}
+
 fn Model.attach(edit self, disk: Int, added: [Int]) -> Bool {
   slots = @slots[disk].union(Set.of(added))
   for a in slots {
     for b in slots {
-      if needed_pair(a, b) is some(pair) and not @has_grant(disk, pair) { return false }
+      if needed_pair(a, b) is some(pair) and not @have_both_agreed(disk, pair) { return false }
     }
   }
 
   @slots[disk] = slots
   true
+}
+
+// Returns the status that the server should give.
+fn ModelGrant.accept(edit self, by: Int) -> Int {
+  if not @tenants.has(by) { return 404 }
+  if by == @recorder { return 409 }
+  @agreed.add(by)
+  200
 }
 
 fn Model.revoke_oldest(edit self) {
@@ -91,7 +106,7 @@ test "the server agrees with a plain model" (actions: Actions) {
           expect status == if model.slots[disk].has(slot) { 204 } else { 404 }
           model.slots[disk].retain(other => other != slot)
         }
-        :grant(disk, by, other) => {
+        :grant(disk, by, other, is_accepted_at_once) => {
           (reply, tenants) = (grant(admins[by], disk + 1, other + 1), Set<Int>.of([by, other]))
           expected = if by == other {
             400
@@ -103,8 +118,18 @@ test "the server agrees with a plain model" (actions: Actions) {
 
           expect reply.status() == expected
           if expected == 201 {
-            model.grants.push(ModelGrant { id: reply.int_at("id"), disk, tenants })
+            id = reply.int_at("id")
+            var added = ModelGrant { id, disk, tenants, recorder: by, agreed: Set.of([by]) }
+            if is_accepted_at_once {
+              expect accept(admins[other], disk + 1, id).status() == added.accept(other)
+            }
+
+            model.grants.push(added)
           }
+        }
+        :accept(by) => if not model.grants.is_empty() {
+          edit newest = model.grants[model.grants.size - 1]
+          expect accept(admins[by], newest.disk + 1, newest.id).status() == newest.accept(by)
         }
         :revoke(by) => if model.grants.first() is some(oldest) {
           is_party = oldest.tenants.has(by)
@@ -114,7 +139,11 @@ test "the server agrees with a plain model" (actions: Actions) {
         }
       }
 
-      expect listed(host, "/grants") == model.grants.map(each => each.id)
+      grants = json.parse(host.get("/grants").body)
+      expect grants.at("items")
+          .items()
+          .map(item => (item.at("id").int(), item.at("accepted").bool()))
+        == model.grants.map(each => (each.id, each.agreed == each.tenants))
       for disk, slots in model.slots {
         expect attached(host, disk + 1) == slots.keys().map(slot => slot + 1).sorted()
       }
@@ -130,7 +159,7 @@ test "whatever fails, a grant and its attachments go together" {
     Site { operator, host, acme, globex, volume } = set_up_site()
     ann = add_admin(operator, acme, "ann").with_header("idempotency-key", "revoke")
     pair = [add_container(host, acme, 100), add_container(host, globex, 105)]
-    id = grant(scene.log_in("ann"), volume, globex).int_at("id")
+    id = agree(scene.log_in("ann"), volume, globex, add_admin(operator, globex, "gus"))
     expect attach(operator, volume, pair).status() == 200
 
     reply = simulate(() => revoke(ann, volume, id))

@@ -2,8 +2,8 @@
 import tasks
 import server/scenarios { TestClient, set_peer, wait }
 import ./scene {
-  Site, add_admin, add_container, add_volume, answer, attach, attached, grant, listed, revoke,
-  set_up_site, with_server,
+  Site, accept, add_admin, add_container, add_volume, agree, answer, attach, attached, grant,
+  listed, revoke, set_up_site, with_server,
 }
 
 with scenarios
@@ -75,10 +75,10 @@ test "an attach that races with a revocation doesn't outlast the grant" {
   set_time_limit(10m)
   with_server(() => {
     Site { operator, host, acme, globex, volume } = set_up_site()
-    ann = add_admin(operator, acme, "ann")
+    (ann, gus) = (add_admin(operator, acme, "ann"), add_admin(operator, globex, "gus"))
     pair = [add_container(host, acme, 100), add_container(host, globex, 105)]
     play_rounds(round => {
-      id = grant(ann, volume, globex).int_at("id")
+      id = agree(ann, volume, globex, gus)
       statuses = round.race(
         () => attach(operator, volume, pair).status(),
         () => revoke(ann, volume, id).status(),
@@ -116,11 +116,11 @@ test "an attach and its volume's removal can't both succeed" {
   set_time_limit(10m)
   with_server(() => {
     Site { operator, host, acme, globex, .. } = set_up_site()
-    ann = add_admin(operator, acme, "ann")
+    (ann, gus) = (add_admin(operator, acme, "ann"), add_admin(operator, globex, "gus"))
     pair = [add_container(host, acme, 100), add_container(host, globex, 105)]
     play_rounds(round => {
       volume = add_volume(host, "{round.number}")
-      id = grant(ann, volume, globex).int_at("id")
+      id = agree(ann, volume, globex, gus)
       answers = round.race(
         () => answer(attach(operator, volume, pair)),
         () => answer(host.delete("/volumes/{volume}")),
@@ -171,6 +171,46 @@ test "two tenants who record their grant at once get one between them" {
       expect won.status() == 201 and scene.refusal(lost) == "409 already_granted"
       expect listed(host, "/grants?volume_id={volume}") == [won.int_at("id")]
       has_ann_won
+    })
+  })
+}
+
+test "an acceptance that races with a revocation doesn't pass to the next grant" {
+  set_time_limit(10m)
+  with_server(() => {
+    Site { operator, host, acme, globex, .. } = set_up_site()
+    (ann, gus) = (add_admin(operator, acme, "ann"), add_admin(operator, globex, "gus"))
+    pair = [add_container(host, acme, 100), add_container(host, globex, 105)]
+    play_rounds(round => {
+      volume = add_volume(host, "{round.number}")
+      id = grant(gus, volume, acme).int_at("id")
+      statuses = round.race(
+        () => accept(ann, volume, id).status(),
+        () => (revoke(gus, volume, id).status(), grant(gus, volume, acme).status()),
+      )
+
+      expect statuses is (200 | 404, (204, 201))
+      expect answer(attach(operator, volume, pair)) == "409 needs_grant"
+      statuses.0 == 200
+    })
+  })
+}
+
+test "two admins who accept a grant at once are both told of the first" {
+  set_time_limit(10m)
+  with_server(() => {
+    Site { operator, host, acme, globex, .. } = set_up_site()
+    (ann, gus) = (add_admin(operator, acme, "ann"), add_admin(operator, globex, "gus"))
+    gus_id = operator.get("/tenants/{globex}/admins").text_at("items.0.id")
+    gil = add_admin(operator, globex, "gil")
+    _ = add_container(host, acme, 100)
+    play_rounds(round => {
+      volume = add_volume(host, "{round.number}")
+      id = grant(ann, volume, globex).int_at("id")
+      (guss, gils) = round.race(() => accept(gus, volume, id), () => accept(gil, volume, id))
+      stored = host.get("/grants?volume_id={volume}").json_at("items.0")
+      expect guss.body == stored and gils.body == stored
+      guss.text_at("accepted_by") == gus_id
     })
   })
 }
@@ -241,13 +281,14 @@ test "a grant that races with its admin's removal is saved before that, or never
 
 // ## Any change to a volume, against any removal
 
-type VolumeChange = attach | detach | grant | revoke_unused | revoke_used
+type VolumeChange = attach | detach | grant | accept | revoke_unused | revoke_used
 type Removal = volume | container
 
 // Two tenants' overlapping containers and a volume, on a host of their own.
 data Contest {
   site: Site,
   ann: TestClient,
+  gus: TestClient,
   pair: List<Int>,
   grant_id: Int?,
   change: VolumeChange,
@@ -258,6 +299,7 @@ data Contest {
 fn Contest.new(
   shared: Site,
   ann: TestClient,
+  gus: TestClient,
   name: Str,
   change: VolumeChange,
   removal: Removal,
@@ -265,10 +307,10 @@ fn Contest.new(
   host = scene.add_host(shared.operator, name)
   site = Site { ..shared, host, volume: add_volume(host, "data") }
   pair: List<Int> = [add_container(host, site.acme, 100), add_container(host, site.globex, 105)]
-  grant_id = if change is :grant {
-    none
-  } else {
-    some(grant(ann, site.volume, site.globex).int_at("id"))
+  grant_id: Int? = match change {
+    :grant => none
+    :accept => grant(ann, site.volume, site.globex).int_at("id")
+    else => agree(ann, site.volume, site.globex, gus)
   }
 
   if change is :detach | :revoke_used {
@@ -279,7 +321,7 @@ fn Contest.new(
     expect site.operator.delete("/volumes/{site.volume}/attachments/{pair[1]}").status() == 204
   }
 
-  Contest { site, ann, pair, grant_id, change, removal }
+  Contest { site, ann, gus, pair, grant_id, change, removal }
 }
 
 fn Contest.send_change(self) -> Text {
@@ -288,6 +330,7 @@ fn Contest.send_change(self) -> Text {
     :attach => attach(operator, volume, @pair)
     :detach => operator.delete("/volumes/{volume}/attachments/{@pair[0]}")
     :grant => grant(@ann, volume, globex)
+    :accept => accept(@gus, volume, @grant_id else panic("it has a grant"))
     :revoke_unused | :revoke_used => revoke(@ann, volume, @grant_id else panic("it has a grant"))
   })
 }
@@ -311,16 +354,17 @@ test "a change that races with a removal ends as if one of them had come first" 
   with_server(() => {
     site = set_up_site()
     ann = add_admin(site.operator, site.acme, "ann")
+    gus = add_admin(site.operator, site.globex, "gus")
 
-    early = Contest(site, ann, "early", change, removal)
+    early = Contest(site, ann, gus, "early", change, removal)
     change_first = early.outcome(early.send_change(), early.send_removal())
-    late = Contest(site, ann, "late", change, removal)
+    late = Contest(site, ann, gus, "late", change, removal)
     removed = late.send_removal()
     removal_first = late.outcome(late.send_change(), removed)
 
     // There are too many pairs to try several orders of each round, as the tests above do.
     outcomes = List.filled_by(40, number => {
-      raced = Contest(site, ann, "{number}", change, removal)
+      raced = Contest(site, ann, gus, "{number}", change, removal)
       answers =
         Round { number }.race_in_one_order(() => raced.send_change(), () => raced.send_removal())
       raced.outcome(answers.0, answers.1)

@@ -89,6 +89,13 @@ pub fn accept(admin: TestClient, volume_id: Int, grant_id: Int) -> Reply {
   admin.post("/volumes/{volume_id}/grants/{grant_id}/accept", "")
 }
 
+// Has one admin record a grant and another accept it, and returns its id.
+pub fn agree(admin: TestClient, volume_id: Int, other_tenant_id: Int, other: TestClient) -> Int {
+  id = grant(admin, volume_id, other_tenant_id).int_at("id")
+  expect accept(other, volume_id, id).status() == 200
+  id
+}
+
 pub fn revoke(admin: TestClient, volume_id: Int, grant_id: Int) -> Reply {
   admin.delete("/volumes/{volume_id}/grants/{grant_id}")
 }

@@ -50,8 +50,12 @@ pub spec fn names_pair(grant: Grant, a: Int, b: Int) -> Bool {
     or (grant.tenant_id, grant.other_tenant_id) == (b, a)
 }
 
-pub spec fn is_granted(volume: Volume, a: Int, b: Int) -> Bool {
+spec fn is_recorded(volume: Volume, a: Int, b: Int) -> Bool {
   any _, grant in volume.grants { names_pair(grant, a, b) }
+}
+
+pub spec fn is_granted(volume: Volume, a: Int, b: Int) -> Bool {
+  any _, grant in volume.grants { names_pair(grant, a, b) and grant.accepted }
 }
 
 spec fn count_recorded_by(volume: Volume, tenant_id: Int) -> Int {
@@ -96,9 +100,15 @@ fn Grant.is_for(self, a: Int, b: Int) -> Bool {
 }
 
 fn Volume.has_grant(self, a: Int, b: Int) -> Bool {
-  claim result == is_granted(self, a, b)
+  claim result == is_recorded(self, a, b)
 
   @grants.any((_, grant) => grant.is_for(a, b))
+}
+
+fn Volume.has_accepted_grant(self, a: Int, b: Int) -> Bool {
+  claim result == is_granted(self, a, b)
+
+  @grants.any((_, grant) => grant.is_for(a, b) and grant.accepted)
 }
 
 fn aliased_host_id(a: Container, b: Container) -> Int? {
@@ -113,7 +123,7 @@ fn Volume.ungranted_host_id(self, a: Container, b: Container) -> Int? {
   claim (result is none) == may_share(self, a, b)
 
   host_id = try aliased_host_id(a, b)
-  if @has_grant(a.tenant_id, b.tenant_id) { none } else { host_id }
+  if @has_accepted_grant(a.tenant_id, b.tenant_id) { none } else { host_id }
 }
 
 pub fn Volume.is_safe(self) -> Bool {
@@ -128,7 +138,7 @@ pub fn Volume.is_safe(self) -> Bool {
 // ## Changes
 
 // `shared_id` is a host ID that both containers map.
-pub data Clash { container_id: Int, other_id: Int, shared_id: Int }
+pub data Clash { container_id: Int, other_id: Int, shared_id: Int, is_grant_waiting: Bool }
 
 pub type Refusal =
   | other_host(Int)
@@ -164,7 +174,8 @@ fn Volume.attach(edit self, container_id: Int, container: Container) {
   if @attached.size >= max_attachments { fail Refusal.too_many_attachments }
   for other_id, other in @attached {
     if @ungranted_host_id(container, other) is some(shared_id) {
-      fail Refusal.clash(Clash { container_id, other_id, shared_id })
+      is_grant_waiting = @has_grant(container.tenant_id, other.tenant_id)
+      fail Refusal.clash(Clash { container_id, other_id, shared_id, is_grant_waiting })
     }
   }
 
@@ -238,7 +249,7 @@ pub fn Volume.record_grant(edit self, grant: Grant) {
   spec before = old self
   claim succeeds
     == (grant.tenant_id != grant.other_tenant_id
-      and not is_granted(before, grant.tenant_id, grant.other_tenant_id)
+      and not is_recorded(before, grant.tenant_id, grant.other_tenant_id)
       and before.grants.size < 1_000
       and count_recorded_by(before, grant.tenant_id) < 100)
   claim if fails { identical(self, before) }
@@ -248,10 +259,12 @@ pub fn Volume.record_grant(edit self, grant: Grant) {
   claim every id, stored in @grants { before.grants.has(id) or stored == grant }
   claim every id, kept in before.grants { @grants.get(id) == some(kept) }
 
-  claim if succeeds { is_granted(self, grant.tenant_id, grant.other_tenant_id) }
+  // It allows nothing until it's accepted, and never anything for another pair.
+  claim if succeeds { is_recorded(self, grant.tenant_id, grant.other_tenant_id) }
   claim every a: Int {
     every b: Int {
-      names_pair(grant, a, b) or is_granted(self, a, b) == is_granted(before, a, b)
+      (grant.accepted and names_pair(grant, a, b))
+        or is_granted(self, a, b) == is_granted(before, a, b)
     }
   }
 
@@ -301,6 +314,13 @@ pub fn Volume.revoke_grant(edit self, grant_id: Int, tenant_id: Int) {
     every id, container in before.attached {
       @attached.has(id) == not relies_on(before, container, grant)
     }
+  }
+
+  // Nobody can have another's containers detached by revoking a grant that was never accepted.
+  claim if all_may_share(before)
+      and before.grants.get(grant_id) is some(grant)
+      and not is_granted(before, grant.tenant_id, grant.other_tenant_id) {
+    every id, _ in before.attached { @attached.has(id) }
   }
 
   claim every id, container in @attached { before.attached.get(id) == some(container) }

@@ -20,6 +20,10 @@ fn grant(tenant_id: Int, other_tenant_id: Int) -> Grant {
   Grant { tenant_id, other_tenant_id, recorded_by: "ann" }
 }
 
+fn accepted_grant(tenant_id: Int, other_tenant_id: Int) -> Grant {
+  Grant { ..grant(tenant_id, other_tenant_id), accepted: true }
+}
+
 test "only two tenants' overlap needs a grant" {
   var volume = Volume {}
   volume.attach(1, container(acme, 100))
@@ -29,11 +33,14 @@ test "only two tenants' overlap needs a grant" {
     container_id: 4,
     other_id: 1,
     shared_id: 109,
+    is_grant_waiting: false,
   })
 
-  volume.record_grant(grant(acme, initech))
+  volume.record_grant(accepted_grant(acme, initech))
   expect volume.attach(4, container(globex, 109)) fails :clash(_)
   volume.record_grant(grant(globex, acme))
+  expect volume.attach(4, container(globex, 109)) fails :clash(Clash { is_grant_waiting: true, .. })
+  volume.accept_grant(maps.last_key(volume.grants), acme, "amy", Moment.from_ms(0))
   volume.attach(4, container(globex, 109))
 
   // Grants don't chain: both of these have one with acme, but none with each other.
@@ -52,7 +59,7 @@ test "a list is attached whole or not at all" {
   expect volume.attach_all(clashing) fails :clash(_)
   expect volume.attached.is_empty()
 
-  volume.record_grant(grant(acme, globex))
+  volume.record_grant(accepted_grant(acme, globex))
   volume.attach_all(clashing)
   expect volume.attached == clashing
 }
@@ -69,7 +76,7 @@ test "only a list's new containers need room on the volume" {
 
 test "revoking a grant detaches both sides of its overlaps, and nothing else" {
   var volume = Volume {
-    grants: Map.of_pairs([(1, grant(acme, globex)), (2, grant(acme, initech))]),
+    grants: Map.of_pairs([(1, accepted_grant(acme, globex)), (2, accepted_grant(acme, initech))]),
   }
 
   volume.attach(1, container(acme, 100))

@@ -84,6 +84,19 @@ fn keep_admin_rules<T: Owned>(
     }
   }
 
+  // So they can't allow any sharing alone. Another tenant has to have asked theirs for it.
+  claim every a: Int {
+    every b: Int {
+      if succeeds and sharing.is_granted(volume, a, b) and not sharing.is_granted(before, a, b) {
+        any _, asked in before.grants {
+          sharing.names_pair(asked, a, b)
+            and asked.tenant_id != admin.tenant_id
+            and asked.other_tenant_id == admin.tenant_id
+        }
+      }
+    }
+  }
+
   // A container is detached exactly if it relied on a grant that they took away.
   claim every id, container in before.attached {
     if succeeds {
@@ -135,6 +148,10 @@ fn explain(refusal: Refusal) -> error.Error {
   match refusal {
     :other_host(id) =>
       error.conflict("container {id} isn't on the volume's host", code: "other_host")
+    :clash(clash) if clash.is_grant_waiting => error.conflict(
+      "containers {clash.container_id} and {clash.other_id} both map host ID {clash.shared_id}, and their tenants' grant is waiting to be accepted",
+      code: "needs_grant",
+    )
     :clash(clash) => error.conflict(
       "containers {clash.container_id} and {clash.other_id} both map host ID {clash.shared_id}, and their tenants have no grant for this volume",
       code: "needs_grant",

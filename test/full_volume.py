@@ -100,6 +100,7 @@ def race(site):
 
             volume = site.add(site.host, "/volumes", name=f"revoked {round}")
             grant = site.add(site.admins[0], f"/volumes/{volume}/grants", other_tenant_id=site.tenants[1])
+            expect(200, site.admins[1], "POST", f"/volumes/{volume}/grants/{grant}/accept")
             attach = pool.submit(site.attach, volume, rivals[:2], 1)
             expect(204, site.admins[1], "DELETE", f"/volumes/{volume}/grants/{grant}")
             assert attach.result() in (200, 409) and site.attached(volume) == []
@@ -122,7 +123,10 @@ def fill(site):
     assert len(grants) == 1000
 
     path = f"/volumes/{volume}/attachments"
+    assert expect(409, site.operator, "POST", path, {"container_ids": containers})["code"] == "needs_grant"
+    expect(200, site.admins[1], "POST", f"/volumes/{volume}/grants/{grants[0]}/accept")
     expect(200, site.operator, "POST", path, {"container_ids": containers})
+    expect(200, site.admins[2], "POST", f"/volumes/{volume}/grants/{grants[1]}/accept")
     extra = site.add_container("extra", site.tenants[0], [0])
     assert expect(409, site.operator, "POST", path, {"container_ids": [extra]})["code"] == "too_many_attachments"
     expect(204, site.operator, "DELETE", f"{path}/{containers[-1]}")
