@@ -39,6 +39,7 @@ It listens on 127.0.0.1:8080, unless `HOST` and `PORT` are set. In another shell
 |-|-|-|
 | Anyone | `POST /login`, `GET /healthz` | `name`, `password` |
 | Operator or admin | `POST /password`, `POST /logout` | `password`, `new_password` |
+| Operator | `POST /operators/:id/remove`, `GET /operators` | the caller's `password` |
 | Operator | `POST`, `GET /tenants` and `/hosts` | `name` |
 | Operator | `POST`, `GET /tenants/:id/admins`, `DELETE /tenants/:id/admins/:admin_id` | `name`, `password` |
 | Operator | `POST`, `DELETE /hosts/:id/key` | the operator's `password` |
@@ -86,10 +87,11 @@ The proofs are about a volume once it has been loaded, and stop before it's save
 ## What's only tested
 - Signing in, who may call each route, and on which hosts an admin may record a grant.
 - That a key which has been revoked or replaced reads and changes nothing, even if its request was already under way.
+- That a removed operator can do nothing, even by a request that was already under way or by a restart with their name, and that a removal always leaves an operator.
 - Which rows each caller's lists and filters show, and that a request changes only the rows that it names.
 - That a list of attachments shows each volume as it was at one moment, whatever changes between its pages.
 - That no reply, even a refusal, tells an outsider a container's name or mappings, a volume's name, or which other tenants a grant is for. How many there are isn't hidden, since ids count up.
 - Loading the right rows, and saving a change whole or not at all, even when the server crashes or two copies run. The whole server is also compared with a plain model.
-- Races: an attach with another attach, a revocation, or the removal of its container or volume; a grant with another grant, or the removal of its volume or admin; an acceptance with another, or with a revocation and a new grant; any change to a volume with the removal of the volume or a container, which has to end as if one had come first; and a host's change with its key's revocation. Each is tried at 40 offsets in time, and most in a sample of orders too, which isn't every order.
+- Races: an attach with another attach, a revocation, or the removal of its container or volume; a grant with another grant, or the removal of its volume or admin; an acceptance with another, or with a revocation and a new grant; any change to a volume with the removal of the volume or a container, which has to end as if one had come first; a host's change with its key's revocation; an operator's change with their removal; and two operators who remove each other. Each is tried at 40 offsets in time, and most in a sample of orders too, which isn't every order.
 - That the grants which an older build stored count as accepted, and that a refusal says when a grant is waiting.
 - The limits on names and on the number of mappings. On a volume that's at all of its limits, with 256 containers of 340 mappings each and 1,000 grants, a change takes one or two seconds.

@@ -10,3 +10,6 @@ limits src/main.stet
 
   // Attachments and grants are written in one file, where the rules are proved.
   only src/volume_store may use db.unchecked, server/db_group
+
+  // Only an operator's removal may reach an account whose role is as high as the caller's.
+  only src/operators may use members.allowed_by_app

@@ -107,6 +107,11 @@ fn own_admin_row(caller: SignedIn<Text>) -> sql.Rows<Admins> {
   Admins.rows().where("member_id = {caller.id}").read_only()
 }
 
+// Every account is an operator's or an admin's.
+pub fn operators(_: Operator) -> sql.Rows<members_sql.MemberName> {
+  members_sql.member_names().where("id not in (select tenant_admin.member_id from {Admins.rows()})")
+}
+
 pub type Hosts {}
 Hosts is tables.Shared { name = "host" }
 

@@ -42,10 +42,15 @@ fn set_up_customer(name: Str) -> Customer {
   expect scene.attach(operator, spare_volume, [add_container(spare_host, tenant, 100)]).status()
     == 200
 
+  _ = scene.add_operator("{name}4")
+  expect scene.remove_operator(operator, scene.id_of("{name}4")).status() == 204
+  spare_operator = scene.add_operator("{name}5")
+  removal_path = "/operators/{scene.id_of("{name}5")}/remove"
+
   Customer {
     people: [admin, host],
     staff: [operator],
-    staff_only: ["/tenants/*", "/hosts/*", "/volumes/:id/attachments/*"],
+    staff_only: ["/operators/*", "/tenants/*", "/hosts/*", "/volumes/:id/attachments/*"],
     refused: [
       (admin, "POST DELETE /containers/*"),
       (admin, "/volumes/* except /volumes/:id/grants/*"),
@@ -61,6 +66,7 @@ fn set_up_customer(name: Str) -> Customer {
     leavers: [
       (spare_admin, operator.new_request("DELETE", "/tenants/{tenant}/admins/{spare_id}", "")),
       (spare_host, operator.new_request("DELETE", "/hosts/{spare_host_id}/key", "")),
+      (spare_operator, operator.new_request("POST", removal_path, scene.own_password())),
     ],
   }
 }

@@ -1,7 +1,9 @@
 // People log in with a password, and then send their session's token.
+import error
 import server/account
 import server/http { Anyone, NoLimit, Request, SignedIn }
 import server/members
+import server/members_sql
 import server/verbs { Verbs }
 import ./database
 
@@ -29,4 +31,14 @@ fn change_password(caller: SignedIn<Text>, request: Request) -> http.Response {
   members.new_password(request, caller, current, new, database.accounts, (_, member) => {
     member.to_response()
   })
+}
+
+// Fails unless the request's `password` is the caller's. If they've just been removed, the library
+// would call even the right one wrong, so they get the 401 that they'd get a moment later.
+pub fn confirm_password(request: Request, caller: SignedIn<Text>) {
+  password = account.password_in(request)
+  members.confirm_password(request, caller, password, database.accounts) catch refusal {
+    if members_sql.get(caller.id) is none { fail error.new(401, "sign in to do this") }
+    fail refusal
+  }
 }

@@ -2,7 +2,6 @@
 import error
 import json { Json }
 import sql { Row }
-import server/account
 import server/api_keys_sql
 import server/auth
 import server/db { Page, Tx }
@@ -13,6 +12,7 @@ import server/row
 import server/row_ids { Id }
 import server/verbs { Verbs }
 import ./access { Hosts, Operator }
+import ./accounts
 import ./api { Name, Paging }
 import ./database
 
@@ -47,7 +47,7 @@ fn show_own_host(caller: SignedIn<Text>) -> HostView {
 // A key outlasts the session that made it, so this asks for the operator's password.
 fn replace_key(operator: Operator, request: Request, id: Int) -> http.Response {
   caller = http.caller_of_staff(operator)
-  members.confirm_password(request, caller, account.password_in(request), database.accounts)
+  accounts.confirm_password(request, caller)
   idempotency_sql.write(request, caller, tx => {
     revoke_key(operator, edit tx, id)
     token = auth.new_prefixed_token("host_")

@@ -19,6 +19,7 @@ import ./containers
 import ./database
 import ./grants
 import ./hosts
+import ./operators
 import ./tenants
 import ./volume_store
 import ./volumes
@@ -32,6 +33,7 @@ claim never uses db_group.update except [
 
 fn add_routes(edit router: http.Router<Text>) {
   accounts.add_routes(edit router)
+  operators.add_routes(edit router)
   tenants.add_routes(edit router)
   hosts.add_routes(edit router)
   containers.add_routes(edit router)

@@ -1,9 +1,10 @@
 // Pairs of requests that touch the same rows at the same time.
 import tasks
 import server/scenarios { TestClient, set_peer, wait }
+import server/test_db
 import ./scene {
   Site, accept, add_admin, add_container, add_volume, agree, answer, attach, attached, grant,
-  listed, revoke, set_up_site, with_server,
+  listed, remove_operator, revoke, set_up_site, with_server,
 }
 
 with scenarios
@@ -277,6 +278,90 @@ test "a grant that races with its admin's removal is saved before that, or never
       status == 201
     })
   })
+}
+
+// ## Removing an operator
+// Adding one takes a restart, so these rounds are each played in one order.
+
+test "of two operators who remove each other at once, exactly one remains" {
+  set_time_limit(10m)
+  with_server(() => {
+    var name: Text = "olga"
+    wins = List.filled_by(40, number => {
+      rival_name = "rival{number}"
+      (rival, operator) = (scene.add_operator(rival_name), scene.log_in(name))
+      (id, rival_id) = (scene.id_of(name), scene.id_of(rival_name))
+      statuses = Round { number }.race_in_one_order(
+        () => remove_operator(rival, id).status(),
+        () => remove_operator(operator, rival_id).status(),
+      )
+
+      expect statuses is (204, 401) | (401, 204)
+      has_rival_won = statuses.0 == 204
+      if has_rival_won { name = rival_name }
+      (winner, loser) = if has_rival_won { (rival, operator) } else { (operator, rival) }
+      expect scene.operator_names(winner) == [name] and loser.get("/operators").status() == 401
+      has_rival_won
+    })
+
+    expect wins.has(true) and wins.has(false)
+  })
+}
+
+table OperatorChange | done_status: Int {
+  add_tenant         | 201
+  add_admin          | 201
+  issue_key          | 201
+  attach             | 200
+  remove_operator    | 204
+}
+
+test "a change that races with its operator's removal is saved before that, or never" {
+  set_time_limit(10m)
+  change = each(OperatorChange.all)
+  with_server(() => {
+    Site { operator, host, acme, volume, .. } = set_up_site()
+    _ = operator.post("/hosts", scene.named("south"))
+    wins = List.filled_by(40, number => {
+      name = "raced{number}"
+      scene.start_with_operator(name)
+      leaver = scene.add_operator("leaver{number}")
+      (id, leaver_id) = (scene.id_of(name), scene.id_of("leaver{number}"))
+      container = add_container(host, acme, number)
+
+      before = rows_that_operators_change()
+      (reply, at_removal) = Round { number }.race_in_one_order(
+        () => match change {
+          :add_tenant => leaver.post("/tenants", scene.named(name))
+          :add_admin => leaver.post(
+            "/tenants/{acme}/admins",
+            scene.credentials("admin{number}", scene.password),
+          )
+          :issue_key => leaver.post("/hosts/2/key", scene.own_password())
+          :attach => attach(leaver, volume, [container])
+          :remove_operator => remove_operator(leaver, id)
+        },
+        () => {
+          expect remove_operator(operator, leaver_id).status() == 204
+          rows_that_operators_change()
+        },
+      )
+
+      expect rows_that_operators_change() == at_removal
+      expect reply.status() == if at_removal == before { 401 } else { change.done_status }
+      reply.status() != 401
+    })
+
+    expect wins.has(true) and wins.has(false)
+  })
+}
+
+fn rows_that_operators_change() -> List<List<Text?>> {
+  test_db.rows("""
+    select name from tenant union all select id from st_key
+    union all select container_id::text from attachment
+    union all select name from st_member where name not like 'leaver%' order by 1
+    """)
 }
 
 // ## Any change to a volume, against any removal

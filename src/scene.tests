@@ -1,7 +1,7 @@
 // Helpers for the tests that run the real server beside an empty database.
 import json
 import server/db { Schema }
-import server/scenarios { Reply, TestClient, anonymous, as_user }
+import server/scenarios { Reply, TestClient, anonymous, as_user, start }
 import server/test_db
 import ./database
 import ./main
@@ -17,6 +17,9 @@ pub fn credentials(name: Str, with_password: Str) -> Text {
   json.object().put("name", name).put("password", with_password).finish()
 }
 
+// The body of a request that confirms the caller's password.
+pub fn own_password() -> Text { json.object().put("password", password).finish() }
+
 pub fn try_login(name: Str, with_password: Str) -> Reply {
   anonymous().post("/login", credentials(name, with_password))
 }
@@ -25,10 +28,30 @@ pub fn log_in(name: Str) -> TestClient { as_user(name).with_login(try_login(name
 
 pub fn log_in_operator() -> TestClient { log_in("olga") }
 
+pub fn start_with_operator(name: Str) {
+  start(["OPERATOR_NAME={name}", "OPERATOR_PASSWORD={password}"])
+}
+
+pub fn add_operator(name: Str) -> TestClient {
+  start_with_operator(name)
+  log_in(name)
+}
+
+pub fn id_of(name: Str) -> Text { try_login(name, password).text_at("id") }
+
+pub fn remove_operator(operator: TestClient, id: Str, with_password: Str = password) -> Reply {
+  operator.post("/operators/{id}/remove", json.object().put("password", with_password).finish())
+}
+
+pub fn operator_names(operator: TestClient) -> List<Text> {
+  page = operator.get("/operators")
+  List.filled_by(page.int_at("items.size"), i => page.text_at("items.{i}.name")).sorted()
+}
+
 pub fn named(name: Str) -> Text { json.object().put("name", name).finish() }
 
 pub fn issue_key(operator: TestClient, host_id: Int) -> TestClient {
-  reply = operator.post("/hosts/{host_id}/key", json.object().put("password", password).finish())
+  reply = operator.post("/hosts/{host_id}/key", own_password())
   as_user("host {host_id}").with_header("authorization", "Bearer {reply.text_at("key")}")
 }
 

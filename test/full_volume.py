@@ -10,6 +10,7 @@ from concurrent.futures import ThreadPoolExecutor
 
 PASSWORD = "a password for this script"
 PORTS = [int(os.environ["PORT"]), int(os.environ["PORT"]) + 1]
+OPERATORS = ["olga", "otto"]  # Each copy is started with one.
 MAX_ATTACHMENTS, MAX_MAPPINGS = 256, 340
 
 
@@ -150,10 +151,21 @@ def list_largest_page(site):
     assert "next" not in last
 
 
+def remove_each_other(site):
+    tokens = [site.operator, log_in("otto")]
+    ids = {item["name"]: item["id"] for item in expect(200, site.operator, "GET", "/operators")["items"]}
+    paths = [f"/operators/{ids[name]}/remove" for name in reversed(OPERATORS)]
+    with ThreadPoolExecutor(2) as pool:
+        statuses = list(pool.map(lambda n: send(tokens[n], "POST", paths[n], {"password": PASSWORD}, n)[0], range(2)))
+    assert sorted(statuses) == [204, 401], statuses
+    winner = statuses.index(204)
+    assert [item["name"] for item in expect(200, tokens[winner], "GET", "/operators")["items"]] == [OPERATORS[winner]]
+
+
 brokers = []
 try:
-    for port in PORTS:
-        settings = {"PORT": str(port), "OPERATOR_NAME": "olga", "OPERATOR_PASSWORD": PASSWORD}
+    for port, operator in zip(PORTS, OPERATORS):
+        settings = {"PORT": str(port), "OPERATOR_NAME": operator, "OPERATOR_PASSWORD": PASSWORD}
         with open(f"{port}.log", "w") as log:
             brokers.append(subprocess.Popen([os.environ["PROGRAM"]], env=os.environ | settings, stderr=log))
         wait_until_up(port)
@@ -161,6 +173,7 @@ try:
     race(site)
     fill(site)
     list_largest_page(site)
+    remove_each_other(site)
 except BaseException:
     for port in PORTS[:len(brokers)]:
         with open(f"{port}.log") as log:

@@ -1,0 +1,87 @@
+import tasks
+import server/scenarios
+import ./scene {
+  Site, add_operator, id_of, operator_names, password, refusal, set_up_site, with_server,
+}
+
+with scenarios
+
+test "only operators list the operators, a page at a time" {
+  with_server(() => {
+    Site { operator, host, acme, .. } = set_up_site()
+    ann = scene.add_admin(operator, acme, "ann")
+    _ = add_operator("otto")
+    expect operator_names(operator) == ["olga", "otto"]
+    expect ann.get("/operators").status() == 403 and host.get("/operators").status() == 401
+
+    first = operator.get("/operators?limit=1")
+    last = operator.get("/operators?limit=1&after={first.text_at("next")}")
+    expect [first, last].map(page => page.json_at("items")).sorted()
+      == ["olga", "otto"].map(name => "[\{\"id\":\"{id_of(name)}\",\"name\":\"{name}\"}]").sorted()
+    expect not last.contains("next")
+  })
+}
+
+test "a removal takes an operator's own password, and another operator's id" {
+  with_server(() => {
+    Site { operator, host, acme, .. } = set_up_site()
+    (ann, otto) = (scene.add_admin(operator, acme, "ann"), add_operator("otto"))
+    expect refusal(scene.remove_operator(otto, id_of("olga"), "a guess")) == "403 bad_password"
+    expect refusal(scene.remove_operator(otto, id_of("otto"))) == "409 is_self"
+    for id in [id_of("ann"), "nobody"] { expect scene.remove_operator(otto, id).status() == 404 }
+    expect scene.remove_operator(ann, id_of("olga")).status() == 403
+    expect scene.remove_operator(host, id_of("olga")).status() == 401
+    expect operator_names(operator) == ["olga", "otto"] and ann.get("/grants").status() == 200
+  })
+}
+
+test "a removed operator is signed out for good, and what they made goes on working" {
+  with_server(() => {
+    Site { operator, host, acme, volume, .. } = set_up_site()
+    ann = scene.add_admin(operator, acme, "ann")
+    container = scene.add_container(host, acme, 100)
+    expect scene.attach(operator, volume, [container]).status() == 200
+    (otto, id, second_session) = (add_operator("otto"), id_of("olga"), scene.log_in("olga"))
+
+    expect scene.remove_operator(otto, id).status() == 204
+    for client in [operator, second_session] { expect client.get("/tenants").status() == 401 }
+    expect scene.remove_operator(otto, id).status() == 404
+    for name in ["otto", "olga", "Olga", " olga "] {
+      scene.start_with_operator(name)
+      expect scene.try_login("olga", password).status() == 401 and operator_names(otto) == ["otto"]
+    }
+
+    expect scene.attached(host, volume) == [container]
+    expect host.post("/volumes", scene.named("logs")).status() == 201
+    for admin in [ann, scene.log_in("ann")] { expect scene.attached(admin, volume) == [container] }
+    expect otto.delete("/hosts/1/key").status() == 204 and host.get("/host").status() == 401
+  })
+}
+
+test "of two who remove the same operator at once, one is told that they've gone" {
+  with_server(() => {
+    (others, id) = ([add_operator("otto"), add_operator("opal")], id_of("olga"))
+    statuses = simulate(
+      only: [],
+      () => tasks.map_index(2, i => scene.remove_operator(others[i], id).status()),
+    )
+    expect statuses.sorted() == [204, 404]
+  })
+}
+
+test "three operators who each remove the next at once leave just those who weren't removed" {
+  with_server(() => {
+    names = ["olga", "opal", "otto"]
+    (clients, ids) = (names.map(name => add_operator(name)), names.map(name => id_of(name)))
+    statuses = simulate(
+      only: [],
+      () => tasks.map_index(3, i => scene.remove_operator(clients[i], ids[(i + 1) % 3]).status()),
+    )
+
+    expect statuses.has(204) and statuses.has(401) and statuses.all(status => status is 204 | 401)
+    for i, client in clients {
+      was_removed = statuses[(i + 2) % 3] == 204
+      expect client.get("/operators").status() == if was_removed { 401 } else { 200 }
+    }
+  })
+}
