@@ -59,7 +59,7 @@ The body is that of the row's first `POST`. A list has up to 100 `items`, and a 
 - A detached container no longer counts, though its files stay on the volume under its host IDs. Another tenant's container with the same host IDs can then be attached with no grant, and owns those files.
 - An operator can't clear a volume's grants. Ten tenants on a host can use up a volume's 1,000 without being attached to it. Its real users can then record none, and only those grants' own tenants can revoke them.
 - If another program leaves a volume unsafe, only a change that makes it safe is saved. If no single change does, as with three tenants who all overlap, even a detach gets 500, and it has to be mended in SQL. Hosts are still shown its attachments.
-- Callers have no rate limit. Each change to a volume with 256 containers of 340 mappings takes over half a second, and changes take turns. So any admin on its host can delay a revocation there, by about 9 seconds in a trial, and a change that waits for 30 seconds gets 503.
+- Callers have no rate limit. Each change to a volume with 256 containers of 340 mappings takes over half a second, and changes take turns. So any admin who can record or accept a grant there can delay a revocation, by about 9 seconds in a trial, and a change that waits for 30 seconds gets 503.
 
 ## What's proved
 Of each decision:
@@ -75,7 +75,7 @@ Of every attach, detach, grant, acceptance and revocation, and of any change tha
 - The volume stays on its host, and gains only that host's containers.
 - The change is an operator's or an admin's. An operator's leaves the grants alone.
 - An admin's attaches nothing, records grants only unaccepted and in their own name and their tenant's, and takes away only grants that name their tenant. It detaches exactly the containers that relied on those.
-- An admin's edits a grant only to accept it, in their own name, and only if another tenant recorded it for theirs. So no admin can allow any sharing alone.
+- An admin's change edits a grant only to accept it, in their own name, and only if another tenant recorded it for theirs. So no admin can allow any sharing alone.
 
 The proofs are about a volume once it has been loaded, and stop before it's saved. They take as given who the caller is, which tenant an admin speaks for, and which containers a request named. They don't cover a volume's removal, which takes its grants with it, or SQL that writes attachments or grants directly. No route has such SQL, but the proofs wouldn't notice one that did.
 
