@@ -50,7 +50,7 @@ It listens on 127.0.0.1:8080, unless `HOST` and `PORT` are set. In another shell
 | Admin | `POST /volumes/:id/grants`, `DELETE /volumes/:id/grants/:grant_id` | `other_tenant_id` |
 | Admin of the other tenant | `POST /volumes/:id/grants/:grant_id/accept` | |
 | Operator or host | `GET /volumes` | |
-| Operator, host or admin | `GET /containers`, `/attachments?volume_id=&container_id=` and `/grants?volume_id=` | |
+| Operator, host or admin | `GET /containers`, `/attachments?volume_id=&container_id=`, `/grants?volume_id=` and `/leftovers?volume_id=` | |
 
 The body is that of the row's first `POST`. A list has up to 100 `items`, and a `next` to pass as `?after=` if there are more. For `/attachments` that limit counts volumes, so that all of a volume's attachments come on one page, as they were at one moment. A refusal has an `error` in words, and usually a `code`. A change to tenants, hosts, containers, volumes, attachments or grants that's repeated within a day with the same `Idempotency-Key` header is done once. The repeat may get the first reply, even if what that attached has since been detached.
 

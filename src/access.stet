@@ -219,3 +219,14 @@ pub fn visible_grants(reader: Viewer) -> sql.Rows<Grants> {
       Grants.rows().where_any(["tenant_id = {id}", "other_tenant_id = {id}"]).read_only()
   }
 }
+
+pub type Leftovers {}
+Leftovers is tables.Shared { name = "leftover" }
+
+pub fn visible_leftovers(reader: Viewer) -> sql.Rows<Leftovers> {
+  match reader.party {
+    :operator => Leftovers.rows().read_only()
+    :host(id) => Leftovers.rows().where("host_id = {id}").read_only()
+    :tenant(id) => Leftovers.rows().where("tenant_id = {id}").read_only()
+  }
+}

@@ -17,6 +17,7 @@ fn set_up_customer(name: Str) -> Customer {
   for purpose in ["data", "logs"] {
     volume = add_volume(host, "{name} {purpose}")
     _ = scene.agree(partner_admin, volume, tenant, admin)
+    for id in pair { scene.attach_and_detach(operator, volume, id) }
     expect scene.attach(operator, volume, pair).status() == 200
   }
 

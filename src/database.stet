@@ -133,5 +133,24 @@ pub Migrations is db.Schema {
         alter table sharing_grant alter column accepted set default false
         """,
     ).block_rollback(),
+    // A leftover outlasts its container, so it has no key to that. An older build would ignore
+    // leftovers and leave none, so it mustn't start.
+    db.step(
+      "create_leftover",
+      """
+        create table leftover (
+          id bigserial primary key,
+          volume_id bigint not null,
+          host_id bigint not null,
+          tenant_id bigint not null references tenant,
+          id_map jsonb not null,
+          left_at timestamptz not null default now(),
+          foreign key (host_id, volume_id) references volume (host_id, id) on delete cascade);
+        create index leftover_by_volume on leftover (volume_id, id);
+        create index leftover_by_host on leftover (host_id, id);
+        create index leftover_by_tenant on leftover (tenant_id, id)
+        """,
+    ).block_rollback(),
+    db_rules.on_update("leftover_is_final", "leftover", "false"),
   ]
 }

@@ -55,7 +55,7 @@ test "a key that has been revoked or replaced reads and changes nothing" {
       _ = issue_key(operator, 1)
     }
 
-    for path in ["/host", "/containers", "/volumes", "/attachments", "/grants"] {
+    for path in ["/host", "/containers", "/volumes", "/attachments", "/grants", "/leftovers"] {
       expect host.get(path).status() == 401
     }
 

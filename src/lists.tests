@@ -30,10 +30,11 @@ data Fleet {
   volumes: List<Made> = [],
   attachments: List<Made> = [],
   grants: List<Made> = [],
+  leftovers: List<Made> = [],
 }
 
 // Three hosts each run three tenants, so that the middle one has a stranger's rows on both sides of
-// its own. Every container is attached to both of its host's volumes.
+// its own. Every container is attached to both of its host's volumes, and has a leftover on each.
 fn set_up_fleet() -> Fleet {
   operator = scene.log_in_operator()
   tenants = List.filled_by(3, i => add_tenant(operator, "tenant {i}"))
@@ -58,6 +59,12 @@ fn set_up_fleet() -> Fleet {
         fleet.grants.push(Made { key: [id], host_id, tenant_ids: [tenant, next], volume_id })
         key: List<Int> = [volume_id, container_id]
         fleet.attachments.push(Made { key, host_id, tenant_ids: [tenant], volume_id, container_id })
+      }
+
+      for i, container_id in containers {
+        scene.attach_and_detach(operator, volume_id, container_id)
+        key: List<Int> = [fleet.leftovers.size + 1]
+        fleet.leftovers.push(Made { key, host_id, tenant_ids: [tenants[i]], volume_id })
       }
 
       expect scene.attach(operator, volume_id, containers).status() == 200
@@ -98,16 +105,17 @@ test "each caller lists exactly its own containers and volumes" {
   })
 }
 
-test "each caller lists exactly its own grants, of all volumes or of one" {
+test "each caller lists exactly its own grants and leftovers, of all volumes or of one" {
   with_server(() => {
     fleet = set_up_fleet()
+    (path, rows) = each(("/grants", fleet.grants), ("/leftovers", fleet.leftovers))
     for (client, party) in fleet.callers {
-      expect read_keys(client, "/grants", "", ["id"]) == seen_keys(party, fleet.grants)
+      expect read_keys(client, path, "", ["id"]) == seen_keys(party, rows)
 
       // The first and the last of these ids name no volume.
       for id in 0..=fleet.volumes.size + 1 {
-        expect read_keys(client, "/grants", "volume_id={id}", ["id"])
-          == seen_keys(party, fleet.grants.filter(row => row.volume_id == id))
+        expect read_keys(client, path, "volume_id={id}", ["id"])
+          == seen_keys(party, rows.filter(row => row.volume_id == id))
       }
     }
   })

@@ -19,13 +19,15 @@ import ./containers
 import ./database
 import ./grants
 import ./hosts
+import ./leftovers
 import ./operators
 import ./tenants
 import ./volume_store
 import ./volumes
 
 // Each update of a volume is an operator's or an admin's, and so is held to that role's rules. This
-// doesn't see plain SQL, so src/access.stet has to keep attachments and grants read-only.
+// doesn't see plain SQL, so src/access.stet has to keep attachments, grants and leftovers
+// read-only.
 claim never uses db_group.update except [
   volume_store.update_as_operator,
   volume_store.update_as_admin,
@@ -41,6 +43,7 @@ fn add_routes(edit router: http.Router<Text>) {
   attachments.add_routes(edit router)
   admins.add_routes(edit router)
   grants.add_routes(edit router)
+  leftovers.add_routes(edit router)
   router.health("/healthz", () => true)
 }
 

@@ -2,7 +2,7 @@
 import json
 import server/scenarios { kill, start }
 import ./scene {
-  Site, accept, add_admin, add_container, agree, attach, attached, grant, listed, revoke,
+  Site, accept, add_admin, add_container, agree, attach, attached, grant, leftovers, listed, revoke,
   set_up_site, with_server,
 }
 
@@ -153,7 +153,7 @@ test "the server agrees with a plain model" (actions: Actions) {
 
 // ## Failures
 
-test "whatever fails, a grant and its attachments go together" {
+test "whatever fails, a grant and its attachments go together, and leave their leftovers" {
   set_time_limit(10m)
   with_server(() => {
     Site { operator, host, acme, globex, volume } = set_up_site()
@@ -163,13 +163,14 @@ test "whatever fails, a grant and its attachments go together" {
     expect attach(operator, volume, pair).status() == 200
 
     reply = simulate(() => revoke(ann, volume, id))
-    state = (listed(host, "/grants"), attached(host, volume))
-    expect state == ([], []) or (state == ([id], pair) and reply.end is not :status(204))
+    state = (listed(host, "/grants"), attached(host, volume), leftovers(host, volume).size)
+    expect state == ([], [], 2) or (state == ([id], pair, 0) and reply.end is not :status(204))
 
     expect revoke(ann, volume, id).status() == 204
     kill()
     start([])
     expect listed(host, "/grants").is_empty() and attached(host, volume).is_empty()
+    expect leftovers(host, volume).size == 2
   })
 }
 

@@ -429,7 +429,7 @@ fn Contest.send_removal(self) -> Text {
 
 // Both answers, and how many rows of each kind are left on the host.
 fn Contest.outcome(self, of_change: Str, of_removal: Str) -> Text {
-  paths = ["/containers", "/volumes", "/attachments", "/grants"]
+  paths = ["/containers", "/volumes", "/attachments", "/grants", "/leftovers"]
   "{of_change}, {of_removal}, {paths.map(path => @site.host.get(path).int_at("items.size"))}"
 }
 

@@ -101,6 +101,19 @@ pub fn attached(client: TestClient, volume_id: Int) -> List<Int> {
   listed(client, "/attachments?volume_id={volume_id}", "container_id")
 }
 
+pub fn detach(client: TestClient, volume_id: Int, container_id: Int) -> Reply {
+  client.delete("/volumes/{volume_id}/attachments/{container_id}")
+}
+
+pub fn attach_and_detach(operator: TestClient, volume_id: Int, container_id: Int) {
+  expect attach(operator, volume_id, [container_id]).status() == 200
+  expect detach(operator, volume_id, container_id).status() == 204
+}
+
+pub fn leftovers(client: TestClient, volume_id: Int) -> List<Int> {
+  listed(client, "/leftovers?volume_id={volume_id}")
+}
+
 pub fn grant(admin: TestClient, volume_id: Int, other_tenant_id: Int) -> Reply {
   admin.post(
     "/volumes/{volume_id}/grants",

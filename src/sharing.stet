@@ -32,6 +32,9 @@ pub data Volume {
   location: Location = Location {},
   attached: Map<Int, Container> = Map(),  // by the container's id
   grants: Map<Int, Grant> = Map(),
+  // What detached containers were, by the leftover's own id. They were all on the volume's host, so
+  // two are equal if they have the same tenant and mappings.
+  leftovers: Map<Int, Container> = Map(),
 }
 
 // ## The terms that the claims use
@@ -227,6 +230,20 @@ pub fn Volume.attach_all(edit self, wanted: Map<Int, Container>) {
   self = changed
 }
 
+// Each of `leaving` leaves a leftover, in place of any that's the same. The new ones are added
+// before the older ones are removed, so that none can take an older one's id.
+fn Volume.detach_all(edit self, leaving: Map<Int, Container>) {
+  older = Set.of(@leftovers.keys())
+  for container_id, container in leaving {
+    _ = @attached.swap_remove(container_id)
+    if not @leftovers.any((id, left) => not older.has(id) and left == container) {
+      maps.add(edit @leftovers, container)
+    }
+  }
+
+  @leftovers.retain((id, left) => not older.has(id) or leaving.all((_, each) => each != left))
+}
+
 pub fn Volume.detach(edit self, container_id: Int) {
   claim succeeds == (old @attached).has(container_id)
   claim not @attached.has(container_id)
@@ -234,10 +251,11 @@ pub fn Volume.detach(edit self, container_id: Int) {
     id == container_id or @attached.get(id) == (old @attached).get(id)
   }
 
-  claim identical(self, Volume { ..old self, attached: @attached })
+  claim identical(self, Volume { ..old self, attached: @attached, leftovers: @leftovers })
   claim if all_may_share(old self) { all_may_share(self) }
 
-  _ = @attached.swap_remove(container_id) else fail Refusal.not_attached
+  container = @attached.get(container_id) else fail Refusal.not_attached
+  @detach_all(Map.of_pairs([(container_id, container)]))
 }
 
 fn Volume.has_room_for_grant_by(self, tenant_id: Int) -> Bool {
@@ -324,7 +342,7 @@ pub fn Volume.revoke_grant(edit self, grant_id: Int, tenant_id: Int) {
   }
 
   claim every id, container in @attached { before.attached.get(id) == some(container) }
-  claim identical(self, Volume { ..before, attached: @attached, grants: @grants })
+  claim @location == before.location
   claim if all_may_share(before) { all_may_share(self) }
 
   grant = @grants.get(grant_id) else fail Refusal.no_such_grant
@@ -332,11 +350,12 @@ pub fn Volume.revoke_grant(edit self, grant_id: Int, tenant_id: Int) {
     fail Refusal.no_such_grant
   }
 
-  attached = copy @attached
-  @attached.retain((_, container) => not attached.any((_, other) => {
+  var relying = copy @attached
+  relying.retain((_, container) => @attached.any((_, other) => {
     grant.is_for(container.tenant_id, other.tenant_id)
       and aliased_host_id(container, other) is not none
   }))
 
+  @detach_all(relying)
   _ = @grants.swap_remove(grant_id)
 }

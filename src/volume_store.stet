@@ -1,4 +1,4 @@
-// The only way to change a volume's attachments and grants.
+// The only way to change a volume's attachments, grants and leftovers.
 import error
 import server/db { Tx }
 import server/db_group
@@ -13,6 +13,7 @@ fn tables_of(edit volume: Volume, edit tables: db_group.Tables) {
   tables.required_row("volume (id)", edit volume.location)
   tables.rows("attachment (volume_id, container_id)", edit volume.attached)
   tables.rows("sharing_grant (volume_id, id)", edit volume.grants)
+  tables.rows("leftover (volume_id, id)", edit volume.leftovers)
 }
 
 // ## The rules
