@@ -47,6 +47,7 @@ It listens on 127.0.0.1:8080, unless `HOST` and `PORT` are set. In another shell
 | Host | `GET /host` | |
 | Host | `POST /containers`, `DELETE /containers/:id` | `name`, `tenant_id`, `mappings` |
 | Host | `POST /volumes`, `DELETE /volumes/:id` | `name` |
+| Host | `DELETE /volumes/:id/leftovers/:leftover_id` | |
 | Admin | `POST /volumes/:id/grants`, `DELETE /volumes/:id/grants/:grant_id` | `other_tenant_id` |
 | Admin of the other tenant | `POST /volumes/:id/grants/:grant_id/accept` | |
 | Operator or host | `GET /volumes` | |

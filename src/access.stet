@@ -223,6 +223,10 @@ pub fn visible_grants(reader: Viewer) -> sql.Rows<Grants> {
 pub type Leftovers {}
 Leftovers is tables.Shared { name = "leftover" }
 
+pub fn own_leftovers(host: Host) -> sql.Rows<Leftovers> {
+  Leftovers.rows().where("host_id = {host.id}").read_only()
+}
+
 pub fn visible_leftovers(reader: Viewer) -> sql.Rows<Leftovers> {
   match reader.party {
     :operator => Leftovers.rows().read_only()

@@ -1,15 +1,32 @@
-// A detached container's files stay on the volume, under its host IDs. A leftover records that.
+// A detached container's files stay on the volume, under its host IDs. A leftover records that,
+// until the host says that it has dealt with them.
+import error
 import json { Json }
 import sql { Row }
-import server/db { Page }
+import server/db { Page, Tx }
 import server/http { SignedIn }
 import server/verbs { Verbs }
 import ./access
 import ./api { Paging }
 import ./id_map { IdMap, Mapping }
+import ./volume_store
 
 pub fn add_routes(edit router: http.Router<Text>) {
+  router.with(access.for_hosts, hosts => hosts.with(volume_store.limits, group => {
+    group.change("DELETE /volumes/:id/leftovers/:leftover_id", clear)
+  }))
+
   router.with(access.for_viewers, group => group.read("GET /leftovers", list))
+}
+
+// This looks for the leftover first, so that a host can't hold the lock of a stranger's volume.
+fn clear(caller: SignedIn<Text>, edit tx: Tx, id: Int, leftover_id: Int) {
+  host = access.lock_host(edit tx, caller)
+  leftovers = access.own_leftovers(host).where("volume_id = {id}")
+  _ = error.found(tx.one<Int>("select id from {leftovers} where id = {leftover_id}"))
+  _ = volume_store.update_as_host(edit tx, host, id, (volume, by) => {
+    volume.clear_leftover(leftover_id, by.id)
+  })
 }
 
 data Leftover is Row {

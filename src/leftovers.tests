@@ -1,7 +1,7 @@
 import server/scenarios { wait }
 import ./scene {
-  Site, add_admin, add_container, agree, attach, attached, detach, leftovers, listed, register,
-  revoke, set_up_site, with_server,
+  Site, add_admin, add_container, agree, attach, attached, clear_leftover, detach, leftovers,
+  listed, register, revoke, set_up_site, with_server,
 }
 
 with scenarios
@@ -63,5 +63,21 @@ test "a revocation leaves one leftover for each tenant and mappings that it deta
     expect revoke(ann, volume, id).status() == 204 and attached(host, volume) == [far]
     expect leftovers(host, volume) == [2, 3]
     expect listed(host, "/leftovers", "tenant_id").sorted() == [acme, globex]
+  })
+}
+
+test "a host clears just the leftover that it names, even while containers are attached" {
+  with_server(() => {
+    Site { operator, host, acme, globex, volume } = set_up_site()
+    (ann, gus) = (add_admin(operator, acme, "ann"), add_admin(operator, globex, "gus"))
+    containers = List.filled_by(3, i => add_container(host, acme, i))
+    grant_id = agree(ann, volume, globex, gus)
+    for id in containers { scene.attach_and_detach(operator, volume, id) }
+    expect attach(operator, volume, containers).status() == 200
+
+    expect clear_leftover(host, volume, 2).status() == 204
+      and clear_leftover(host, volume, 2).status() == 404
+    expect leftovers(host, volume) == [1, 3]
+    expect attached(host, volume) == containers and listed(host, "/grants") == [grant_id]
   })
 }

@@ -25,12 +25,13 @@ import ./tenants
 import ./volume_store
 import ./volumes
 
-// Each update of a volume is an operator's or an admin's, and so is held to that role's rules. This
-// doesn't see plain SQL, so src/access.stet has to keep attachments, grants and leftovers
-// read-only.
+// Each update of a volume is an operator's, an admin's or a host's, and so is held to that role's
+// rules. This doesn't see plain SQL, so src/access.stet has to keep attachments, grants and
+// leftovers read-only.
 claim never uses db_group.update except [
   volume_store.update_as_operator,
   volume_store.update_as_admin,
+  volume_store.update_as_host,
 ]
 
 fn add_routes(edit router: http.Router<Text>) {

@@ -16,7 +16,7 @@ test "another tenant or host can't tell a container's name or mappings" {
     expect scene.attach(operator, volume, [add_container(host, globex, 100)]).status() == 200
 
     // Only the first of these overlaps the container of Gus's tenant.
-    _ = worlds.secretly_either(
+    secret = worlds.secretly_either(
       owner: host,
       outsiders: [gus, south],
       () => register(host, "payroll", acme, [(0, 105, 10)]),
@@ -27,6 +27,10 @@ test "another tenant or host can't tell a container's name or mappings" {
     _ = grant(gus, volume, acme)
     (ann, logs) = (add_admin(operator, acme, "ann"), scene.add_volume(host, "logs"))
     _ = scene.accept(gus, logs, grant(ann, logs, globex).int_at("id"))
+
+    // Its leftover has its mappings too.
+    scene.attach_and_detach(operator, logs, secret.int_at("id"))
+    _ = scene.clear_leftover(south, logs, scene.leftovers(host, logs)[0])
   })
 }
 

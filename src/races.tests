@@ -221,6 +221,7 @@ table HostChange   | done_status: Int {
   add_volume       | 201
   remove_container | 204
   remove_volume    | 204
+  clear_leftover   | 204
 }
 
 test "a host's change that races with its key's revocation is saved before that, or never" {
@@ -231,7 +232,9 @@ test "a host's change that races with its key's revocation is saved before that,
       host = scene.issue_key(operator, 1)
       container = add_container(host, acme, round.number)
       volume = add_volume(host, "{round.number}")
-      before = scene.registered(operator)
+      scene.attach_and_detach(operator, volume, container)
+      leftover = scene.leftovers(host, volume)[0]
+      before = rows_that_hosts_change(operator)
 
       change = HostChange.all[round.number % HostChange.all.size]
       name = "raced {round.number}"
@@ -241,18 +244,23 @@ test "a host's change that races with its key's revocation is saved before that,
           :add_volume => host.post("/volumes", scene.named(name)).status()
           :remove_container => host.delete("/containers/{container}").status()
           :remove_volume => host.delete("/volumes/{volume}").status()
+          :clear_leftover => scene.clear_leftover(host, volume, leftover).status()
         },
         () => {
           expect operator.delete("/hosts/1/key").status() == 204
-          scene.registered(operator)
+          rows_that_hosts_change(operator)
         },
       )
 
-      expect scene.registered(operator) == at_revocation
+      expect rows_that_hosts_change(operator) == at_revocation
       expect status == if at_revocation == before { 401 } else { change.done_status }
       status != 401
     })
   })
+}
+
+fn rows_that_hosts_change(operator: TestClient) -> List<List<Int>> {
+  ["/containers", "/volumes", "/leftovers"].map(path => listed(operator, path))
 }
 
 test "a grant that races with its admin's removal is saved before that, or never" {
@@ -366,7 +374,7 @@ fn rows_that_operators_change() -> List<List<Text?>> {
 
 // ## Any change to a volume, against any removal
 
-type VolumeChange = attach | detach | grant | accept | revoke_unused | revoke_used
+type VolumeChange = attach | detach | grant | accept | revoke_unused | revoke_used | clear
 type Removal = volume | container
 
 // Two tenants' overlapping containers and a volume, on a host of their own.
@@ -376,6 +384,7 @@ data Contest {
   gus: TestClient,
   pair: List<Int>,
   grant_id: Int?,
+  leftover_id: Int?,
   change: VolumeChange,
   removal: Removal,
 }
@@ -406,17 +415,20 @@ fn Contest.new(
     expect site.operator.delete("/volumes/{site.volume}/attachments/{pair[1]}").status() == 204
   }
 
-  Contest { site, ann, gus, pair, grant_id, change, removal }
+  if change is :clear { scene.attach_and_detach(site.operator, site.volume, pair[0]) }
+  leftover_id = scene.leftovers(host, site.volume).first()
+  Contest { site, ann, gus, pair, grant_id, leftover_id, change, removal }
 }
 
 fn Contest.send_change(self) -> Text {
-  Site { operator, globex, volume, .. } = @site
+  Site { operator, host, globex, volume, .. } = @site
   answer(match @change {
     :attach => attach(operator, volume, @pair)
     :detach => operator.delete("/volumes/{volume}/attachments/{@pair[0]}")
     :grant => grant(@ann, volume, globex)
     :accept => accept(@gus, volume, @grant_id else panic("it has a grant"))
     :revoke_unused | :revoke_used => revoke(@ann, volume, @grant_id else panic("it has a grant"))
+    :clear => scene.clear_leftover(host, volume, @leftover_id else panic("it has a leftover"))
   })
 }
 

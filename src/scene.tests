@@ -114,6 +114,10 @@ pub fn leftovers(client: TestClient, volume_id: Int) -> List<Int> {
   listed(client, "/leftovers?volume_id={volume_id}")
 }
 
+pub fn clear_leftover(client: TestClient, volume_id: Int, leftover_id: Int) -> Reply {
+  client.delete("/volumes/{volume_id}/leftovers/{leftover_id}")
+}
+
 pub fn grant(admin: TestClient, volume_id: Int, other_tenant_id: Int) -> Reply {
   admin.post(
     "/volumes/{volume_id}/grants",

@@ -153,6 +153,7 @@ pub type Refusal =
   | too_many_grants
   | no_such_grant
   | own_grant
+  | no_such_leftover
 
 // Attaching a container that's already attached does nothing.
 fn Volume.attach(edit self, container_id: Int, container: Container) {
@@ -256,6 +257,21 @@ pub fn Volume.detach(edit self, container_id: Int) {
 
   container = @attached.get(container_id) else fail Refusal.not_attached
   @detach_all(Map.of_pairs([(container_id, container)]))
+}
+
+// Clears a leftover for the volume's host.
+pub fn Volume.clear_leftover(edit self, leftover_id: Int, host_id: Int) {
+  spec before = old self
+  claim succeeds == (host_id == before.location.host_id and before.leftovers.has(leftover_id))
+  claim if fails { identical(self, before) } else { not @leftovers.has(leftover_id) }
+  claim every id: Int {
+    id == leftover_id or @leftovers.get(id) == before.leftovers.get(id)
+  }
+
+  claim identical(self, Volume { ..before, leftovers: @leftovers })
+
+  if host_id != @location.host_id { fail Refusal.no_such_leftover }
+  _ = @leftovers.swap_remove(leftover_id) else fail Refusal.no_such_leftover
 }
 
 fn Volume.has_room_for_grant_by(self, tenant_id: Int) -> Bool {

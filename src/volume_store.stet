@@ -3,7 +3,7 @@ import error
 import server/db { Tx }
 import server/db_group
 import server/http
-import ./access { Admin, Operator }
+import ./access { Admin, Host, Operator }
 import ./sharing { Grant, Refusal, Volume }
 
 // For the routes that change a volume, since a full volume takes more than the usual CPU time.
@@ -110,6 +110,26 @@ fn keep_admin_rules<T: Owned>(
   change(edit volume, admin)
 }
 
+fn keep_host_rules<T: Owned>(
+  edit volume: Volume,
+  host: Host,
+  change: pure fn(edit Volume, Host) -> T fails Refusal,
+) -> T {
+  spec before = old volume
+
+  // A host changes only its own volumes, and only by taking leftovers away.
+  claim if succeeds { host.id == before.location.host_id }
+  claim if succeeds {
+    identical(volume, Volume { ..before, leftovers: volume.leftovers })
+  }
+
+  claim every id, left in volume.leftovers {
+    if succeeds { before.leftovers.get(id) == some(left) }
+  }
+
+  change(edit volume, host)
+}
+
 // ## Changing a volume
 // Each of these locks the volume, changes it and saves it, or else saves nothing. It returns what
 // `change` returns, and the volume as it's now stored.
@@ -131,6 +151,15 @@ pub fn update_as_admin<T: Owned>(
   change: pure fn(edit Volume, Admin) -> T fails Refusal,
 ) -> (T, Volume) {
   update(edit tx, volume_id, volume => keep_admin_rules(edit volume, admin, change))
+}
+
+pub fn update_as_host<T: Owned>(
+  edit tx: Tx,
+  host: Host,
+  volume_id: Int,
+  change: pure fn(edit Volume, Host) -> T fails Refusal,
+) -> (T, Volume) {
+  update(edit tx, volume_id, volume => keep_host_rules(edit volume, host, change))
 }
 
 fn update<T: Owned>(
@@ -170,6 +199,6 @@ fn explain(refusal: Refusal) -> error.Error {
     )
     :own_grant =>
       error.conflict("an admin of the other tenant has to accept this grant", code: "own_grant")
-    :not_attached | :no_such_grant => error.not_found()
+    :not_attached | :no_such_grant | :no_such_leftover => error.not_found()
   }
 }
