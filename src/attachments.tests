@@ -17,6 +17,7 @@ test "two tenants share a volume only if their host ranges are apart" {
 
     expect operator.delete("/volumes/{volume}/attachments/{first}").status() == 204
     expect operator.delete("/volumes/{volume}/attachments/{first}").status() == 404
+    expect scene.clear_leftover(host, volume, 1).status() == 204
     expect scene.attach(operator, volume, [overlapping]).json_at("container_ids") == "[2,3]"
   })
 }
@@ -119,6 +120,7 @@ test "a swap between two pages doesn't show a host two containers that may not s
     first = host.get("/attachments?limit=1")
     expect first.int_at("items.0.container_id") == leaving
     expect operator.delete("/volumes/{volume}/attachments/{leaving}").status() == 204
+    expect scene.clear_leftover(host, volume, 1).status() == 204
     expect scene.attach(operator, volume, [coming]).status() == 200
     expect listed(host, "/attachments?after={first.text_at("next")}", "volume_id") == [logs]
   })

@@ -99,6 +99,31 @@ test "a grant that was stored before grants had to be accepted counts as accepte
   })
 }
 
+// What the last build stored once web was attached to data, and batch had been detached from logs.
+const rows_before_leftovers: Sql = `
+  insert into tenant (name) values ('acme'), ('globex');
+  insert into host (name) values ('north');
+  insert into volume (host_id, name) values (1, 'data'), (1, 'logs');
+  insert into container (host_id, tenant_id, name, id_map) values
+    (1, 1, 'web', '{"mappings":[{"container_start":0,"host_start":100000,"count":65536}]}'),
+    (1, 2, 'batch', '{"mappings":[{"container_start":0,"host_start":165000,"count":65536}]}');
+  insert into attachment (volume_id, container_id, host_id, tenant_id, id_map)
+    select 1, id, host_id, tenant_id, id_map from container where name = 'web'
+  `
+
+test "an upgraded volume has no leftovers until what was attached is detached" {
+  settings = ["OPERATOR_NAME=olga", "OPERATOR_PASSWORD={scene.password}"]
+  steps = Migrations.steps[..19]
+  test_db.run(main.main, steps, settings: settings, inserts: [rows_before_leftovers], () => {
+    operator = scene.log_in_operator()
+    expect scene.listed(operator, "/leftovers").is_empty() and scene.attached(operator, 1) == [1]
+    expect scene.attach(operator, 2, [1]).status() == 200
+
+    expect scene.detach(operator, 1, 1).status() == 204 and scene.leftovers(operator, 1) == [1]
+    expect scene.refusal(scene.attach(operator, 1, [2])) == "409 files_remain"
+  })
+}
+
 fn insert_grant(volume_id: Int, tenant_id: Int, other_tenant_id: Int) -> Int {
   db.execute("""
     insert into sharing_grant (volume_id, tenant_id, other_tenant_id, recorded_by)

@@ -1,4 +1,4 @@
-import server/scenarios { wait }
+import server/scenarios { Reply, TestClient, wait }
 import ./scene {
   Site, add_admin, add_container, agree, attach, attached, clear_leftover, detach, leftovers,
   listed, register, revoke, set_up_site, with_server,
@@ -79,5 +79,119 @@ test "a host clears just the leftover that it names, even while containers are a
       and clear_leftover(host, volume, 2).status() == 404
     expect leftovers(host, volume) == [1, 3]
     expect attached(host, volume) == containers and listed(host, "/grants") == [grant_id]
+  })
+}
+
+// ## What a leftover is in the way of
+
+// Three tenants on one host. Batch overlaps web and etl, and there's no other overlap.
+data Trio {
+  site: Site,
+  initech: Int,
+  ann: TestClient,
+  gus: TestClient,
+  ivy: TestClient,
+  web: Int,
+  batch: Int,
+  etl: Int,
+  far: Int,
+}
+
+fn set_up_trio() -> Trio {
+  site = set_up_site()
+  Site { operator, host, acme, globex, .. } = site
+  initech = scene.add_tenant(operator, "initech")
+  Trio {
+    site,
+    initech,
+    ann: add_admin(operator, acme, "ann"),
+    gus: add_admin(operator, globex, "gus"),
+    ivy: add_admin(operator, initech, "ivy"),
+    web: add_wide_container(host, acme, 100_000),
+    batch: add_wide_container(host, globex, 165_000),
+    etl: add_wide_container(host, initech, 200_000),
+    far: add_wide_container(host, globex, 300_000),
+  }
+}
+
+fn add_wide_container(host: TestClient, tenant_id: Int, host_start: Int) -> Int {
+  register(host, "at {host_start}", tenant_id, [(0, host_start, 65_536)]).int_at("id")
+}
+
+fn in_the_way(reply: Reply) -> List<Int> {
+  expect scene.refusal(reply) == "409 files_remain"
+  json.decode<List<Int>>(reply.json_at("leftover_ids"))
+}
+
+test "a leftover keeps another tenant's container off its volume until it's cleared" {
+  with_server(() => {
+    Trio { site: Site { operator, host, volume, .. }, web, batch, far, .. } = set_up_trio()
+    scene.attach_and_detach(operator, volume, web)
+    expect host.delete("/containers/{web}").status() == 204
+    expect leftovers(host, volume) == [1]
+
+    expect in_the_way(attach(operator, volume, [far, batch])) == [1]
+    expect attached(host, volume).is_empty()
+    expect attach(operator, volume, [far]).status() == 200
+    expect attach(operator, scene.add_volume(host, "logs"), [batch]).status() == 200
+
+    expect clear_leftover(host, volume, 1).status() == 204
+    expect clear_leftover(host, volume, 1).status() == 404
+    expect attach(operator, volume, [batch]).status() == 200
+  })
+}
+
+test "one shared host ID is in the way, and a tenant's own leftover never is" {
+  with_server(() => {
+    Trio { site: Site { operator, host, acme, globex, volume }, web, .. } = set_up_trio()
+    scene.attach_and_detach(operator, volume, web)
+
+    edge = add_wide_container(host, globex, 165_535)
+    refused = attach(operator, volume, [edge])
+    expect in_the_way(refused) == [1]
+    expect refused.text_at("error")
+      == "container {edge} and leftover 1 both map host ID 165535, and their tenants have no grant for this volume"
+
+    for id in [add_wide_container(host, globex, 165_536), add_wide_container(host, acme, 90_000)] {
+      expect attach(operator, volume, [id]).status() == 200
+    }
+
+    expect leftovers(host, volume) == [1]
+  })
+}
+
+test "any container's other refusal comes before a leftover's" {
+  with_server(() => {
+    Trio { site: Site { operator, acme, volume, .. }, web, batch, etl, .. } = set_up_trio()
+    elsewhere = add_container(scene.add_host(operator, "south"), acme, 0)
+    scene.attach_and_detach(operator, volume, web)
+    answers = [etl, elsewhere, 99].map(id => scene.refusal(attach(operator, volume, [batch, id])))
+    expect answers == ["409 needs_grant", "409 other_host", "400 unknown_container"]
+  })
+}
+
+test "only its own host clears a leftover, and only by its newest id" {
+  with_server(() => {
+    Trio { site: Site { operator, host, volume, .. }, ann, gus, web, batch, .. } = set_up_trio()
+    (south, logs) = (scene.add_host(operator, "south"), scene.add_volume(host, "logs"))
+    for id in 1..=2 {
+      scene.attach_and_detach(operator, volume, web)
+      expect leftovers(host, volume) == [id]
+    }
+
+    expect clear_leftover(host, volume, 1).status() == 404
+    expect clear_leftover(south, volume, 2).status() == 404
+    expect clear_leftover(host, logs, 2).status() == 404
+    for client in [operator, ann] {
+      refused = clear_leftover(client, volume, 2)
+      expect refused.status() == 401 and refused.body == client.delete("/volumes/{volume}").body
+    }
+
+    expect in_the_way(attach(operator, volume, [batch])) == [2]
+    for client in [operator, host, ann] { expect listed(client, "/leftovers") == [2] }
+    for client in [gus, south] { expect listed(client, "/leftovers").is_empty() }
+
+    expect host.delete("/volumes/{volume}").status() == 204
+    expect listed(operator, "/leftovers").is_empty()
   })
 }

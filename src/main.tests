@@ -1,6 +1,6 @@
 // Tests of the whole server: against a plain model, and under failures.
 import json
-import server/scenarios { kill, start }
+import server/scenarios { TestClient, kill, start }
 import ./scene {
   Site, accept, add_admin, add_container, agree, attach, attached, grant, leftovers, listed, revoke,
   set_up_site, with_server,
@@ -21,6 +21,7 @@ type Action =
   | grant(Disk, Tenant, Tenant, is_accepted_at_once: Bool)
   | accept(Tenant)
   | revoke(Tenant)
+  | clear(Disk, Slot)
 
 type Actions = List<Action> where it.size <= 24
 
@@ -46,7 +47,12 @@ fn needed_pair(a: Int, b: Int) -> Set<Int>? {
   Set.of([first.tenant, second.tenant])
 }
 
-data Model { slots: List<Set<Int>> = [Set(), Set()], grants: List<ModelGrant> = [] }
+// For each disk, the containers that are attached, and those that have left files there.
+data Model {
+  slots: List<Set<Int>> = [Set(), Set()],
+  left: List<Set<Int>> = [Set(), Set()],
+  grants: List<ModelGrant> = [],
+}
 
 fn Model.has_grant(self, disk: Int, pair: Set<Int>) -> Bool {
   @grants.any(each => each.disk == disk and each.tenants == pair)
@@ -56,15 +62,30 @@ fn Model.have_both_agreed(self, disk: Int, pair: Set<Int>) -> Bool {
   @grants.any(each => each.disk == disk and each.agreed == pair)
 }
 
-fn Model.attach(edit self, disk: Int, added: [Int]) -> Bool {
-  slots = @slots[disk].union(Set.of(added))
-  for a in slots {
-    for b in slots {
-      if needed_pair(a, b) is some(pair) and not @have_both_agreed(disk, pair) { return false }
-    }
-  }
+// Returns those of `others` that one of `slots` may not share the disk with.
+fn Model.in_the_way(self, disk: Int, slots: [Int], others: Set<Int>) -> List<Int> {
+  others.keys().filter(b => slots.any(a => {
+    needed_pair(a, b) is some(pair) and not @have_both_agreed(disk, pair)
+  }))
+}
 
+fn Model.files_in_the_way(self, disk: Int, added: [Int]) -> List<Int> {
+  @in_the_way(disk, added.filter(slot => not @slots[disk].has(slot)), @left[disk])
+}
+
+// Returns the answer that the server should give.
+fn Model.attach(edit self, disk: Int, added: [Int]) -> Text {
+  slots = @slots[disk].union(Set.of(added))
+  if not @in_the_way(disk, slots.keys(), slots).is_empty() { return "409 needs_grant" }
+  if not @files_in_the_way(disk, added).is_empty() { return "409 files_remain" }
   @slots[disk] = slots
+  "200"
+}
+
+fn Model.detach(edit self, disk: Int, slot: Int) -> Bool {
+  if not @slots[disk].has(slot) { return false }
+  @slots[disk].retain(other => other != slot)
+  @left[disk].add(slot)
   true
 }
 
@@ -79,7 +100,27 @@ fn ModelGrant.accept(edit self, by: Int) -> Int {
 fn Model.revoke_oldest(edit self) {
   revoked = @grants.remove(0)
   before = copy @slots[revoked.disk]
-  @slots[revoked.disk].retain(a => not before.any(b => needed_pair(a, b) == some(revoked.tenants)))
+  for a in before {
+    if before.any(b => needed_pair(a, b) == some(revoked.tenants)) { _ = @detach(revoked.disk, a) }
+  }
+}
+
+// The id of each leftover on a disk, by the slot whose tenant and host IDs it has.
+fn leftover_ids(host: TestClient, disk: Int) -> Map<Int, Int> {
+  var ids = Map<Int, Int>()
+  page = json.parse(host.get("/leftovers?volume_id={disk + 1}").body)
+  for item in page.at("items").items() {
+    tenant = item.at("tenant_id").int() - 1
+    host_ids = item.at("mappings").items().map(mapping => mapping.at("host_start").int())
+    slot = model_containers.find_where(each => {
+      each.tenant == tenant and each.host_ids.sorted() == host_ids
+    }) else panic("a leftover is some container's")
+
+    expect not ids.has(slot)
+    ids[slot] = item.at("id").int()
+  }
+
+  ids
 }
 
 // The server numbers tenants, containers and volumes from 1, and the model from 0.
@@ -94,17 +135,21 @@ test "the server agrees with a plain model" (actions: Actions) {
       expect scene.register(host, "{slot}", container.tenant + 1, mappings).int_at("id") == slot + 1
     }
 
-    var model = Model {}
+    var model = Model {}, ids = [Map<Int, Int>(), Map<Int, Int>()]
     for action in actions {
       match action {
         :attach(disk, a, b) => {
-          status = attach(operator, disk + 1, [a + 1, b + 1]).status()
-          expect status == if model.attach(disk, [a, b]) { 200 } else { 409 }
+          reply = attach(operator, disk + 1, [a + 1, b + 1])
+          expect scene.answer(reply) == model.attach(disk, [a, b])
+          if scene.answer(reply) == "409 files_remain" {
+            slots = model.files_in_the_way(disk, [a, b])
+            expect reply.json_at("leftover_ids")
+              == json.encode(slots.map(slot => ids[disk][slot]).sorted())
+          }
         }
         :detach(disk, slot) => {
           status = operator.delete("/volumes/{disk + 1}/attachments/{slot + 1}").status()
-          expect status == if model.slots[disk].has(slot) { 204 } else { 404 }
-          model.slots[disk].retain(other => other != slot)
+          expect status == if model.detach(disk, slot) { 204 } else { 404 }
         }
         :grant(disk, by, other, is_accepted_at_once) => {
           (reply, tenants) = (grant(admins[by], disk + 1, other + 1), Set<Int>.of([by, other]))
@@ -137,6 +182,10 @@ test "the server agrees with a plain model" (actions: Actions) {
             == if is_party { 204 } else { 404 }
           if is_party { model.revoke_oldest() }
         }
+        :clear(disk, slot) => if ids[disk].get(slot) is some(id) {
+          expect scene.clear_leftover(host, disk + 1, id).status() == 204
+          model.left[disk].retain(other => other != slot)
+        }
       }
 
       grants = json.parse(host.get("/grants").body)
@@ -146,6 +195,8 @@ test "the server agrees with a plain model" (actions: Actions) {
         == model.grants.map(each => (each.id, each.agreed == each.tenants))
       for disk, slots in model.slots {
         expect attached(host, disk + 1) == slots.keys().map(slot => slot + 1).sorted()
+        ids[disk] = leftover_ids(host, disk)
+        expect Set.of(ids[disk].keys()) == model.left[disk]
       }
     }
   })

@@ -91,6 +91,47 @@ test "an attach that races with a revocation doesn't outlast the grant" {
   })
 }
 
+test "an attach that races with an overlapping container's detach is refused" {
+  set_time_limit(10m)
+  with_server(() => {
+    Site { operator, host, acme, globex, .. } = set_up_site()
+    (web, batch) = (add_container(host, acme, 100), add_container(host, globex, 105))
+    play_rounds(round => {
+      volume = add_volume(host, "{round.number}")
+      expect attach(operator, volume, [web]).status() == 200
+      answers = round.race(
+        () => answer(scene.detach(operator, volume, web)),
+        () => answer(attach(operator, volume, [batch])),
+      )
+
+      expect answers is ("204", "409 files_remain" | "409 needs_grant")
+      expect attached(host, volume).is_empty() and scene.leftovers(host, volume).size == 1
+      answers.1 == "409 files_remain"
+    })
+  })
+}
+
+test "clearing a leftover as it's replaced doesn't clear the newer one" {
+  set_time_limit(10m)
+  with_server(() => {
+    Site { operator, host, acme, .. } = set_up_site()
+    web = add_container(host, acme, 100)
+    play_rounds(round => {
+      volume = add_volume(host, "{round.number}")
+      scene.attach_and_detach(operator, volume, web)
+      expect attach(operator, volume, [web]).status() == 200
+      older = scene.leftovers(host, volume)[0]
+      statuses = round.race(
+        () => scene.clear_leftover(host, volume, older).status(),
+        () => scene.detach(operator, volume, web).status(),
+      )
+
+      expect statuses is (204 | 404, 204) and scene.leftovers(host, volume) == [older + 1]
+      statuses.0 == 204
+    })
+  })
+}
+
 test "an attach and a container's removal can't both succeed" {
   set_time_limit(10m)
   with_server(() => {

@@ -81,6 +81,13 @@ pub spec fn relies_on(volume: Volume, container: Container, grant: Grant) -> Boo
   }
 }
 
+// A container of `wanted` that isn't attached yet may not share the volume with this leftover.
+spec fn is_in_the_way(volume: Volume, left: Container, wanted: Map<Int, Container>) -> Bool {
+  any id, container in wanted {
+    not volume.attached.has(id) and not may_share(volume, container, left)
+  }
+}
+
 // The container is on the volume's host, and may share the volume with each that's attached.
 spec fn may_join(volume: Volume, container: Container) -> Bool {
   container.host_id == volume.location.host_id
@@ -140,12 +147,13 @@ pub fn Volume.is_safe(self) -> Bool {
 
 // ## Changes
 
-// `shared_id` is a host ID that both containers map.
+// `shared_id` is a host ID that both map. The other is an attached container or a leftover.
 pub data Clash { container_id: Int, other_id: Int, shared_id: Int, is_grant_waiting: Bool }
 
 pub type Refusal =
   | other_host(Int)
   | clash(Clash)
+  | files_remain(Clash, leftover_ids: List<Int>)
   | too_many_attachments
   | not_attached
   | same_tenant
@@ -155,7 +163,8 @@ pub type Refusal =
   | own_grant
   | no_such_leftover
 
-// Attaching a container that's already attached does nothing.
+// Attaching a container that's already attached does nothing. This doesn't look at leftovers, since
+// `attach_all` has to give the other refusals first.
 fn Volume.attach(edit self, container_id: Int, container: Container) {
   spec before = old self
   spec is_new = not before.attached.has(container_id)
@@ -186,12 +195,41 @@ fn Volume.attach(edit self, container_id: Int, container: Container) {
   @attached[container_id] = container
 }
 
+// Finds a container of `wanted` that this leftover is in the way of.
+fn Volume.clash_with_leftover(
+  self,
+  wanted: Map<Int, Container>,
+  leftover_id: Int,
+  left: Container,
+) -> Clash? {
+  claim (result is not none) == is_in_the_way(self, left, wanted)
+
+  for container_id, container in wanted {
+    if not @attached.has(container_id) and @ungranted_host_id(container, left) is some(shared_id) {
+      is_grant_waiting = @has_grant(container.tenant_id, left.tenant_id)
+      return Clash { container_id, other_id: leftover_id, shared_id, is_grant_waiting }
+    }
+  }
+
+  none
+}
+
+fn Volume.check_leftovers(self, wanted: Map<Int, Container>) {
+  claim fails == any _, left in @leftovers { is_in_the_way(self, left, wanted) }
+
+  clashes = @leftovers.filter_map((id, left) => @clash_with_leftover(wanted, id, left))
+  if clashes.first() is some(first) {
+    fail Refusal.files_remain(first, leftover_ids: clashes.map(clash => clash.other_id).sorted())
+  }
+}
+
 // Attaches all of the containers, or none.
 pub fn Volume.attach_all(edit self, wanted: Map<Int, Container>) {
   spec before = old self
   spec new_count = wanted.count((id, _) => not before.attached.has(id))
   claim succeeds
     == (may_all_join(before, wanted)
+      and every _, left in before.leftovers { not is_in_the_way(before, left, wanted) }
       and (new_count == 0 or before.attached.size + new_count <= 256))
   claim if fails { identical(self, before) }
   claim every id: Int {
@@ -228,6 +266,7 @@ pub fn Volume.attach_all(edit self, wanted: Map<Int, Container>) {
     changed.attach(id, container)
   }
 
+  @check_leftovers(wanted)
   self = changed
 }
 

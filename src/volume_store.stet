@@ -1,10 +1,11 @@
 // The only way to change a volume's attachments, grants and leftovers.
 import error
+import json
 import server/db { Tx }
 import server/db_group
 import server/http
 import ./access { Admin, Host, Operator }
-import ./sharing { Grant, Refusal, Volume }
+import ./sharing { Clash, Grant, Refusal, Volume }
 
 // For the routes that change a volume, since a full volume takes more than the usual CPU time.
 pub const limits = http.Options { cpu: 5s }
@@ -186,6 +187,10 @@ fn explain(refusal: Refusal) -> error.Error {
       "containers {clash.container_id} and {clash.other_id} both map host ID {clash.shared_id}, and their tenants have no grant for this volume",
       code: "needs_grant",
     )
+    :files_remain(clash, leftover_ids) => {
+      ids = json.encode(leftover_ids).into_bytes()
+      error.with_attachment(explain_files_remain(clash), "leftover_ids", ids)
+    }
     :too_many_attachments => error.conflict(
       "a volume can have at most {sharing.max_attachments} attachments",
       code: "too_many_attachments",
@@ -201,4 +206,25 @@ fn explain(refusal: Refusal) -> error.Error {
       error.conflict("an admin of the other tenant has to accept this grant", code: "own_grant")
     :not_attached | :no_such_grant | :no_such_leftover => error.not_found()
   }
+}
+
+fn explain_files_remain(clash: Clash) -> error.Error {
+  about_grant: error.Sentence = if clash.is_grant_waiting {
+    "their tenants' grant is waiting to be accepted"
+  } else {
+    "their tenants have no grant for this volume"
+  }
+
+  error.conflict(
+    "container {clash.container_id} and leftover {clash.other_id} both map host ID {clash.shared_id}, and {about_grant}",
+    code: "files_remain",
+  )
+}
+
+// Writes the reply for `files_remain`, which has a field that others don't. It passes the rest on.
+pub fn reply_with_leftover_ids(_: http.Request, refusal: error.Error) -> http.Response {
+  [(name, encoded)] = refusal.attachments() else fail refusal
+  ids = json.decode<List<Int>>(encoded) catch _ { panic("`explain` attached a list of ids") }
+  body = json.object().put("error", "{refusal.public_message()}").put("code", refusal.code)
+  http.json(refusal.status, body.put(name, ids).finish())
 }
