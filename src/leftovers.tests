@@ -195,3 +195,58 @@ test "only its own host clears a leftover, and only by its newest id" {
     expect listed(operator, "/leftovers").is_empty()
   })
 }
+
+// ## Grants
+
+test "an accepted grant lets a container join a leftover, and revoking it detaches that one" {
+  with_server(() => {
+    Trio { site, ann, gus, web, batch, far, .. } = set_up_trio()
+    Site { operator, host, acme, globex, volume } = site
+    scene.attach_and_detach(operator, volume, web)
+    id = scene.grant(gus, volume, acme).int_at("id")
+    waiting = attach(operator, volume, [batch])
+    expect in_the_way(waiting) == [1] and waiting.contains("grant is waiting to be accepted")
+
+    expect scene.accept(ann, volume, id).status() == 200
+    expect attach(operator, volume, [batch, far]).status() == 200
+    expect revoke(ann, volume, id).status() == 204 and attached(host, volume) == [far]
+    expect leftovers(host, volume) == [1, 2]
+    expect listed(host, "/leftovers", "tenant_id") == [acme, globex]
+
+    expect in_the_way(attach(operator, volume, [web])) == [2]
+    expect clear_leftover(host, volume, 2).status() == 204
+    expect attach(operator, volume, [web]).status() == 200
+    expect scene.refusal(attach(operator, volume, [batch])) == "409 needs_grant"
+  })
+}
+
+test "a container stops relying on a grant once the leftover is cleared" {
+  with_server(() => {
+    Trio { site: Site { operator, host, acme, volume, .. }, ann, gus, web, batch, .. } =
+      set_up_trio()
+    scene.attach_and_detach(operator, volume, web)
+    id = agree(gus, volume, acme, ann)
+    expect attach(operator, volume, [batch]).status() == 200
+    expect clear_leftover(host, volume, 1).status() == 204 and listed(host, "/grants") == [id]
+
+    expect revoke(ann, volume, id).status() == 204
+    expect attached(host, volume) == [batch] and leftovers(host, volume).is_empty()
+  })
+}
+
+test "what one revocation leaves makes others rely only on their own grants" {
+  with_server(() => {
+    Trio { site, initech, ann, gus, ivy, web, batch, etl, .. } = set_up_trio()
+    Site { operator, host, acme, volume, .. } = site
+    (anns, ivys) = (agree(gus, volume, acme, ann), agree(gus, volume, initech, ivy))
+    expect attach(operator, volume, [web, batch, etl]).status() == 200
+
+    expect revoke(ann, volume, anns).status() == 204 and attached(host, volume) == [etl]
+    expect revoke(ivy, volume, ivys).status() == 204 and attached(host, volume).is_empty()
+    expect leftovers(host, volume).size == 3
+
+    expect in_the_way(attach(operator, volume, [batch]))
+      == leftovers(ann, volume) + leftovers(ivy, volume)
+    expect in_the_way(attach(operator, volume, [web, etl])) == leftovers(gus, volume)
+  })
+}

@@ -100,8 +100,9 @@ fn ModelGrant.accept(edit self, by: Int) -> Int {
 fn Model.revoke_oldest(edit self) {
   revoked = @grants.remove(0)
   before = copy @slots[revoked.disk]
+  others = before.union(@left[revoked.disk])
   for a in before {
-    if before.any(b => needed_pair(a, b) == some(revoked.tenants)) { _ = @detach(revoked.disk, a) }
+    if others.any(b => needed_pair(a, b) == some(revoked.tenants)) { _ = @detach(revoked.disk, a) }
   }
 }
 
@@ -197,6 +198,9 @@ test "the server agrees with a plain model" (actions: Actions) {
         expect attached(host, disk + 1) == slots.keys().map(slot => slot + 1).sorted()
         ids[disk] = leftover_ids(host, disk)
         expect Set.of(ids[disk].keys()) == model.left[disk]
+
+        // Nothing that's attached can own another tenant's files without their consent.
+        expect model.in_the_way(disk, slots.keys(), slots.union(model.left[disk])).is_empty()
       }
     }
   })

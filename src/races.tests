@@ -91,6 +91,26 @@ test "an attach that races with a revocation doesn't outlast the grant" {
   })
 }
 
+test "an attach beside a leftover that races with a revocation doesn't outlast the grant" {
+  set_time_limit(10m)
+  with_server(() => {
+    Site { operator, host, acme, globex, volume } = set_up_site()
+    (ann, gus) = (add_admin(operator, acme, "ann"), add_admin(operator, globex, "gus"))
+    scene.attach_and_detach(operator, volume, add_container(host, acme, 100))
+    batch = add_container(host, globex, 105)
+    play_rounds(round => {
+      id = agree(ann, volume, globex, gus)
+      answers = round.race(
+        () => answer(attach(operator, volume, [batch])),
+        () => answer(revoke(ann, volume, id)),
+      )
+
+      expect answers is ("200" | "409 files_remain", "204") and attached(host, volume).is_empty()
+      answers.0 == "200"
+    })
+  })
+}
+
 test "an attach that races with an overlapping container's detach is refused" {
   set_time_limit(10m)
   with_server(() => {

@@ -75,10 +75,19 @@ pub spec fn all_may_share(volume: Volume) -> Bool {
   }
 }
 
-pub spec fn relies_on(volume: Volume, container: Container, grant: Grant) -> Bool {
-  any _, other in volume.attached {
-    aliases(container, other) and names_pair(grant, container.tenant_id, other.tenant_id)
+pub spec fn all_may_share_with_leftovers(volume: Volume) -> Bool {
+  every _, container in volume.attached {
+    every _, left in volume.leftovers { may_share(volume, container, left) }
   }
+}
+
+spec fn is_needed_for(grant: Grant, a: Container, b: Container) -> Bool {
+  aliases(a, b) and names_pair(grant, a.tenant_id, b.tenant_id)
+}
+
+pub spec fn relies_on(volume: Volume, container: Container, grant: Grant) -> Bool {
+  any _, other in volume.attached { is_needed_for(grant, container, other) }
+    or any _, left in volume.leftovers { is_needed_for(grant, container, left) }
 }
 
 // A container of `wanted` that isn't attached yet may not share the volume with this leftover.
@@ -126,6 +135,12 @@ fn aliased_host_id(a: Container, b: Container) -> Int? {
 
   if a.tenant_id == b.tenant_id { return none }
   shared_host_id(a.id_map.value, b.id_map.value)
+}
+
+fn Grant.covers_overlap(self, a: Container, b: Container) -> Bool {
+  claim result == is_needed_for(self, a, b)
+
+  @is_for(a.tenant_id, b.tenant_id) and aliased_host_id(a, b) is not none
 }
 
 // Returns a host ID that keeps these two from sharing the volume, if there is one.
@@ -375,7 +390,8 @@ pub fn Volume.accept_grant(edit self, grant_id: Int, tenant_id: Int, admin_id: T
   @grants[grant_id] = Grant { ..grant, accepted: true, accepted_by: admin_id, accepted_at: now }
 }
 
-// Revokes a grant for one of its two tenants, and detaches both sides of each overlap between them.
+// Revokes a grant for one of its two tenants, and detaches both sides of each overlap between them,
+// and each container of one that overlaps a leftover of the other's.
 pub fn Volume.revoke_grant(edit self, grant_id: Int, tenant_id: Int) {
   spec before = old self
   claim succeeds
@@ -391,6 +407,7 @@ pub fn Volume.revoke_grant(edit self, grant_id: Int, tenant_id: Int) {
 
   // Nobody can have another's containers detached by revoking a grant that was never accepted.
   claim if all_may_share(before)
+      and all_may_share_with_leftovers(before)
       and before.grants.get(grant_id) is some(grant)
       and not is_granted(before, grant.tenant_id, grant.other_tenant_id) {
     every id, _ in before.attached { @attached.has(id) }
@@ -406,10 +423,10 @@ pub fn Volume.revoke_grant(edit self, grant_id: Int, tenant_id: Int) {
   }
 
   var relying = copy @attached
-  relying.retain((_, container) => @attached.any((_, other) => {
-    grant.is_for(container.tenant_id, other.tenant_id)
-      and aliased_host_id(container, other) is not none
-  }))
+  relying.retain((_, container) => {
+    @attached.any((_, other) => grant.covers_overlap(container, other))
+      or @leftovers.any((_, left) => grant.covers_overlap(container, left))
+  })
 
   @detach_all(relying)
   _ = @grants.swap_remove(grant_id)
