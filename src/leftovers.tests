@@ -1,4 +1,6 @@
+import server/db { Db }
 import server/scenarios { Reply, TestClient, wait }
+import server/test_db
 import ./scene {
   Site, add_admin, add_container, agree, attach, attached, clear_leftover, detach, leftovers,
   listed, register, revoke, set_up_site, with_server,
@@ -248,5 +250,34 @@ test "what one revocation leaves makes others rely only on their own grants" {
     expect in_the_way(attach(operator, volume, [batch]))
       == leftovers(ann, volume) + leftovers(ivy, volume)
     expect in_the_way(attach(operator, volume, [web, etl])) == leftovers(gus, volume)
+  })
+}
+
+// ## Room
+
+test "an attach needs room among the leftovers, and a detach never does" {
+  with_server(() => {
+    Trio { site: Site { operator, host, acme, volume, .. }, web, far, .. } = set_up_trio()
+    with db.Pool = db.new_pool(), Db = test_db.of_scene() {
+      _ = db.execute("""
+        insert into leftover (volume_id, host_id, tenant_id, id_map)
+        select {volume}, 1, {acme}, jsonb_build_object('mappings', jsonb_build_array(
+          jsonb_build_object('container_start', 0, 'host_start', n, 'count', 1)))
+        from generate_series(1, 511) n
+        """)
+    }
+
+    expect scene.refusal(attach(operator, volume, [web, far])) == "409 too_many_leftovers"
+    expect attached(host, volume).is_empty()
+    for _ in 0..2 { expect attach(operator, volume, [web]).status() == 200 }
+    expect detach(operator, volume, web).status() == 204
+    expect test_db.rows("select id from leftover").size == 512
+
+    for id in [web, far] {
+      expect scene.refusal(attach(operator, volume, [id])) == "409 too_many_leftovers"
+    }
+
+    expect clear_leftover(host, volume, 1).status() == 204
+    expect attach(operator, volume, [far]).status() == 200
   })
 }

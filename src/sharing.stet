@@ -8,6 +8,9 @@ import ./id_map { IdMap, shared_host_id }
 pub const max_attachments = 256
 pub const max_grants = 1_000
 
+// Attachments count toward this, so that each has room for the leftover that it will become.
+pub const max_attachments_and_leftovers = 512
+
 // This keeps one tenant from using up a volume's grants.
 pub const max_grants_per_tenant = 100
 
@@ -170,6 +173,7 @@ pub type Refusal =
   | clash(Clash)
   | files_remain(Clash, leftover_ids: List<Int>)
   | too_many_attachments
+  | too_many_leftovers
   | not_attached
   | same_tenant
   | already_granted
@@ -245,7 +249,8 @@ pub fn Volume.attach_all(edit self, wanted: Map<Int, Container>) {
   claim succeeds
     == (may_all_join(before, wanted)
       and every _, left in before.leftovers { not is_in_the_way(before, left, wanted) }
-      and (new_count == 0 or before.attached.size + new_count <= 256))
+      and (new_count == 0 or before.attached.size + new_count <= 256)
+      and (new_count == 0 or before.attached.size + before.leftovers.size + new_count <= 512))
   claim if fails { identical(self, before) }
   claim every id: Int {
     if succeeds {
@@ -282,6 +287,11 @@ pub fn Volume.attach_all(edit self, wanted: Map<Int, Container>) {
   }
 
   @check_leftovers(wanted)
+  has_grown = changed.attached.size > @attached.size
+  if has_grown and changed.attached.size + @leftovers.size > max_attachments_and_leftovers {
+    fail Refusal.too_many_leftovers
+  }
+
   self = changed
 }
 

@@ -103,6 +103,21 @@ test "a volume takes 256 attachments" {
   expect volume.attach(256, container(acme, 100)) fails :too_many_attachments
 }
 
+test "a volume takes 512 attachments and leftovers together, and that's its last refusal" {
+  var volume = Volume {}
+  for id in 0..300 {
+    volume.attach_all(Map.of_pairs([(id, container(acme, id))]))
+    volume.detach(id)
+  }
+
+  expect volume.attach_all(acme_containers(0, 257)) fails :too_many_attachments
+  expect volume.attach_all(acme_containers(0, 213)) fails :too_many_leftovers
+  volume.attach_all(acme_containers(0, 212))
+  expect volume.attach_all(Map.of_pairs([(300, container(globex, 100))])) fails :clash(_)
+  expect volume.attach_all(Map.of_pairs([(300, container(globex, 200))])) fails :files_remain(_, _)
+  expect volume.attach_all(Map.of_pairs([(300, container(globex, 900))])) fails :too_many_leftovers
+}
+
 test "a volume takes 1,000 grants, and 100 from each tenant" {
   var volume = Volume {}
   for tenant in 0..10 {

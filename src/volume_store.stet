@@ -195,6 +195,10 @@ fn explain(refusal: Refusal) -> error.Error {
       "a volume can have at most {sharing.max_attachments} attachments",
       code: "too_many_attachments",
     )
+    :too_many_leftovers => error.conflict(
+      "a volume can have at most {sharing.max_attachments_and_leftovers} attachments and leftovers together",
+      code: "too_many_leftovers",
+    )
     :same_tenant => error.bad_request("a grant is for two different tenants", code: "same_tenant")
     :already_granted =>
       error.conflict("these tenants already have a grant for this volume", code: "already_granted")
