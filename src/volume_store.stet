@@ -7,8 +7,9 @@ import server/http
 import ./access { Admin, Host, Operator }
 import ./sharing { Clash, Grant, Refusal, Volume }
 
-// For the routes that change a volume, since a full volume takes more than the usual CPU time.
-pub const limits = http.Options { cpu: 5s }
+// For the routes that change a volume, since a full volume takes more than the usual CPU time. The
+// largest attach computes for about 3 seconds, and has to succeed on a slower machine too.
+pub const limits = http.Options { cpu: 15s }
 
 fn tables_of(edit volume: Volume, edit tables: db_group.Tables) {
   tables.required_row("volume (id)", edit volume.location)

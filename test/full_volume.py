@@ -1,93 +1,8 @@
 #!/usr/bin/env python3
 """Runs two copies of the built broker on one database, races them, and fills a volume and a page to their limits."""
-import json
-import os
-import subprocess
-import time
-import urllib.error
-import urllib.request
 from concurrent.futures import ThreadPoolExecutor
 
-PASSWORD = "a password for this script"
-PORTS = [int(os.environ["PORT"]), int(os.environ["PORT"]) + 1]
-OPERATORS = ["olga", "otto"]  # Each copy is started with one.
-MAX_ATTACHMENTS, MAX_MAPPINGS = 256, 340
-
-
-def send(token, method, path, body=None, copy=0):
-    request = urllib.request.Request(
-        f"http://127.0.0.1:{PORTS[copy]}{path}",
-        method=method,
-        data=None if body is None else json.dumps(body).encode(),
-        headers={"content-type": "application/json"},
-    )
-    if token:
-        request.add_header("authorization", f"Bearer {token}")
-    try:
-        with urllib.request.urlopen(request, timeout=60) as reply:
-            return reply.status, json.loads(reply.read() or "null")
-    except urllib.error.HTTPError as reply:
-        return reply.code, json.loads(reply.read())
-
-
-def expect(status, token, method, path, body=None):
-    started = time.monotonic()
-    got, reply = send(token, method, path, body)
-    assert got == status, (method, path, got, reply)
-    if time.monotonic() - started > 0.2:
-        print(f"{method} {path} took {time.monotonic() - started:.1f} s")
-    return reply
-
-
-def wait_until_up(port):
-    for _ in range(600):
-        try:
-            return urllib.request.urlopen(f"http://127.0.0.1:{port}/healthz", timeout=5).close()
-        except OSError:
-            time.sleep(0.1)
-    raise SystemExit("the broker didn't start")
-
-
-def log_in(name):
-    return expect(200, None, "POST", "/login", {"name": name, "password": PASSWORD})["token"]
-
-
-class Site:
-    """One host, with a tenant for each attachment that a volume can have, and ten admins."""
-
-    def __init__(self):
-        self.operator = log_in("olga")
-        self.move_to_new_host("north")
-        self.tenants = [self.add(self.operator, "/tenants", name=f"t{n}") for n in range(MAX_ATTACHMENTS)]
-        self.admins = []
-        for tenant in self.tenants[:10]:
-            self.add(self.operator, f"/tenants/{tenant}/admins", name=f"admin{tenant}", password=PASSWORD)
-            self.admins.append(log_in(f"admin{tenant}"))
-
-    def move_to_new_host(self, name):
-        host_id = self.add(self.operator, "/hosts", name=name)
-        path = f"/hosts/{host_id}/key"
-        self.host = expect(201, self.operator, "POST", path, {"password": PASSWORD})["key"]
-
-    def add(self, token, path, **fields):
-        return expect(201, token, "POST", path, fields)["id"]
-
-    def add_container(self, name, tenant, host_ids):
-        mappings = [{"container_start": 2**32 - 1 - n, "host_start": start, "count": 1}
-                    for n, start in enumerate(host_ids)]
-        return self.add(self.host, "/containers", name=name, tenant_id=tenant, mappings=mappings)
-
-    def attach(self, volume, containers, copy=0):
-        body = {"container_ids": containers}
-        return send(self.operator, "POST", f"/volumes/{volume}/attachments", body, copy)[0]
-
-    def attached(self, volume):
-        found, after = [], ""
-        while after is not None:
-            page = expect(200, self.host, "GET", f"/attachments?volume_id={volume}&after={after}")
-            found += [item["container_id"] for item in page["items"]]
-            after = page.get("next")
-        return found
+from broker import MAX_ATTACHMENTS, MAX_MAPPINGS, OPERATORS, PASSWORD, Site, expect, log_in, running, send
 
 
 def race(site):
@@ -162,24 +77,9 @@ def remove_each_other(site):
     assert [item["name"] for item in expect(200, tokens[winner], "GET", "/operators")["items"]] == [OPERATORS[winner]]
 
 
-brokers = []
-try:
-    for port, operator in zip(PORTS, OPERATORS):
-        settings = {"PORT": str(port), "OPERATOR_NAME": operator, "OPERATOR_PASSWORD": PASSWORD}
-        with open(f"{port}.log", "w") as log:
-            brokers.append(subprocess.Popen([os.environ["PROGRAM"]], env=os.environ | settings, stderr=log))
-        wait_until_up(port)
-    site = Site()
+with running(copies=2):
+    site = Site(admin_count=10)
     race(site)
     fill(site)
     list_largest_page(site)
     remove_each_other(site)
-except BaseException:
-    for port in PORTS[:len(brokers)]:
-        with open(f"{port}.log") as log:
-            print("".join(log.readlines()[-10:]))
-    raise
-finally:
-    for broker in brokers:
-        broker.terminate()
-        broker.wait()

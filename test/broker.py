@@ -1,0 +1,156 @@
+"""Helpers for the scripts that run the built broker."""
+import json
+import os
+import subprocess
+import time
+import urllib.error
+import urllib.request
+from contextlib import contextmanager
+
+PASSWORD = "a password for this script"
+PORTS = [int(os.environ["PORT"]), int(os.environ["PORT"]) + 1]
+OPERATORS = ["olga", "otto"]  # Each copy is started with one.
+MAX_ATTACHMENTS, MAX_MAPPINGS = 256, 340
+
+
+def send(token, method, path, body=None, copy=0):
+    request = urllib.request.Request(
+        f"http://127.0.0.1:{PORTS[copy]}{path}",
+        method=method,
+        data=None if body is None else json.dumps(body).encode(),
+        headers={"content-type": "application/json"},
+    )
+    if token:
+        request.add_header("authorization", f"Bearer {token}")
+    try:
+        with urllib.request.urlopen(request, timeout=60) as reply:
+            return reply.status, json.loads(reply.read() or "null")
+    except urllib.error.HTTPError as reply:
+        return reply.code, json.loads(reply.read())
+
+
+def expect(status, token, method, path, body=None):
+    started = time.monotonic()
+    got, reply = send(token, method, path, body)
+    assert got == status, (method, path, got, reply)
+    if time.monotonic() - started > 0.2:
+        print(f"{method} {path} took {time.monotonic() - started:.1f} s")
+    return reply
+
+
+def wait_until_up(port):
+    for _ in range(600):
+        try:
+            return urllib.request.urlopen(f"http://127.0.0.1:{port}/healthz", timeout=5).close()
+        except OSError:
+            time.sleep(0.1)
+    raise SystemExit("the broker didn't start")
+
+
+def log_in(name):
+    return expect(200, None, "POST", "/login", {"name": name, "password": PASSWORD})["token"]
+
+
+class Site:
+    """One host, with a tenant for each attachment that a volume can have, and admins for the first few."""
+
+    def __init__(self, admin_count):
+        self.operator = log_in("olga")
+        self.move_to_new_host("north")
+        self.tenants = [self.add(self.operator, "/tenants", name=f"t{n}") for n in range(MAX_ATTACHMENTS)]
+        self.admins = []
+        for tenant in self.tenants[:admin_count]:
+            self.add(self.operator, f"/tenants/{tenant}/admins", name=f"admin{tenant}", password=PASSWORD)
+            self.admins.append(log_in(f"admin{tenant}"))
+
+    def move_to_new_host(self, name):
+        host_id = self.add(self.operator, "/hosts", name=name)
+        path = f"/hosts/{host_id}/key"
+        self.host = expect(201, self.operator, "POST", path, {"password": PASSWORD})["key"]
+
+    def add(self, token, path, **fields):
+        return expect(201, token, "POST", path, fields)["id"]
+
+    def add_container(self, name, tenant, host_ids):
+        mappings = [{"container_start": 2**32 - 1 - n, "host_start": start, "count": 1}
+                    for n, start in enumerate(host_ids)]
+        return self.add(self.host, "/containers", name=name, tenant_id=tenant, mappings=mappings)
+
+    def add_largest_containers(self, batch, tenants):
+        # All host IDs interleave, and all containers overlap at their last. So comparing any two
+        # tenants' has to visit all of their mappings, and then find their grant.
+        containers = []
+        for n in range(MAX_ATTACHMENTS):
+            first = 2**31 + batch * MAX_ATTACHMENTS + n
+            host_ids = [first + 1024 * k for k in range(MAX_MAPPINGS - 1)] + [2**32 - 1]
+            containers.append(self.add_container(f"{batch}.{n}", tenants[n % len(tenants)], host_ids))
+        return containers
+
+    def attach(self, volume, containers, copy=0):
+        body = {"container_ids": containers}
+        return send(self.operator, "POST", f"/volumes/{volume}/attachments", body, copy)[0]
+
+    def attached(self, volume):
+        found, after = [], ""
+        while after is not None:
+            page = expect(200, self.host, "GET", f"/attachments?volume_id={volume}&after={after}")
+            found += [item["container_id"] for item in page["items"]]
+            after = page.get("next")
+        return found
+
+
+class Volume:
+    """A new volume. Its methods name a tenant by its position in the site's list."""
+
+    def __init__(self, site):
+        self.site, self.grants = site, {}
+        self.id = site.add(site.host, "/volumes", name="full")
+        self.path = f"/volumes/{self.id}"
+
+    def record(self, a, b):
+        self.grants[a, b] = self.site.add(self.site.admins[a], f"{self.path}/grants", other_tenant_id=self.site.tenants[b])
+
+    def agree(self, a, b):
+        self.record(a, b)
+        expect(200, self.site.admins[b], "POST", f"{self.path}/grants/{self.grants[a, b]}/accept")
+
+    def revoke(self, a, b):
+        expect(204, self.site.admins[a], "DELETE", f"{self.path}/grants/{self.grants.pop((a, b))}")
+
+    def attach(self, status, containers):
+        return expect(status, self.site.operator, "POST", f"{self.path}/attachments", {"container_ids": containers})
+
+    def detach(self, container):
+        expect(204, self.site.operator, "DELETE", f"{self.path}/attachments/{container}")
+
+    def clear(self, leftover):
+        expect(204, self.site.host, "DELETE", f"{self.path}/leftovers/{leftover}")
+
+    def leftovers(self):
+        found, after = [], ""
+        while after is not None:
+            page = expect(200, self.site.host, "GET", f"/leftovers?volume_id={self.id}&after={after}")
+            found += [item["id"] for item in page["items"]]
+            after = page.get("next")
+        return found
+
+
+@contextmanager
+def running(copies):
+    brokers = []
+    try:
+        for port, operator in zip(PORTS[:copies], OPERATORS):
+            settings = {"PORT": str(port), "OPERATOR_NAME": operator, "OPERATOR_PASSWORD": PASSWORD}
+            with open(f"{port}.log", "w") as log:
+                brokers.append(subprocess.Popen([os.environ["PROGRAM"]], env=os.environ | settings, stderr=log))
+            wait_until_up(port)
+        yield
+    except BaseException:
+        for port in PORTS[:len(brokers)]:
+            with open(f"{port}.log") as log:
+                print("".join(log.readlines()[-10:]))
+        raise
+    finally:
+        for broker in brokers:
+            broker.terminate()
+            broker.wait()
