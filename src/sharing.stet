@@ -78,8 +78,9 @@ pub spec fn all_may_share(volume: Volume) -> Bool {
   }
 }
 
-pub spec fn all_may_share_with_leftovers(volume: Volume) -> Bool {
-  every _, container in volume.attached {
+// Each attached container may share the volume with the others, and with each leftover.
+pub spec fn is_safe_with_leftovers(volume: Volume) -> Bool {
+  all_may_share(volume) and every _, container in volume.attached {
     every _, left in volume.leftovers { may_share(volume, container, left) }
   }
 }
@@ -92,6 +93,57 @@ pub spec fn relies_on(volume: Volume, container: Container, grant: Grant) -> Boo
   any _, other in volume.attached { is_needed_for(grant, container, other) }
     or any _, left in volume.leftovers { is_needed_for(grant, container, left) }
 }
+
+// The container's files are on record: it's attached, or there's a leftover like it.
+pub spec fn remembers(volume: Volume, container: Container) -> Bool {
+  any _, other in volume.attached { other == container }
+    or any _, left in volume.leftovers { left == container }
+}
+
+pub spec fn forgets_no_files(before: Volume, after: Volume) -> Bool {
+  every container: Container {
+    if remembers(before, container) { remembers(after, container) }
+  }
+}
+
+// There's a leftover like this container, under an id that wasn't in use before.
+pub spec fn has_new_leftover(before: Volume, after: Volume, container: Container) -> Bool {
+  any id, left in after.leftovers { not before.leftovers.has(id) and left == container }
+}
+
+spec fn each_detach_left_one(before: Volume, after: Volume) -> Bool {
+  every id, container in before.attached {
+    after.attached.has(id) or has_new_leftover(before, after, container)
+  }
+}
+
+spec fn older_ones_stay_unless_replaced(before: Volume, after: Volume) -> Bool {
+  every id, left in before.leftovers {
+    after.leftovers.get(id) == if has_new_leftover(before, after, left) { none } else { some(left) }
+  }
+}
+
+spec fn was_detached(before: Volume, after: Volume, container: Container) -> Bool {
+  any id, other in before.attached { other == container and not after.attached.has(id) }
+}
+
+// A new leftover is a detached container's, and no other is like it.
+spec fn new_ones_are_from_detaches(before: Volume, after: Volume) -> Bool {
+  every id, left in after.leftovers {
+    before.leftovers.has(id)
+      or (was_detached(before, after, left)
+        and every other_id, other in after.leftovers { other_id == id or other != left })
+  }
+}
+
+// The leftovers changed just as they should for the containers that were detached.
+pub spec fn leftovers_follow_detaches(before: Volume, after: Volume) -> Bool {
+  each_detach_left_one(before, after)
+    and older_ones_stay_unless_replaced(before, after)
+    and new_ones_are_from_detaches(before, after)
+}
+
+pub spec fn room_taken(volume: Volume) -> Int { volume.attached.size + volume.leftovers.size }
 
 // A container of `wanted` that isn't attached yet may not share the volume with this leftover.
 spec fn is_in_the_way(volume: Volume, left: Container, wanted: Map<Int, Container>) -> Bool {
@@ -222,6 +274,7 @@ fn Volume.clash_with_leftover(
   left: Container,
 ) -> Clash? {
   claim (result is not none) == is_in_the_way(self, left, wanted)
+  claim if result is some(clash) { clash.other_id == leftover_id }
 
   for container_id, container in wanted {
     if not @attached.has(container_id) and @ungranted_host_id(container, left) is some(shared_id) {
@@ -235,6 +288,13 @@ fn Volume.clash_with_leftover(
 
 fn Volume.check_leftovers(self, wanted: Map<Int, Container>) {
   claim fails == any _, left in @leftovers { is_in_the_way(self, left, wanted) }
+
+  // The refusal lists exactly those leftovers.
+  claim if fails Refusal.files_remain(_, ids) {
+    every id: Int {
+      ids.has(id) == (@leftovers.get(id) is some(left) and is_in_the_way(self, left, wanted))
+    }
+  }
 
   clashes = @leftovers.filter_map((id, left) => @clash_with_leftover(wanted, id, left))
   if clashes.first() is some(first) {
@@ -261,6 +321,7 @@ pub fn Volume.attach_all(edit self, wanted: Map<Int, Container>) {
 
   claim identical(self, Volume { ..before, attached: @attached })
   claim if all_may_share(before) { all_may_share(self) }
+  claim if is_safe_with_leftovers(before) { is_safe_with_leftovers(self) }
 
   var changed = copy self
   for id, container in wanted {
@@ -298,15 +359,67 @@ pub fn Volume.attach_all(edit self, wanted: Map<Int, Container>) {
 // Each of `leaving` leaves a leftover, in place of any that's the same. The new ones are added
 // before the older ones are removed, so that none can take an older one's id.
 fn Volume.detach_all(edit self, leaving: Map<Int, Container>) {
+  proved require every id, container in leaving { @attached.get(id) == some(container) }
+  spec before = old self
+  claim every id: Int {
+    @attached.get(id) == if leaving.has(id) { none } else { before.attached.get(id) }
+  }
+
+  claim leftovers_follow_detaches(before, self)
+  claim room_taken(self) <= room_taken(before)
+  claim identical(self, Volume { ..before, attached: @attached, leftovers: @leftovers })
+
   older = Set.of(@leftovers.keys())
   for container_id, container in leaving {
+    invariant identical(self, Volume { ..before, attached: @attached, leftovers: @leftovers })
+    invariant every id: Int {
+      @attached.get(id)
+        == if leaving.has(id) and not _rest.has(id) { none } else { before.attached.get(id) }
+    }
+
+    invariant every id, left in before.leftovers { @leftovers.get(id) == some(left) }
+    invariant every id, each in leaving { _rest.has(id) or has_new_leftover(before, self, each) }
+    invariant every id, left in @leftovers {
+      before.leftovers.has(id) or any _, each in leaving { each == left }
+    }
+
+    invariant every a_id, a in @leftovers {
+      every b_id, b in @leftovers {
+        before.leftovers.has(a_id) or before.leftovers.has(b_id) or a_id == b_id or a != b
+      }
+    }
+
+    invariant room_taken(self) <= room_taken(before)
+
     _ = @attached.swap_remove(container_id)
     if not @leftovers.any((id, left) => not older.has(id) and left == container) {
       maps.add(edit @leftovers, container)
     }
   }
 
+  spec added = self
   @leftovers.retain((id, left) => not older.has(id) or leaving.all((_, each) => each != left))
+  prove every id, left in added.leftovers {
+    before.leftovers.has(id) or @leftovers.get(id) == some(left)
+  }
+
+  prove every id, left in @leftovers { added.leftovers.get(id) == some(left) }
+  prove every _, each in leaving { has_new_leftover(before, self, each) }
+  prove each_detach_left_one(before, self)
+  prove every id, left in before.leftovers {
+    @leftovers.has(id) == every _, each in leaving { each != left }
+  }
+
+  prove every _, left in before.leftovers {
+    has_new_leftover(before, self, left) == any _, each in leaving { each == left }
+  }
+
+  prove older_ones_stay_unless_replaced(before, self)
+  prove every id, left in @leftovers {
+    before.leftovers.has(id) or was_detached(before, self, left)
+  }
+
+  prove new_ones_are_from_detaches(before, self)
 }
 
 pub fn Volume.detach(edit self, container_id: Int) {
@@ -317,7 +430,10 @@ pub fn Volume.detach(edit self, container_id: Int) {
   }
 
   claim identical(self, Volume { ..old self, attached: @attached, leftovers: @leftovers })
+  claim if fails { identical(self, old self) } else { leftovers_follow_detaches(old self, self) }
+  claim room_taken(self) <= room_taken(old self)
   claim if all_may_share(old self) { all_may_share(self) }
+  claim if is_safe_with_leftovers(old self) { is_safe_with_leftovers(self) }
 
   container = @attached.get(container_id) else fail Refusal.not_attached
   @detach_all(Map.of_pairs([(container_id, container)]))
@@ -368,6 +484,7 @@ pub fn Volume.record_grant(edit self, grant: Grant) {
 
   claim identical(self, Volume { ..before, grants: @grants })
   claim if all_may_share(before) { all_may_share(self) }
+  claim if is_safe_with_leftovers(before) { is_safe_with_leftovers(self) }
 
   if grant.tenant_id == grant.other_tenant_id { fail Refusal.same_tenant }
   if @has_grant(grant.tenant_id, grant.other_tenant_id) { fail Refusal.already_granted }
@@ -392,6 +509,7 @@ pub fn Volume.accept_grant(edit self, grant_id: Int, tenant_id: Int, admin_id: T
   claim every id: Int { id == grant_id or @grants.get(id) == before.grants.get(id) }
   claim identical(self, Volume { ..before, grants: @grants })
   claim if all_may_share(before) { all_may_share(self) }
+  claim if is_safe_with_leftovers(before) { is_safe_with_leftovers(self) }
 
   grant = @grants.get(grant_id) else fail Refusal.no_such_grant
   if tenant_id == grant.tenant_id { fail Refusal.own_grant }
@@ -416,22 +534,25 @@ pub fn Volume.revoke_grant(edit self, grant_id: Int, tenant_id: Int) {
   }
 
   // Nobody can have another's containers detached by revoking a grant that was never accepted.
-  claim if all_may_share(before)
-      and all_may_share_with_leftovers(before)
+  claim if is_safe_with_leftovers(before)
       and before.grants.get(grant_id) is some(grant)
       and not is_granted(before, grant.tenant_id, grant.other_tenant_id) {
     every id, _ in before.attached { @attached.has(id) }
   }
 
   claim every id, container in @attached { before.attached.get(id) == some(container) }
+  claim if succeeds { leftovers_follow_detaches(before, self) }
+  claim room_taken(self) <= room_taken(before)
   claim @location == before.location
   claim if all_may_share(before) { all_may_share(self) }
+  claim if is_safe_with_leftovers(before) { is_safe_with_leftovers(self) }
 
   grant = @grants.get(grant_id) else fail Refusal.no_such_grant
   if tenant_id != grant.tenant_id and tenant_id != grant.other_tenant_id {
     fail Refusal.no_such_grant
   }
 
+  spec revoked = grant
   var relying = copy @attached
   relying.retain((_, container) => {
     @attached.any((_, other) => grant.covers_overlap(container, other))
@@ -440,4 +561,26 @@ pub fn Volume.revoke_grant(edit self, grant_id: Int, tenant_id: Int) {
 
   @detach_all(relying)
   _ = @grants.swap_remove(grant_id)
+  prove every a: Int {
+    every b: Int {
+      names_pair(revoked, a, b) or is_granted(self, a, b) == is_granted(before, a, b)
+    }
+  }
+
+  prove every id, container in @attached {
+    before.attached.get(id) == some(container) and not relies_on(before, container, revoked)
+  }
+
+  prove every _, left in @leftovers { remembers(before, left) }
+  prove every _, container in @attached {
+    every _, other in before.attached {
+      if may_share(before, container, other) { may_share(self, container, other) }
+    }
+  }
+
+  prove every _, container in @attached {
+    every _, left in before.leftovers {
+      if may_share(before, container, left) { may_share(self, container, left) }
+    }
+  }
 }

@@ -5,7 +5,7 @@ import server/db { Tx }
 import server/db_group
 import server/http
 import ./access { Admin, Host, Operator }
-import ./sharing { Clash, Grant, Refusal, Volume }
+import ./sharing { Clash, Container, Grant, Refusal, Volume }
 
 // For the routes that change a volume, since a full volume takes more than the usual CPU time. The
 // largest attach computes for about 3 seconds, and has to succeed on a slower machine too.
@@ -25,6 +25,25 @@ fn tables_of(edit volume: Volume, edit tables: db_group.Tables) {
 fn keep_rules<T: Owned>(edit volume: Volume, change: pure fn(edit Volume) -> T fails Refusal) -> T {
   spec before = old volume
   claim if succeeds and sharing.all_may_share(before) { sharing.all_may_share(volume) }
+  claim if succeeds and sharing.is_safe_with_leftovers(before) {
+    sharing.is_safe_with_leftovers(volume)
+  }
+
+  // Nothing new comes to own another tenant's files without their grant, even on an unsafe volume.
+  claim every id, container in volume.attached {
+    every files: Container {
+      if succeeds
+          and before.attached.get(id) != some(container)
+          and sharing.remembers(before, files) {
+        sharing.may_share(before, container, files)
+      }
+    }
+  }
+
+  // The attachments and leftovers together don't grow past their limit.
+  claim if succeeds {
+    sharing.room_taken(volume) <= max(sharing.room_taken(before), 512)
+  }
 
   // A volume stays on its host, and gains only that host's containers.
   claim if succeeds { volume.location == before.location }
@@ -42,6 +61,8 @@ fn keep_operator_rules<T: Owned>(
   change: pure fn(edit Volume) -> T fails Refusal,
 ) -> T {
   claim if succeeds { identical(volume.grants, (old volume).grants) }
+  claim if succeeds { sharing.leftovers_follow_detaches(old volume, volume) }
+  claim if succeeds { sharing.forgets_no_files(old volume, volume) }
 
   change(edit volume)
 }
@@ -108,6 +129,10 @@ fn keep_admin_rules<T: Owned>(
       }
     }
   }
+
+  // Those leave leftovers, and an admin has no way to get rid of anyone's.
+  claim if succeeds { sharing.leftovers_follow_detaches(before, volume) }
+  claim if succeeds { sharing.forgets_no_files(before, volume) }
 
   change(edit volume, admin)
 }
