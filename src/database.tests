@@ -36,6 +36,19 @@ test "the database keeps an attachment's container and volume" {
   })
 }
 
+test "the database refuses a leftover that's edited, or that isn't on its volume's host" {
+  with_server(() => {
+    Site { operator, host, acme, globex, volume } = set_up_site()
+    _ = scene.add_host(operator, "south")
+    scene.attach_and_detach(operator, volume, add_container(host, acme, 100))
+    with db.Pool = db.new_pool(), Db = test_db.of_scene() {
+      expect db.execute("update leftover set tenant_id = {globex} where true") fails _
+      expect copy_leftover(host_id: 2) fails _
+      expect copy_leftover(host_id: 1) == 1
+    }
+  })
+}
+
 // A second grant for a pair would keep the sharing allowed after the first was revoked.
 test "the database refuses a pair's second grant, and a tenant's grant to itself" {
   with_server(() => {
@@ -63,7 +76,9 @@ test "an unsafe volume takes only a change that makes it safe" {
     expect scene.attach(operator, volume, [apart]).status() == 500
     expect operator.delete("/volumes/{volume}/attachments/{second}").status() == 204
     expect scene.attached(host, volume) == [first]
+    expect scene.listed(host, "/leftovers", "tenant_id") == [globex]
     expect scene.attach(operator, volume, [apart]).status() == 200
+    expect scene.attach(operator, volume, [first]).status() == 200
   })
 }
 
@@ -136,5 +151,12 @@ fn copy_into(volume_id: Int, container_id: Int, tenant_id: Int, mappings_of: Int
     insert into attachment (volume_id, container_id, host_id, tenant_id, id_map)
     select {volume_id}, {container_id}, host_id, {tenant_id}, id_map
     from container where id = {mappings_of}
+    """)
+}
+
+fn copy_leftover(host_id: Int) -> Int {
+  db.execute("""
+    insert into leftover (volume_id, host_id, tenant_id, id_map)
+    select volume_id, {host_id}, tenant_id, id_map from leftover
     """)
 }

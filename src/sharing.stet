@@ -206,6 +206,8 @@ fn Volume.ungranted_host_id(self, a: Container, b: Container) -> Int? {
   if @has_accepted_grant(a.tenant_id, b.tenant_id) { none } else { host_id }
 }
 
+// This leaves out the leftovers. Otherwise no detach could mend a volume that another program has
+// left unsafe, since the overlap would stay as a leftover.
 pub fn Volume.is_safe(self) -> Bool {
   claim result == all_may_share(self)
 
