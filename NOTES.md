@@ -12,13 +12,18 @@ None.
 6. A host sees and changes only what it registered, and a key that has been revoked does nothing.
 7. A list of attachments never mixes two moments of one volume, since the mix may not be safe to mount.
 8. A removed operator can do nothing, and a removal always leaves an operator.
-9. Once my container has been attached to a volume, no other tenant's container that shares a host ID with it is attached there without our accepted grant, until mine is detached and the host has cleared what it left.
+9. Once my container has had a host ID on a volume, no other tenant's container gets that ID there without our accepted grant, by an attach or by new mappings, until mine is detached or gives the ID up, and the host has cleared what it left.
 10. A leftover goes only when its host clears it or removes its volume, or when a newer one replaces it.
+11. A container's mappings are replaced whole or not at all, on all of its volumes at once, and a refused request changes nothing.
+12. Only a container's own host changes its mappings, and that never changes its id, name or tenant, or what's attached to any volume.
 
 ## Other rules
-- A container's tenant and mappings never change. To change them, its host removes it and registers it again.
+- A container's name and tenant never change. To change them, its host removes it and registers it again.
+- New mappings are checked as at registration, before the container is looked for. Those that it already has, in any order, get 200 and do nothing.
+- An attached container's new mappings have to be ones that it could be attached with, on each of its volumes. Otherwise the change gets the 409 that an attach would, `needs_grant` or `files_remain`, for the first such volume by id. Its words name that volume, and its `leftover_ids` are that volume's. Nothing is detached to make way.
+- If the new mappings lack a host ID that the old ones had, the old ones become a leftover on each volume that the container is attached to, as if it had been detached. If that would take a volume past 512, the change gets 409 `too_many_leftovers`. A change that keeps every host ID leaves none, and needs no room.
 - A container needs at least one mapping. One that isn't remapped has to say so, by mapping 4294967296 IDs from 0 to 0.
-- A host is trusted about its own containers, and may name any tenant. The broker only decides, so it's up to the host to unmount what's no longer attached, before it mounts what's new. It should go by a list that has whole volumes, since lists that are filtered by container may be from different moments.
+- A host is trusted about its own containers, and may name any tenant. The broker only decides, so it's up to the host to unmount what's no longer attached, before it mounts what's new, and to have new mappings accepted before it runs a container with them. It should go by a list that has whole volumes, since lists that are filtered by container may be from different moments.
 - Host IDs mean nothing across machines, so a volume attaches only to containers on its own host.
 - One tenant's containers may overlap each other freely. Two tenants' need a grant for any host ID that both map, even if it's the same user ID in both containers.
 - Only the containers that would be attached to the volume are compared, including those that already are, with each other and with its leftovers. A tenant's other containers don't count.
