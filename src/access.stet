@@ -138,10 +138,10 @@ pub fn own_containers(host: Host) -> sql.Writable<Containers, sql.Everyone> {
   Containers.rows().restrict_to("host_id = {host.id}")
 }
 
-// Reads those of the containers that exist. Their removal then waits until the transaction has
-// ended.
+// Reads those of the containers that exist. Their removal, or a change to their mappings, then
+// waits until the transaction has ended.
 pub fn lock_containers<R: sql.Row + Owned>(edit tx: Tx, _: Operator, ids: [Int]) -> List<R> {
-  tx.all<R>("select * from {Containers.rows()} where id = any({ids}) order by id for key share")
+  tx.all<R>("select * from {Containers.rows()} where id = any({ids}) order by id for share")
 }
 
 pub fn visible_containers(reader: Viewer) -> sql.Rows<Containers> {

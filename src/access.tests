@@ -28,7 +28,8 @@ fn set_up_customer(name: Str) -> Customer {
   // The test copies these requests, which it couldn't make work by itself.
   for purpose in ["spare", "other spare"] {
     _ = add_volume(host, "{name} {purpose}")
-    _ = scene.register(host, "{name} container, {purpose}", tenant, [(0, 0, 1)])
+    id = scene.register(host, "{name} container, {purpose}", tenant, [(0, 0, 1)]).int_at("id")
+    expect scene.remap(host, id, [(0, 1, 1)]).status() == 200
   }
 
   expect host.delete("/containers/{add_container(host, tenant, 300)}").status() == 204
@@ -53,7 +54,7 @@ fn set_up_customer(name: Str) -> Customer {
     staff: [operator],
     staff_only: ["/operators/*", "/tenants/*", "/hosts/*", "/volumes/:id/attachments/*"],
     refused: [
-      (admin, "POST DELETE /containers/*"),
+      (admin, "POST PUT DELETE /containers/*"),
       (admin, "/volumes/* except /volumes/:id/grants/*"),
       (host, "/volumes/:id/grants/*"),
     ],

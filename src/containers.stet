@@ -1,4 +1,5 @@
-// Hosts register their containers, each with its tenant and its mappings.
+// Hosts register their containers, each with its tenant and its mappings, and change those
+// mappings.
 import error
 import json { Json }
 import sql { Row }
@@ -13,6 +14,7 @@ import ./id_map { Flaw, IdMap, Mapping, Mappings }
 pub fn add_routes(edit router: http.Router<Text>) {
   router.with(access.for_hosts, group => {
     group.change("POST /containers", register)
+    group.change("PUT /containers/:id/mappings", remap)
     group.change("DELETE /containers/:id", unregister)
   })
 
@@ -20,6 +22,7 @@ pub fn add_routes(edit router: http.Router<Text>) {
 }
 
 data NewContainer is Json { name: Name, tenant_id: Int, mappings: Mappings }
+data NewMappings is Json { mappings: Mappings }
 
 data Container is Row {
   id: Id<Containers>,
@@ -72,6 +75,24 @@ fn register(caller: SignedIn<Text>, edit tx: Tx, new: NewContainer) -> Created<C
     """)
     else fail error.conflict("this host has a container of that name", code: "name_taken")
   Created(container.view())
+}
+
+// The container is locked first, so that an attach that's under way is seen, and a later one gets
+// the new mappings.
+fn remap(caller: SignedIn<Text>, edit tx: Tx, id: Int, new: NewMappings) -> ContainerView {
+  host = access.lock_host(edit tx, caller)
+  ids = IdMap(new.mappings) catch flaw { fail explain(flaw) }
+  containers = access.own_containers(host)
+  container = error.found(tx.find_for_update<Container>(containers, id))
+  if container.id_map.value == ids { return container.view() }
+
+  attachments = access.own_attachments(host).where("container_id = {id}")
+  if tx.one<Int>("select volume_id from {attachments} limit 1") is not none {
+    fail error.conflict("an operator has to detach it first", code: "attached")
+  }
+
+  tx.must_change("update {containers} set id_map = {json.AsText(ids)} where id = {id}")
+  Container { ..container, id_map: json.AsText(ids) }.view()
 }
 
 // The container is locked first, so that an attach that's under way is seen, and a later one waits.

@@ -42,7 +42,6 @@ pub Migrations is db.Schema {
         create index container_by_tenant on container (tenant_id, id)
         """,
     ),
-    // As in Linux, a container's mappings are written once.
     db_rules.on_update("container_is_final", "container", "false"),
     db_rules.always(
       "container_quota",
@@ -152,5 +151,17 @@ pub Migrations is db.Schema {
         """,
     ).block_rollback(),
     db_rules.on_update("leftover_is_final", "leftover", "false"),
+    // A container's mappings can now be replaced, but only along with its attachments' copies.
+    db_rules.on_update(
+      "container_changes_only_mappings",
+      "container",
+      "new.id = old.id and new.host_id = old.host_id and new.tenant_id = old.tenant_id and new.name = old.name",
+    ),
+    db_rules.on_update(
+      "container_matches_its_attachments",
+      "container",
+      "not exists (select 1 from attachment where container_id = new.id and id_map <> new.id_map)",
+    ),
+    db_rules.drop("container_is_final"),
   ]
 }

@@ -24,6 +24,20 @@ test "the database refuses an attachment that differs from its container" {
   })
 }
 
+test "the database lets nothing of a container change but its mappings" {
+  with_server(() => {
+    Site { operator, host, acme, globex, .. } = set_up_site()
+    _ = (add_container(host, acme, 100), scene.add_host(operator, "south"))
+    with db.Pool = db.new_pool(), Db = test_db.of_scene() {
+      expect db.execute("update container set id = 9 where true") fails _
+      expect db.execute("update container set host_id = 2 where true") fails _
+      expect db.execute("update container set tenant_id = {globex} where true") fails _
+      expect db.execute("update container set name = 'other' where true") fails _
+      expect db.execute("update container set id_map = '\{}' where true") == 1
+    }
+  })
+}
+
 // The routes lock and look before they remove anything, so no request reaches these keys.
 test "the database keeps an attachment's container and volume" {
   with_server(() => {

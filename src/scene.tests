@@ -70,15 +70,29 @@ pub fn add_admin(operator: TestClient, tenant_id: Int, name: Str) -> TestClient 
 }
 
 // Each mapping is a container start, a host start and a count.
-pub fn register(host: TestClient, name: Str, tenant_id: Int, mappings: [(Int, Int, Int)]) -> Reply {
+pub fn mappings_json(mappings: [(Int, Int, Int)]) -> Text {
   items = mappings.map(((container_start, host_start, count)) => {
     "\{\"container_start\":{container_start},\"host_start\":{host_start},\"count\":{count}}"
   })
 
+  "[{items.join(",")}]"
+}
+
+pub fn register(host: TestClient, name: Str, tenant_id: Int, mappings: [(Int, Int, Int)]) -> Reply {
   host.post(
     "/containers",
-    "\{\"name\":{json.quote(name)},\"tenant_id\":{tenant_id},\"mappings\":[{items.join(",")}]}",
+    "\{\"name\":{json.quote(name)},\"tenant_id\":{tenant_id},\"mappings\":{mappings_json(mappings)}}",
   )
+}
+
+pub fn remap(host: TestClient, container_id: Int, mappings: [(Int, Int, Int)]) -> Reply {
+  host.put("/containers/{container_id}/mappings", "\{\"mappings\":{mappings_json(mappings)}}")
+}
+
+// A container's mappings as they're listed, to compare with `mappings_json`.
+pub fn mappings_of(client: TestClient, container_id: Int) -> Text {
+  at = listed(client, "/containers").find(container_id) else panic("the container is listed")
+  client.get("/containers").json_at("items.{at}.mappings")
 }
 
 pub fn add_volume(host: TestClient, name: Str) -> Int {

@@ -1,0 +1,148 @@
+// A host changes a container's mappings.
+import server/scenarios { TestClient }
+import ./scene {
+  add_admin, attach, listed, mappings_json, mappings_of, refusal, register, remap, with_server,
+}
+
+with scenarios
+
+const web_at_first: List<(Int, Int, Int)> = [(0, 100_000, 65_536)]
+const web_moved: List<(Int, Int, Int)> = [(0, 400_000, 65_536)]
+
+// North runs acme's web and globex's batch, whose host IDs overlap. Nothing is attached.
+data Stage {
+  olga: TestClient,
+  ann: TestClient,
+  gus: TestClient,
+  north: TestClient,
+  south: TestClient,
+  acme: Int,
+  globex: Int,
+  data: Int,
+  logs: Int,
+  web: Int,
+  batch: Int,
+}
+
+fn set_up_stage() -> Stage {
+  scene.Site { operator, host, acme, globex, volume } = scene.set_up_site()
+  Stage {
+    olga: operator,
+    ann: add_admin(operator, acme, "ann"),
+    gus: add_admin(operator, globex, "gus"),
+    north: host,
+    south: scene.add_host(operator, "south"),
+    acme,
+    globex,
+    data: volume,
+    logs: scene.add_volume(host, "logs"),
+    web: register(host, "web", acme, web_at_first).int_at("id"),
+    batch: register(host, "batch", globex, [(0, 165_000, 65_536)]).int_at("id"),
+  }
+}
+
+fn all_lists(operator: TestClient) -> List<Text> {
+  ["/containers", "/attachments", "/leftovers", "/grants"].map(path => operator.get(path).body)
+}
+
+test "a host changes a container's mappings, and nothing else" {
+  with_server(() => {
+    Stage { olga, ann, gus, north, south, acme, web, batch, .. } = set_up_stage()
+    batch_before = olga.get("/containers").json_at("items.1")
+    reply = remap(north, web, web_moved)
+    expect reply.status() == 200 and reply.json_at("mappings") == mappings_json(web_moved)
+    expect (reply.int_at("id"), reply.int_at("tenant_id")) == (web, acme)
+    expect reply.text_at("name") == "web"
+
+    for client in [olga, north, ann] {
+      expect client.get("/containers").json_at("items.0") == reply.body
+    }
+
+    expect listed(gus, "/containers") == [batch] and listed(south, "/containers").is_empty()
+    expect olga.get("/containers").json_at("items.1") == batch_before
+    expect listed(olga, "/leftovers").is_empty()
+  })
+}
+
+test "an attach goes by the new mappings" {
+  with_server(() => {
+    Stage { olga, north, data, web, batch, .. } = set_up_stage()
+    expect attach(olga, data, [batch]).status() == 200
+    expect refusal(attach(olga, data, [web])) == "409 needs_grant"
+    expect remap(north, web, web_moved).status() == 200
+    expect attach(olga, data, [web]).status() == 200
+  })
+}
+
+test "the same mappings in another order change nothing" {
+  with_server(() => {
+    Stage { olga, north, data, web, .. } = set_up_stage()
+    both = web_at_first + [(65_536, 500_000, 1)]
+    first = remap(north, web, both)
+    expect first.status() == 200 and attach(olga, data, [web]).status() == 200
+
+    before = all_lists(olga)
+    again = remap(north, web, both.reversed())
+    expect again.status() == 200 and again.body == first.body and all_lists(olga) == before
+  })
+}
+
+test "new mappings are refused just as they would be at registration" {
+  with_server(() => {
+    Stage { olga, north, acme, web, .. } = set_up_stage()
+    before = all_lists(olga)
+    flawed: List<(List<(Int, Int, Int)>, Text)> = [
+      ([], "400 no_mappings"),
+      ([(0, 400_000, 10), (9, 500_000, 10)], "400 container_overlap"),
+      ([(0, 400_000, 10), (10, 400_009, 10)], "400 host_overlap"),
+      ([(0, 4_294_967_295, 2)], "400 past_last_id"),
+    ]
+    for (mappings, expected) in flawed { expect refusal(remap(north, web, mappings)) == expected }
+
+    too_many = List.filled_by(341, i => (Int(i), Int(i), 1))
+    for mappings in flawed.map(each => each.0) + [too_many, [(0, 0, 0)], [(-1, 0, 1)]] {
+      reply = remap(north, web, mappings)
+      expect reply.status() == 400 and reply.body == register(north, "db", acme, mappings).body
+    }
+
+    for other in [`"tenant_id":1`, `"name":"web"`] {
+      body = "\{\"mappings\":{mappings_json(web_moved)},{other}}"
+      expect north.put("/containers/{web}/mappings", body).status() == 400
+    }
+
+    expect north.put("/containers/{web}/mappings", `{}`).status() == 400
+    expect all_lists(olga) == before
+    expect remap(north, web, [(0, 4_294_967_295, 1)]).status() == 200
+    expect remap(north, web, too_many[..340]).status() == 200
+  })
+}
+
+test "only a container's own host changes its mappings" {
+  with_server(() => {
+    Stage { olga, ann, north, south, web, .. } = set_up_stage()
+    before = all_lists(olga)
+    for mappings in [web_moved, web_at_first] { expect remap(south, web, mappings).status() == 404 }
+    expect remap(north, 999_999, web_moved).status() == 404
+    for client in [olga, ann] {
+      refused = remap(client, web, web_moved)
+      expect refused.status() == 401 and refused.body == client.delete("/containers/{web}").body
+    }
+
+    expect olga.delete("/hosts/1/key").status() == 204
+    expect remap(north, web, web_moved).status() == 401
+    expect all_lists(olga) == before
+  })
+}
+
+test "a change that's repeated under its idempotency key doesn't undo a later one" {
+  with_server(() => {
+    Stage { north, web, .. } = set_up_stage()
+    keyed = north.with_header("idempotency-key", "move")
+    first = remap(keyed, web, web_moved)
+    expect first.status() == 200 and remap(north, web, web_at_first).status() == 200
+
+    expect remap(keyed, web, web_moved).body == first.body
+    expect refusal(remap(keyed, web, [(0, 0, 1)])) == "409 key_reused"
+    expect mappings_of(north, web) == mappings_json(web_at_first)
+  })
+}
