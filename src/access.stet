@@ -169,6 +169,17 @@ pub fn lock_volume(edit tx: Tx, id: Int) {
   _ = error.found(tx.one<Int>("select id from {Volumes.rows()} where id = {id} for no key update"))
 }
 
+// Locks the volumes that a container is attached to, as `lock_volume` does, and returns their ids.
+// The caller has to have locked the container, so that it can't gain any.
+pub fn lock_volumes_of(edit tx: Tx, host: Host, container_id: Int) -> List<Int> {
+  attachments = own_attachments(host).where("container_id = {container_id}")
+  volumes = own_volumes(host).where("id in (select attachment.volume_id from {attachments})")
+  _ = tx.all<Int>("select id from {volumes} order by id for no key update")
+
+  // It may have been detached from some while this waited for them.
+  tx.all<Int>("select volume_id from {attachments} order by volume_id")
+}
+
 // An admin may record a grant for the volumes of any host that has one of their containers.
 pub fn may_grant(edit tx: Tx, admin: Admin, volume_id: Int) -> Bool {
   containers = visible_containers(admin.as_viewer())

@@ -28,10 +28,11 @@ fn set_up_customer(name: Str) -> Customer {
   // The test copies these requests, which it couldn't make work by itself.
   for purpose in ["spare", "other spare"] {
     _ = add_volume(host, "{name} {purpose}")
-    id = scene.register(host, "{name} container, {purpose}", tenant, [(0, 0, 1)]).int_at("id")
-    expect scene.remap(host, id, [(0, 1, 1)]).status() == 200
+    _ = scene.register(host, "{name} container, {purpose}", tenant, [(0, 0, 1)])
   }
 
+  // These are all large, since the test takes a number that's also a row's id to be that id.
+  expect scene.remap(host, pair[0], [(1000, 100, 500), (2000, 7000, 600)]).status() == 200
   expect host.delete("/containers/{add_container(host, tenant, 300)}").status() == 204
   expect host.delete("/volumes/{add_volume(host, "{name} scratch")}").status() == 204
   expect host.get("/volumes?after={host.get("/volumes?limit=1").text_at("next")}").status() == 200
@@ -59,7 +60,7 @@ fn set_up_customer(name: Str) -> Customer {
       (host, "/volumes/:id/grants/*"),
     ],
     never_changes: [
-      ([host], "select * from attachment order by volume_id, container_id"),
+      ([host], "select volume_id, container_id, host_id, tenant_id from attachment order by 1, 2"),
       ([admin], "select * from container order by id"),
       ([admin], "select * from volume order by id"),
       ([admin, host], "select * from tenant_admin order by member_id"),

@@ -10,12 +10,17 @@ import server/verbs { Verbs }
 import ./access { Containers }
 import ./api { Name, Paging }
 import ./id_map { Flaw, IdMap, Mapping, Mappings }
+import ./volume_store
 
 pub fn add_routes(edit router: http.Router<Text>) {
   router.with(access.for_hosts, group => {
     group.change("POST /containers", register)
-    group.change("PUT /containers/:id/mappings", remap)
     group.change("DELETE /containers/:id", unregister)
+    group.with(volume_store.limits, limited => {
+      limited.with_errors(volume_store.reply_with_leftover_ids, remapping => {
+        remapping.change("PUT /containers/:id/mappings", remap)
+      })
+    })
   })
 
   router.with(access.for_viewers, group => group.read("GET /containers", list))
@@ -86,11 +91,7 @@ fn remap(caller: SignedIn<Text>, edit tx: Tx, id: Int, new: NewMappings) -> Cont
   container = error.found(tx.find_for_update<Container>(containers, id))
   if container.id_map.value == ids { return container.view() }
 
-  attachments = access.own_attachments(host).where("container_id = {id}")
-  if tx.one<Int>("select volume_id from {attachments} limit 1") is not none {
-    fail error.conflict("an operator has to detach it first", code: "attached")
-  }
-
+  volume_store.remap_as_host(edit tx, host, id, ids)
   tx.must_change("update {containers} set id_map = {json.AsText(ids)} where id = {id}")
   Container { ..container, id_map: json.AsText(ids) }.view()
 }

@@ -163,5 +163,14 @@ pub Migrations is db.Schema {
       "not exists (select 1 from attachment where container_id = new.id and id_map <> new.id_map)",
     ),
     db_rules.drop("container_is_final"),
+    db_rules.on_update(
+      "attachment_follows_its_container",
+      "attachment",
+      """
+        new.volume_id = old.volume_id and new.container_id = old.container_id
+          and new.id_map = (select id_map from container where container.id = new.container_id)
+        """,
+    ),
+    db_rules.drop("attachment_is_final"),
   ]
 }

@@ -13,6 +13,7 @@ test "the database refuses an attachment that differs from its container" {
     Site { operator, host, acme, globex, volume } = set_up_site()
     (first, second) = (add_container(host, acme, 100), add_container(host, acme, 200))
     far = add_container(scene.add_host(operator, "south"), acme, 100)
+    logs = scene.add_volume(host, "logs")
     with db.Pool = db.new_pool(), Db = test_db.of_scene() {
       expect copy_into(volume, first, acme, mappings_of: second) fails _
       expect copy_into(volume, first, globex, mappings_of: first) fails _
@@ -20,6 +21,7 @@ test "the database refuses an attachment that differs from its container" {
       expect copy_into(volume, first, acme, mappings_of: first) == 1
       expect db.execute("update container set id_map = '\{}' where true") fails _
       expect db.execute("update attachment set id_map = '\{}' where true") fails _
+      expect db.execute("update attachment set volume_id = {logs} where true") fails _
     }
   })
 }
@@ -150,6 +152,21 @@ test "an upgraded volume has no leftovers until what was attached is detached" {
 
     expect scene.detach(operator, 1, 1).status() == 204 and scene.leftovers(operator, 1) == [1]
     expect scene.refusal(scene.attach(operator, 1, [2])) == "409 files_remain"
+  })
+}
+
+test "a container that was registered and attached before the upgrade can be changed" {
+  settings = ["OPERATOR_NAME=olga", "OPERATOR_PASSWORD={scene.password}"]
+  steps = Migrations.steps[..21]
+  test_db.run(main.main, steps, settings: settings, inserts: [rows_before_leftovers], () => {
+    operator = scene.log_in_operator()
+    host = scene.issue_key(operator, 1)
+    for id in [1, 2] {
+      expect scene.remap(host, id, [(0, 100_000, 10)]).status() == 200
+    }
+
+    expect scene.attached(host, 1) == [1] and scene.leftovers(host, 1) == [1]
+    expect scene.refusal(scene.attach(operator, 1, [2])) == "409 needs_grant"
   })
 }
 

@@ -137,3 +137,22 @@ pub fn shared_host_id(a: IdMap, b: IdMap) -> Int? {
 
   none
 }
+
+// Returns a host ID that `before` maps and `after` doesn't, if there is one.
+pub fn dropped_host_id(before: IdMap, after: IdMap) -> Int? {
+  var i = 0, j = 0, id = 0
+  while i < before.mappings.size {
+    mapping = before.mappings[i]
+    id = max(id, mapping.host_start)
+    if id >= mapping.host_end() {
+      i += 1
+    } else if j < after.mappings.size and after.mappings[j].host_start <= id {
+      id = max(id, after.mappings[j].host_end())
+      j += 1
+    } else {
+      return id
+    }
+  }
+
+  none
+}

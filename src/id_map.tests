@@ -29,6 +29,16 @@ test "two containers share a host ID only where their ranges overlap" {
   expect shared_host_id(ids, ids) == 100
 }
 
+test "a host ID is dropped only if no new mapping has it" {
+  ids = IdMap([mapping(0, 100, 10), mapping(10, 300, 10)])
+  expect dropped_host_id(ids, ids) is none
+  expect dropped_host_id(ids, IdMap([mapping(7, 100, 210)])) is none
+  expect dropped_host_id(ids, IdMap([mapping(0, 0, 105), mapping(200, 105, 205)])) is none
+  expect dropped_host_id(ids, IdMap([mapping(0, 0, 105), mapping(200, 106, 204)])) == 105
+  expect dropped_host_id(ids, IdMap([mapping(0, 101, 209)])) == 100
+  expect dropped_host_id(ids, IdMap([mapping(0, 100, 209)])) == 309
+}
+
 test "stored mappings that overlap aren't read back" {
   stored = json.encode(IdMap([mapping(0, 100, 10), mapping(10, 200, 10)]))
   expect json.try_decode<IdMap>(stored) is not none

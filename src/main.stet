@@ -34,6 +34,8 @@ claim never uses db_group.update except [
   volume_store.update_as_host,
 ]
 
+claim never uses db_group.update_each except [volume_store.remap_as_host]
+
 fn add_routes(edit router: http.Router<Text>) {
   accounts.add_routes(edit router)
   operators.add_routes(edit router)

@@ -1,7 +1,10 @@
 // A host changes a container's mappings.
+import server/db { Db }
 import server/scenarios { TestClient }
+import server/test_db
 import ./scene {
-  add_admin, attach, listed, mappings_json, mappings_of, refusal, register, remap, with_server,
+  add_admin, attach, attached, leftovers, listed, mappings_json, mappings_of, refusal, register,
+  remap, with_server,
 }
 
 with scenarios
@@ -144,5 +147,148 @@ test "a change that's repeated under its idempotency key doesn't undo a later on
     expect remap(keyed, web, web_moved).body == first.body
     expect refusal(remap(keyed, web, [(0, 0, 1)])) == "409 key_reused"
     expect mappings_of(north, web) == mappings_json(web_at_first)
+  })
+}
+
+// ## While it's attached
+
+fn leftover_mappings(client: TestClient, volume_id: Int) -> List<Text> {
+  page = client.get("/leftovers?volume_id={volume_id}")
+  List.filled_by(page.int_at("items.size"), i => page.json_at("items.{i}.mappings"))
+}
+
+test "a container that gains a mapping stays attached, and takes both to its leftover" {
+  with_server(() => {
+    Stage { olga, north, data, logs, web, .. } = set_up_stage()
+    for volume in [data, logs] { expect attach(olga, volume, [web]).status() == 200 }
+    both = web_at_first + [(65_536, 500_000, 1)]
+    expect remap(north, web, both).status() == 200
+    expect attached(north, data) == [web] and attached(north, logs) == [web]
+    expect listed(north, "/leftovers").is_empty()
+
+    expect scene.detach(olga, data, web).status() == 204
+    expect leftover_mappings(north, data) == [mappings_json(both)]
+  })
+}
+
+test "host IDs that are given up keep another tenant off each volume until they're cleared" {
+  with_server(() => {
+    Stage { olga, north, globex, data, logs, web, batch, .. } = set_up_stage()
+    for volume in [data, logs] { expect attach(olga, volume, [web]).status() == 200 }
+    expect remap(north, web, web_moved).status() == 200
+
+    newcomer = scene.add_container(north, globex, 400_000)
+    for volume in [data, logs] {
+      expect leftover_mappings(north, volume) == [mappings_json(web_at_first)]
+      expect refusal(attach(olga, volume, [newcomer])) == "409 needs_grant"
+      expect refusal(attach(olga, volume, [batch])) == "409 files_remain"
+      expect scene.clear_leftover(north, volume, leftovers(north, volume)[0]).status() == 204
+      expect attach(olga, volume, [batch]).status() == 200
+      expect attached(north, volume) == [web, batch]
+    }
+  })
+}
+
+test "only giving up a host ID leaves a leftover, which replaces any that's the same" {
+  with_server(() => {
+    Stage { olga, north, data, web, .. } = set_up_stage()
+    scene.attach_and_detach(olga, data, web)
+    expect attach(olga, data, [web]).status() == 200
+    split = [(50_000, 100_000, 1), (0, 100_001, 40_000), (60_000, 140_001, 25_535)]
+    expect remap(north, web, split).status() == 200 and leftovers(north, data) == [1]
+    expect remap(north, web, web_at_first).status() == 200 and leftovers(north, data) == [1]
+
+    expect remap(north, web, [(0, 100_000, 65_535)]).status() == 200
+    expect leftovers(north, data) == [2] and scene.clear_leftover(north, data, 1).status() == 404
+  })
+}
+
+test "new mappings need a grant on each volume where they'd overlap another tenant's container" {
+  with_server(() => {
+    Stage { olga, ann, gus, north, globex, data, logs, web, batch, .. } = set_up_stage()
+    expect remap(north, web, web_moved).status() == 200
+    for volume in [data, logs] { expect attach(olga, volume, [web, batch]).status() == 200 }
+    _ = scene.agree(ann, data, globex, gus)
+
+    before = all_lists(olga)
+    refused = remap(north, web, web_at_first)
+    expect refusal(refused) == "409 needs_grant" and all_lists(olga) == before
+    expect refused.text_at("error")
+      == "volume 2: containers 1 and 2 both map host ID 165000, and their tenants have no grant for this volume"
+
+    id = scene.grant(ann, logs, globex).int_at("id")
+    expect remap(north, web, web_at_first).contains("grant is waiting to be accepted")
+    expect scene.accept(gus, logs, id).status() == 200
+    expect remap(north, web, web_at_first).status() == 200
+
+    expect scene.revoke(gus, logs, id).status() == 204
+    expect attached(north, logs).is_empty() and attached(north, data) == [web, batch]
+  })
+}
+
+test "another tenant's leftover is in the way of new mappings, only where they're attached" {
+  with_server(() => {
+    Stage { olga, north, data, logs, web, batch, .. } = set_up_stage()
+    expect remap(north, web, web_moved).status() == 200
+    for volume in [data, logs] { scene.attach_and_detach(olga, volume, batch) }
+    expect attach(olga, logs, [web]).status() == 200
+
+    before = all_lists(olga)
+    refused = remap(north, web, web_at_first)
+    expect refusal(refused) == "409 files_remain" and refused.json_at("leftover_ids") == "[2]"
+    expect refused.text_at("error").starts_with("volume 2: container 1 and leftover 2 both map")
+    expect all_lists(olga) == before
+
+    expect scene.clear_leftover(north, logs, 2).status() == 204
+    expect remap(north, web, web_at_first).status() == 200
+  })
+}
+
+test "two tenants' containers can't swap host IDs on a volume" {
+  with_server(() => {
+    Stage { olga, north, data, web, batch, .. } = set_up_stage()
+    expect remap(north, web, web_moved).status() == 200
+    expect attach(olga, data, [web, batch]).status() == 200
+    expect remap(north, web, [(0, 0, 1)]).status() == 200
+    expect refusal(remap(north, batch, web_moved)) == "409 files_remain"
+  })
+}
+
+test "a container that moves off an overlap stops relying on the grant, but the other doesn't" {
+  with_server(() => {
+    Stage { olga, ann, gus, north, globex, data, web, batch, .. } = set_up_stage()
+    id = scene.agree(ann, data, globex, gus)
+    expect attach(olga, data, [web, batch]).status() == 200
+    expect remap(north, web, web_moved).status() == 200
+    expect scene.revoke(ann, data, id).status() == 204 and attached(north, data) == [web]
+  })
+}
+
+test "a change needs room only if it adds a leftover" {
+  with_server(() => {
+    Stage { olga, north, acme, data, logs, web, .. } = set_up_stage()
+    for volume in [data, logs] { expect attach(olga, volume, [web]).status() == 200 }
+    with db.Pool = db.new_pool(), Db = test_db.of_scene() {
+      _ = db.execute("""
+        insert into leftover (volume_id, host_id, tenant_id, id_map)
+        select {logs}, 1, {acme}, jsonb_build_object('mappings', jsonb_build_array(
+          jsonb_build_object('container_start', 0, 'host_start', n, 'count', 1)))
+        from generate_series(1, 510) n
+        """)
+    }
+
+    // The first takes the last place, and the second leaves nothing.
+    for mapping in [(0, 0, 1), (0, 0, 2)] { expect remap(north, web, [mapping]).status() == 200 }
+    before = (all_lists(olga), test_db.rows("select id from leftover order by id"))
+    expect refusal(remap(north, web, web_moved)) == "409 too_many_leftovers"
+    expect (all_lists(olga), test_db.rows("select id from leftover order by id")) == before
+
+    // What this gives up is there already, so it's only replaced.
+    expect scene.clear_leftover(north, logs, 1).status() == 204
+    for mappings in [web_at_first, [(0, 0, 2)]] {
+      expect remap(north, web, mappings).status() == 200
+    }
+
+    expect test_db.rows("select id from leftover where volume_id = 2").size == 511
   })
 }

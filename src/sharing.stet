@@ -2,7 +2,7 @@
 import json
 import maps
 import sql { Row }
-import ./id_map { IdMap, shared_host_id }
+import ./id_map { IdMap, dropped_host_id, shared_host_id }
 
 // Every change to a volume compares each pair of its attachments.
 pub const max_attachments = 256
@@ -14,7 +14,7 @@ pub const max_attachments_and_leftovers = 512
 // This keeps one tenant from using up a volume's grants.
 pub const max_grants_per_tenant = 100
 
-// What the rules need to know of a container. None of it changes once it's registered.
+// What the rules need to know of a container. Only its mappings ever change.
 pub data Container is Row { host_id: Int, tenant_id: Int, id_map: json.AsText<IdMap> }
 
 // Lets two tenants share host IDs on one volume. An admin of `tenant_id` recorded it, and one of
@@ -35,8 +35,8 @@ pub data Volume {
   location: Location = Location {},
   attached: Map<Int, Container> = Map(),  // by the container's id
   grants: Map<Int, Grant> = Map(),
-  // What detached containers were, by the leftover's own id. They were all on the volume's host, so
-  // two are equal if they have the same tenant and mappings.
+  // What containers were before they were detached or gave up a host ID, by the leftover's own id.
+  // They were all on the volume's host, so two are equal if they have the same tenant and mappings.
   leftovers: Map<Int, Container> = Map(),
 }
 
@@ -439,6 +439,23 @@ pub fn Volume.detach(edit self, container_id: Int) {
 
   container = @attached.get(container_id) else fail Refusal.not_attached
   @detach_all(Map.of_pairs([(container_id, container)]))
+}
+
+// Gives an attached container new mappings, for its host. They have to pass as if it were attached
+// afresh. Its files stay under the old host IDs, so giving up any leaves what a detach would.
+pub fn Volume.remap(edit self, container_id: Int, host_id: Int, ids: IdMap) {
+  container = @attached.get(container_id) else fail Refusal.not_attached
+  remapped = Container { host_id, tenant_id: container.tenant_id, id_map: json.AsText(ids) }
+
+  var changed = copy self
+  if dropped_host_id(container.id_map.value, ids) is none {
+    _ = changed.attached.swap_remove(container_id)
+  } else {
+    changed.detach(container_id)
+  }
+
+  changed.attach_all(Map.of_pairs([(container_id, remapped)]))
+  self = changed
 }
 
 // Clears a leftover for the volume's host.

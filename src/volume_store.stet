@@ -5,6 +5,7 @@ import server/db { Tx }
 import server/db_group
 import server/http
 import ./access { Admin, Host, Operator }
+import ./id_map { IdMap }
 import ./sharing { Clash, Container, Grant, Refusal, Volume }
 
 // For the routes that change a volume, since a full volume takes more than the usual CPU time. The
@@ -201,28 +202,48 @@ fn update<T: Owned>(
   })
 }
 
-fn explain(refusal: Refusal) -> error.Error {
+// Gives a container new mappings on all of its volumes, or else fails. The caller has to have
+// locked the container, and to save the same mappings in its own row.
+pub fn remap_as_host(edit tx: Tx, host: Host, container_id: Int, ids: IdMap) {
+  volume_ids = access.lock_volumes_of(edit tx, host, container_id)
+  _ = db_group.update_each(
+    edit tx,
+    volume_ids,
+    Volume {},
+    (volume, groups, id) => {
+      groups.add(db_group.key(["{id}"]), edit volume, tables_of, Volume.is_safe)
+    },
+    (volume, id) => {
+      keep_rules(edit volume, same => same.remap(container_id, host.id, ids)) catch refusal {
+        fail explain(refusal, prefix: "volume {id}: ")
+      }
+    },
+  )
+}
+
+// `prefix` says which volume refused, if the request's path doesn't.
+fn explain(refusal: Refusal, prefix: error.Sentence = "") -> error.Error {
   match refusal {
     :other_host(id) =>
       error.conflict("container {id} isn't on the volume's host", code: "other_host")
     :clash(clash) if clash.is_grant_waiting => error.conflict(
-      "containers {clash.container_id} and {clash.other_id} both map host ID {clash.shared_id}, and their tenants' grant is waiting to be accepted",
+      "{prefix}containers {clash.container_id} and {clash.other_id} both map host ID {clash.shared_id}, and their tenants' grant is waiting to be accepted",
       code: "needs_grant",
     )
     :clash(clash) => error.conflict(
-      "containers {clash.container_id} and {clash.other_id} both map host ID {clash.shared_id}, and their tenants have no grant for this volume",
+      "{prefix}containers {clash.container_id} and {clash.other_id} both map host ID {clash.shared_id}, and their tenants have no grant for this volume",
       code: "needs_grant",
     )
     :files_remain(clash, leftover_ids) => {
       ids = json.encode(leftover_ids).into_bytes()
-      error.with_attachment(explain_files_remain(clash), "leftover_ids", ids)
+      error.with_attachment(explain_files_remain(clash, prefix), "leftover_ids", ids)
     }
     :too_many_attachments => error.conflict(
       "a volume can have at most {sharing.max_attachments} attachments",
       code: "too_many_attachments",
     )
     :too_many_leftovers => error.conflict(
-      "a volume can have at most {sharing.max_attachments_and_leftovers} attachments and leftovers together",
+      "{prefix}a volume can have at most {sharing.max_attachments_and_leftovers} attachments and leftovers together",
       code: "too_many_leftovers",
     )
     :same_tenant => error.bad_request("a grant is for two different tenants", code: "same_tenant")
@@ -238,7 +259,7 @@ fn explain(refusal: Refusal) -> error.Error {
   }
 }
 
-fn explain_files_remain(clash: Clash) -> error.Error {
+fn explain_files_remain(clash: Clash, prefix: error.Sentence) -> error.Error {
   about_grant: error.Sentence = if clash.is_grant_waiting {
     "their tenants' grant is waiting to be accepted"
   } else {
@@ -246,7 +267,7 @@ fn explain_files_remain(clash: Clash) -> error.Error {
   }
 
   error.conflict(
-    "container {clash.container_id} and leftover {clash.other_id} both map host ID {clash.shared_id}, and {about_grant}",
+    "{prefix}container {clash.container_id} and leftover {clash.other_id} both map host ID {clash.shared_id}, and {about_grant}",
     code: "files_remain",
   )
 }
