@@ -1,7 +1,7 @@
 # Notes
 
 ## Open questions about the spec
-None.
+- Is the limit on a change of mappings acceptable? The ticket allows for a limit, but gives none. Without one, a container on many large volumes would keep them all locked, and their revocations waiting, until the request ran out of time. So `too_much_to_check`, below, refuses a change that could take much more than ten seconds.
 
 ## Rules that must always hold
 1. No ID in a container stands for two host IDs, no host ID stands for two of its IDs, and no mapping runs past ID 4294967295.
@@ -22,6 +22,7 @@ None.
 - New mappings are checked as at registration, before the container is looked for. Those that it already has, in any order, get 200 and do nothing.
 - An attached container's new mappings have to be ones that it could be attached with, on each of its volumes. Otherwise the change gets the 409 that an attach would, `needs_grant` or `files_remain`, for the first such volume by id. Its words name that volume, and its `leftover_ids` are that volume's. Nothing is detached to make way.
 - If the new mappings lack a host ID that the old ones had, the old ones become a leftover on each volume that the container is attached to, as if it had been detached. If that would take a volume past 512, the change gets 409 `too_many_leftovers`. A change that keeps every host ID leaves none, and needs no room.
+- A change of mappings gets 409 `too_much_to_check`, before any other 409, if it has over 500,000 mappings to check. That counts those of every attachment and leftover on the container's volumes, the new ones once for each volume, and ten for each grant there.
 - A container needs at least one mapping. One that isn't remapped has to say so, by mapping 4294967296 IDs from 0 to 0.
 - A host is trusted about its own containers, and may name any tenant. The broker only decides, so it's up to the host to unmount what's no longer attached, before it mounts what's new, and to have new mappings accepted before it runs a container with them. It should go by a list that has whole volumes, since lists that are filtered by container may be from different moments.
 - Host IDs mean nothing across machines, so a volume attaches only to containers on its own host.

@@ -26,6 +26,11 @@ with running(copies=1):
     volume.attach(200, crowd)
     assert (len(site.attached(volume.id)), len(volume.leftovers()), len(volume.grants)) == (256, 256, 1000)
 
+    # The first would add a leftover. The second only has the same host IDs stand for other users.
+    host_ids = [2**31 + 257 + 1024 * k for k in range(339)] + [2**32 - 1]
+    assert site.remap(409, crowd[1], [0] + host_ids[1:])["code"] == "too_many_leftovers"
+    site.remap(200, crowd[1], reversed(host_ids))
+
     volume.detach(crowd[0])
     assert volume.attach(409, crowd)["code"] == "too_many_leftovers"
     volume.clear(volume.leftovers()[-1])

@@ -220,6 +220,10 @@ pub Grants is row_ids.Table {
   fn column() -> row_ids.Column { Grants.whole().ids_in("id") }
 }
 
+pub fn own_grants(host: Host) -> sql.Rows<Grants> {
+  visible_grants(Viewer { party: :host(host.id) })
+}
+
 pub fn visible_grants(reader: Viewer) -> sql.Rows<Grants> {
   match reader.party {
     :operator => Grants.rows().read_only()

@@ -44,6 +44,10 @@ fn set_up_stage() -> Stage {
   }
 }
 
+fn single_ids(count: Size) -> List<(Int, Int, Int)> {
+  List.filled_by(count, i => (Int(i), Int(i), 1))
+}
+
 fn all_lists(operator: TestClient) -> List<Text> {
   ["/containers", "/attachments", "/leftovers", "/grants"].map(path => operator.get(path).body)
 }
@@ -102,7 +106,7 @@ test "new mappings are refused just as they would be at registration" {
     ]
     for (mappings, expected) in flawed { expect refusal(remap(north, web, mappings)) == expected }
 
-    too_many = List.filled_by(341, i => (Int(i), Int(i), 1))
+    too_many = single_ids(341)
     for mappings in flawed.map(each => each.0) + [too_many, [(0, 0, 0)], [(-1, 0, 1)]] {
       reply = remap(north, web, mappings)
       expect reply.status() == 400 and reply.body == register(north, "db", acme, mappings).body
@@ -290,5 +294,30 @@ test "a change needs room only if it adds a leftover" {
     }
 
     expect test_db.rows("select id from leftover where volume_id = 2").size == 511
+  })
+}
+
+test "a change with over 500,000 mappings to check is refused, unless it changes nothing" {
+  with_server(() => {
+    Stage { olga, ann, north, acme, globex, data, logs, web, .. } = set_up_stage()
+    large = register(north, "large", acme, single_ids(340)).int_at("id")
+    expect attach(olga, logs, [large]).status() == 200
+    expect attach(olga, data, [web]).status() == 200
+    with db.Pool = db.new_pool(), Db = test_db.of_scene() {
+      _ = db.execute("""
+        insert into leftover (volume_id, host_id, tenant_id, id_map)
+        select {logs}, host_id, tenant_id, id_map from container, generate_series(1, 1469)
+        where id = {large}
+        """)
+    }
+
+    // Another volume's rows don't count. No route could have left so many on one.
+    expect remap(north, web, web_moved).status() == 200
+
+    // With 1,470 lists of 340 and a grant, 190 new mappings are just at the limit.
+    expect scene.grant(ann, logs, globex).status() == 201
+    for (count, expected) in [(340, "200"), (191, "409 too_much_to_check"), (190, "200")] {
+      expect scene.answer(remap(north, large, single_ids(count))) == expected
+    }
   })
 }

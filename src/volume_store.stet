@@ -4,6 +4,7 @@ import json
 import server/db { Tx }
 import server/db_group
 import server/http
+import server/row
 import ./access { Admin, Host, Operator }
 import ./id_map { IdMap }
 import ./sharing { Clash, Container, Grant, Refusal, Volume }
@@ -11,6 +12,14 @@ import ./sharing { Clash, Container, Grant, Refusal, Volume }
 // For the routes that change a volume, since a full volume takes more than the usual CPU time. The
 // largest attach computes for about 3 seconds, and has to succeed on a slower machine too.
 pub const limits = http.Options { cpu: 15s }
+
+// A change of mappings keeps all of the container's volumes locked while it loads and checks each,
+// and a revocation gives up after waiting for 30 seconds. Checking this many mappings takes up to
+// 13, and any two volumes have fewer.
+const max_remap_size = 500_000
+
+// A grant counts as this many mappings, since it may be looked at for each pair of attachments.
+const grant_size = 10
 
 fn tables_of(edit volume: Volume, edit tables: db_group.Tables) {
   tables.required_row("volume (id)", edit volume.location)
@@ -206,6 +215,11 @@ fn update<T: Owned>(
 // locked the container, and to save the same mappings in its own row.
 pub fn remap_as_host(edit tx: Tx, host: Host, container_id: Int, ids: IdMap) {
   volume_ids = access.lock_volumes_of(edit tx, host, container_id)
+  check_remap_size(edit tx, host, volume_ids, ids)
+
+  // As this adds thousands of leftovers, Postgres may start workers for each small read, and so
+  // take twice as long or more.
+  _ = tx.execute_one<Text>("select set_config('max_parallel_workers_per_gather', '0', true)")
   _ = db_group.update_each(
     edit tx,
     volume_ids,
@@ -219,6 +233,27 @@ pub fn remap_as_host(edit tx: Tx, host: Host, container_id: Int, ids: IdMap) {
       }
     },
   )
+}
+
+// This counts a few volumes at a time, since even counting them all could take too long.
+fn check_remap_size(edit tx: Tx, host: Host, volume_ids: [Int], ids: IdMap) {
+  var size = volume_ids.size * ids.mappings.size
+  for chunk in volume_ids.chunks(20) {
+    attachments = access.own_attachments(host).where("volume_id = any({chunk})")
+    leftovers = access.own_leftovers(host).where("volume_id = any({chunk})")
+    grants = access.own_grants(host).where("volume_id = any({chunk})")
+    size += row.required(tx.one<Int>("""
+      select (select coalesce(sum(jsonb_array_length(id_map->'mappings')), 0) from {attachments})
+        + (select coalesce(sum(jsonb_array_length(id_map->'mappings')), 0) from {leftovers})
+        + (select count(*) from {grants}) * {grant_size}
+      """))
+    if size > max_remap_size {
+      fail error.conflict(
+        "this container's volumes have too much to check in one change, so have it detached from some, or clear their leftovers",
+        code: "too_much_to_check",
+      )
+    }
+  }
 }
 
 // `prefix` says which volume refused, if the request's path doesn't.

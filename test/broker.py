@@ -51,6 +51,10 @@ def log_in(name):
     return expect(200, None, "POST", "/login", {"name": name, "password": PASSWORD})["token"]
 
 
+def mappings_of(host_ids):
+    return [{"container_start": 2**32 - 1 - n, "host_start": start, "count": 1} for n, start in enumerate(host_ids)]
+
+
 class Site:
     """One host, with a tenant for each attachment that a volume can have, and admins for the first few."""
 
@@ -72,9 +76,10 @@ class Site:
         return expect(201, token, "POST", path, fields)["id"]
 
     def add_container(self, name, tenant, host_ids):
-        mappings = [{"container_start": 2**32 - 1 - n, "host_start": start, "count": 1}
-                    for n, start in enumerate(host_ids)]
-        return self.add(self.host, "/containers", name=name, tenant_id=tenant, mappings=mappings)
+        return self.add(self.host, "/containers", name=name, tenant_id=tenant, mappings=mappings_of(host_ids))
+
+    def remap(self, status, container, host_ids):
+        return expect(status, self.host, "PUT", f"/containers/{container}/mappings", {"mappings": mappings_of(host_ids)})
 
     def add_largest_containers(self, batch, tenants):
         # All host IDs interleave, and all containers overlap at their last. So comparing any two
