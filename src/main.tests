@@ -1,6 +1,7 @@
 // Tests of the whole server: against a plain model, and under failures.
 import json
 import server/scenarios { TestClient, kill, start }
+import server/test_db
 import ./scene {
   Site, accept, add_admin, add_container, agree, attach, attached, grant, leftovers, listed, revoke,
   set_up_site, with_server,
@@ -13,6 +14,7 @@ with scenarios
 
 type Tenant = Int where 0 <= it < 3
 type Slot = Int where 0 <= it < 6
+type Form = Int where 0 <= it < 12
 type Disk = Int where 0 <= it < 2
 
 type Action =
@@ -21,13 +23,16 @@ type Action =
   | grant(Disk, Tenant, Tenant, is_accepted_at_once: Bool)
   | accept(Tenant)
   | revoke(Tenant)
-  | clear(Disk, Slot)
+  | clear(Disk, Form)
+  | remap(Slot)
 
 type Actions = List<Action> where it.size <= 24
 
 data ModelContainer { tenant: Int, host_ids: List<Int> }
 data ModelGrant { id: Int, disk: Int, tenants: Set<Int>, recorder: Int, agreed: Set<Int> }
 
+// Each slot's container starts in the form of that number, and changes to and from the one that's
+// six further on.
 const model_containers: List<ModelContainer> = [
   ModelContainer { tenant: 0, host_ids: [1, 2] },
   ModelContainer { tenant: 1, host_ids: [2, 3] },
@@ -35,7 +40,17 @@ const model_containers: List<ModelContainer> = [
   ModelContainer { tenant: 0, host_ids: [5, 1] },
   ModelContainer { tenant: 1, host_ids: [6] },
   ModelContainer { tenant: 2, host_ids: [5] },
+  ModelContainer { tenant: 0, host_ids: [1, 2, 6] },
+  ModelContainer { tenant: 1, host_ids: [7] },
+  ModelContainer { tenant: 2, host_ids: [4] },
+  ModelContainer { tenant: 0, host_ids: [7, 8] },
+  ModelContainer { tenant: 1, host_ids: [6, 5] },
+  ModelContainer { tenant: 2, host_ids: [8] },
 ]
+
+fn model_mappings(form: Int) -> List<(Int, Int, Int)> {
+  model_containers[form].host_ids.map(id => (10 - id, id, 1))
+}
 
 // Returns the pair of tenants that needs a grant for these two to share a volume.
 fn needed_pair(a: Int, b: Int) -> Set<Int>? {
@@ -47,9 +62,10 @@ fn needed_pair(a: Int, b: Int) -> Set<Int>? {
   Set.of([first.tenant, second.tenant])
 }
 
-// For each disk, the containers that are attached, and those that have left files there.
+// Each slot's form, and for each disk, the forms that are attached and those that left files there.
 data Model {
-  slots: List<Set<Int>> = [Set(), Set()],
+  forms: List<Int> = [0, 1, 2, 3, 4, 5],
+  attached: List<Set<Int>> = [Set(), Set()],
   left: List<Set<Int>> = [Set(), Set()],
   grants: List<ModelGrant> = [],
 }
@@ -62,31 +78,52 @@ fn Model.have_both_agreed(self, disk: Int, pair: Set<Int>) -> Bool {
   @grants.any(each => each.disk == disk and each.agreed == pair)
 }
 
-// Returns those of `others` that one of `slots` may not share the disk with.
-fn Model.in_the_way(self, disk: Int, slots: [Int], others: Set<Int>) -> List<Int> {
-  others.keys().filter(b => slots.any(a => {
+// Returns those of `others` that one of `forms` may not share the disk with.
+fn Model.in_the_way(self, disk: Int, forms: [Int], others: Set<Int>) -> List<Int> {
+  others.keys().filter(b => forms.any(a => {
     needed_pair(a, b) is some(pair) and not @have_both_agreed(disk, pair)
   }))
 }
 
 fn Model.files_in_the_way(self, disk: Int, added: [Int]) -> List<Int> {
-  @in_the_way(disk, added.filter(slot => not @slots[disk].has(slot)), @left[disk])
+  @in_the_way(disk, added.filter(form => not @attached[disk].has(form)), @left[disk])
 }
 
 // Returns the answer that the server should give.
 fn Model.attach(edit self, disk: Int, added: [Int]) -> Text {
-  slots = @slots[disk].union(Set.of(added))
-  if not @in_the_way(disk, slots.keys(), slots).is_empty() { return "409 needs_grant" }
+  forms = @attached[disk].union(Set.of(added))
+  if not @in_the_way(disk, forms.keys(), forms).is_empty() { return "409 needs_grant" }
   if not @files_in_the_way(disk, added).is_empty() { return "409 files_remain" }
-  @slots[disk] = slots
+  @attached[disk] = forms
   "200"
 }
 
-fn Model.detach(edit self, disk: Int, slot: Int) -> Bool {
-  if not @slots[disk].has(slot) { return false }
-  @slots[disk].retain(other => other != slot)
-  @left[disk].add(slot)
+fn Model.detach(edit self, disk: Int, form: Int) -> Bool {
+  if not @attached[disk].has(form) { return false }
+  @attached[disk].retain(other => other != form)
+  @left[disk].add(form)
   true
+}
+
+// Returns the answer that the server should give.
+fn Model.remap(edit self, slot: Int, form: Int) -> Text {
+  last = @forms[slot]
+  disks = [0, 1].filter(disk => @attached[disk].has(last))
+  for disk in disks {
+    if not @in_the_way(disk, [form], @attached[disk]).is_empty() { return "409 needs_grant" }
+    if not @in_the_way(disk, [form], @left[disk]).is_empty() { return "409 files_remain" }
+  }
+
+  @forms[slot] = form
+  for disk in disks {
+    @attached[disk].retain(other => other != last)
+    @attached[disk].add(form)
+    if not model_containers[last].host_ids.all(id => model_containers[form].host_ids.has(id)) {
+      @left[disk].add(last)
+    }
+  }
+
+  "200"
 }
 
 // Returns the status that the server should give.
@@ -99,26 +136,26 @@ fn ModelGrant.accept(edit self, by: Int) -> Int {
 
 fn Model.revoke_oldest(edit self) {
   revoked = @grants.remove(0)
-  before = copy @slots[revoked.disk]
+  before = copy @attached[revoked.disk]
   others = before.union(@left[revoked.disk])
   for a in before {
     if others.any(b => needed_pair(a, b) == some(revoked.tenants)) { _ = @detach(revoked.disk, a) }
   }
 }
 
-// The id of each leftover on a disk, by the slot whose tenant and host IDs it has.
+// The id of each leftover on a disk, by the form whose tenant and host IDs it has.
 fn leftover_ids(host: TestClient, disk: Int) -> Map<Int, Int> {
   var ids = Map<Int, Int>()
   page = json.parse(host.get("/leftovers?volume_id={disk + 1}").body)
   for item in page.at("items").items() {
     tenant = item.at("tenant_id").int() - 1
     host_ids = item.at("mappings").items().map(mapping => mapping.at("host_start").int())
-    slot = model_containers.find_where(each => {
+    form = model_containers.find_where(each => {
       each.tenant == tenant and each.host_ids.sorted() == host_ids
     }) else panic("a leftover is some container's")
 
-    expect not ids.has(slot)
-    ids[slot] = item.at("id").int()
+    expect not ids.has(form)
+    ids[form] = item.at("id").int()
   }
 
   ids
@@ -131,8 +168,8 @@ test "the server agrees with a plain model" (actions: Actions) {
     Site { operator, host, .. } = set_up_site()
     _ = (scene.add_tenant(operator, "initech"), scene.add_volume(host, "logs"))
     admins = List.filled_by(3, i => add_admin(operator, i + 1, "admin{i}"))
-    for slot, container in model_containers {
-      mappings = container.host_ids.map(id => (10 - id, id, 1))
+    for slot, container in model_containers[..6] {
+      mappings = model_mappings(slot)
       expect scene.register(host, "{slot}", container.tenant + 1, mappings).int_at("id") == slot + 1
     }
 
@@ -141,16 +178,17 @@ test "the server agrees with a plain model" (actions: Actions) {
       match action {
         :attach(disk, a, b) => {
           reply = attach(operator, disk + 1, [a + 1, b + 1])
-          expect scene.answer(reply) == model.attach(disk, [a, b])
+          added = [model.forms[a], model.forms[b]]
+          expect scene.answer(reply) == model.attach(disk, added)
           if scene.answer(reply) == "409 files_remain" {
-            slots = model.files_in_the_way(disk, [a, b])
+            forms = model.files_in_the_way(disk, added)
             expect reply.json_at("leftover_ids")
-              == json.encode(slots.map(slot => ids[disk][slot]).sorted())
+              == json.encode(forms.map(form => ids[disk][form]).sorted())
           }
         }
         :detach(disk, slot) => {
           status = operator.delete("/volumes/{disk + 1}/attachments/{slot + 1}").status()
-          expect status == if model.detach(disk, slot) { 204 } else { 404 }
+          expect status == if model.detach(disk, model.forms[slot]) { 204 } else { 404 }
         }
         :grant(disk, by, other, is_accepted_at_once) => {
           (reply, tenants) = (grant(admins[by], disk + 1, other + 1), Set<Int>.of([by, other]))
@@ -183,9 +221,16 @@ test "the server agrees with a plain model" (actions: Actions) {
             == if is_party { 204 } else { 404 }
           if is_party { model.revoke_oldest() }
         }
-        :clear(disk, slot) => if ids[disk].get(slot) is some(id) {
+        :clear(disk, form) => if ids[disk].get(form) is some(id) {
           expect scene.clear_leftover(host, disk + 1, id).status() == 204
-          model.left[disk].retain(other => other != slot)
+          model.left[disk].retain(other => other != form)
+        }
+        :remap(slot) => {
+          form = (model.forms[slot] + 6) % 12
+          expect scene.answer(scene.remap(host, slot + 1, model_mappings(form)))
+            == model.remap(slot, form)
+          expect scene.mappings_of(host, slot + 1)
+            == scene.mappings_json(model_mappings(model.forms[slot]).sorted_by(each => each.1))
         }
       }
 
@@ -194,13 +239,13 @@ test "the server agrees with a plain model" (actions: Actions) {
           .items()
           .map(item => (item.at("id").int(), item.at("accepted").bool()))
         == model.grants.map(each => (each.id, each.agreed == each.tenants))
-      for disk, slots in model.slots {
-        expect attached(host, disk + 1) == slots.keys().map(slot => slot + 1).sorted()
+      for disk, forms in model.attached {
+        expect attached(host, disk + 1) == forms.keys().map(form => form % 6 + 1).sorted()
         ids[disk] = leftover_ids(host, disk)
         expect Set.of(ids[disk].keys()) == model.left[disk]
 
         // Nothing that's attached can own another tenant's files without their consent.
-        expect model.in_the_way(disk, slots.keys(), slots.union(model.left[disk])).is_empty()
+        expect model.in_the_way(disk, forms.keys(), forms.union(model.left[disk])).is_empty()
       }
     }
   })
@@ -240,5 +285,25 @@ test "whatever fails, a list of containers is attached whole or not at all" {
     expect found == pair or (found.is_empty() and reply.end is not :status(200))
 
     expect attach(operator, volume, pair).status() == 200 and attached(host, volume) == pair
+  })
+}
+
+test "whatever fails, mappings are changed on all of a container's volumes or on none" {
+  set_time_limit(10m)
+  with_server(() => {
+    Site { operator, host, acme, volume, .. } = set_up_site()
+    (web, logs) = (add_container(host, acme, 100), scene.add_volume(host, "logs"))
+    for id in [volume, logs] { expect attach(operator, id, [web]).status() == 200 }
+    (first, moved) = ([(0, 100, 10)], [(0, 200, 5), (5, 300, 5)])
+
+    reply = simulate(() => scene.remap(host, web, moved))
+    state = (scene.mappings_of(host, web), listed(host, "/leftovers", "volume_id"))
+    expect state == (scene.mappings_json(moved), [volume, logs])
+      or (state == (scene.mappings_json(first), []) and reply.end is not :status(200))
+    expect test_db.rows("select id_map from container union select id_map from attachment").size
+      == 1
+
+    expect scene.remap(host, web, moved).status() == 200
+    expect listed(host, "/leftovers", "volume_id") == [volume, logs]
   })
 }

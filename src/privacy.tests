@@ -23,7 +23,8 @@ test "another tenant or host can't tell a container's name or mappings" {
       () => register(host, "ledger", acme, [(0, 500, 10), (10, 700, 10)]),
     )
 
-    _ = register(south, "payroll", acme, [(0, 105, 10)])
+    own = register(south, "payroll", acme, [(0, 105, 10)]).int_at("id")
+    for id in [own, secret.int_at("id")] { _ = scene.remap(south, id, [(0, 105, 10)]) }
     _ = grant(gus, volume, acme)
     (ann, logs) = (add_admin(operator, acme, "ann"), scene.add_volume(host, "logs"))
     _ = scene.accept(gus, logs, grant(ann, logs, globex).int_at("id"))

@@ -4,7 +4,7 @@ import server/scenarios { TestClient, set_peer, wait }
 import server/test_db
 import ./scene {
   Site, accept, add_admin, add_container, add_volume, agree, answer, attach, attached, grant,
-  listed, remove_operator, revoke, set_up_site, with_server,
+  listed, remap, remove_operator, revoke, set_up_site, with_server,
 }
 
 with scenarios
@@ -283,6 +283,7 @@ table HostChange   | done_status: Int {
   remove_container | 204
   remove_volume    | 204
   clear_leftover   | 204
+  remap            | 200
 }
 
 test "a host's change that races with its key's revocation is saved before that, or never" {
@@ -306,6 +307,7 @@ test "a host's change that races with its key's revocation is saved before that,
           :remove_container => host.delete("/containers/{container}").status()
           :remove_volume => host.delete("/volumes/{volume}").status()
           :clear_leftover => scene.clear_leftover(host, volume, leftover).status()
+          :remap => remap(host, container, [(0, 500, 10)]).status()
         },
         () => {
           expect operator.delete("/hosts/1/key").status() == 204
@@ -320,8 +322,8 @@ test "a host's change that races with its key's revocation is saved before that,
   })
 }
 
-fn rows_that_hosts_change(operator: TestClient) -> List<List<Int>> {
-  ["/containers", "/volumes", "/leftovers"].map(path => listed(operator, path))
+fn rows_that_hosts_change(operator: TestClient) -> List<Text> {
+  ["/containers", "/volumes", "/leftovers"].map(path => operator.get(path).body)
 }
 
 test "a grant that races with its admin's removal is saved before that, or never" {
@@ -345,6 +347,144 @@ test "a grant that races with its admin's removal is saved before that, or never
       expect listed(operator, path) == at_removal
       expect (status, at_removal.size) is (201, 1) | (401 | 403, 0)
       status == 201
+    })
+  })
+}
+
+// ## Changing a container's mappings
+
+test "an attach that races with its container's new mappings goes by the ones that it ends with" {
+  set_time_limit(10m)
+  with_server(() => {
+    Site { operator, host, acme, globex, .. } = set_up_site()
+    batch = add_container(host, globex, 100)
+    play_rounds(round => {
+      volume = add_volume(host, "{round.number}")
+      web = add_container(host, acme, 200 + round.number)
+      answers = round.race(
+        () => answer(remap(host, web, [(0, 105, 10)])),
+        () => answer(attach(operator, volume, [batch, web])),
+      )
+
+      expect answers is ("200", "409 needs_grant") | ("409 needs_grant", "200")
+      has_moved = answers.0 == "200"
+      expect attached(host, volume) == if has_moved { [] } else { [batch, web] }
+      expect (scene.mappings_of(host, web) == scene.mappings_json([(0, 105, 10)])) == has_moved
+      has_moved
+    })
+  })
+}
+
+test "an attach and another container's new mappings can't both take a host ID" {
+  set_time_limit(10m)
+  with_server(() => {
+    Site { operator, host, acme, globex, .. } = set_up_site()
+    batch = add_container(host, globex, 100)
+    play_rounds(round => {
+      volume = add_volume(host, "{round.number}")
+      web = add_container(host, acme, 200 + round.number)
+      expect attach(operator, volume, [web]).status() == 200
+      answers = round.race(
+        () => answer(remap(host, web, [(0, 105, 10)])),
+        () => answer(attach(operator, volume, [batch])),
+      )
+
+      expect answers is ("200", "409 needs_grant") | ("409 needs_grant", "200")
+      answers.0 == "200"
+    })
+  })
+}
+
+test "of two tenants' containers that move to one host ID at once, only one does" {
+  set_time_limit(10m)
+  with_server(() => {
+    Site { operator, host, acme, globex, .. } = set_up_site()
+    play_rounds(round => {
+      volumes = ["data", "logs"].map(name => add_volume(host, "{name} {round.number}"))
+      web = add_container(host, acme, 200 + round.number)
+      batch = add_container(host, globex, 300 + round.number)
+      for volume in volumes {
+        expect attach(operator, volume, [web, batch]).status() == 200
+      }
+
+      answers = round.race(
+        () => answer(remap(host, web, [(0, 100, 10)])),
+        () => answer(remap(host, batch, [(0, 105, 10)])),
+      )
+
+      expect answers is ("200", "409 needs_grant") | ("409 needs_grant", "200")
+      for volume in volumes { expect scene.leftovers(host, volume).size == 1 }
+      answers.0 == "200"
+    })
+  })
+}
+
+test "an overlap from new mappings that race with a revocation doesn't outlast the grant" {
+  set_time_limit(10m)
+  with_server(() => {
+    Site { operator, host, acme, globex, .. } = set_up_site()
+    (ann, gus) = (add_admin(operator, acme, "ann"), add_admin(operator, globex, "gus"))
+    batch = add_container(host, globex, 100)
+    play_rounds(round => {
+      volume = add_volume(host, "{round.number}")
+      web = add_container(host, acme, 200 + round.number)
+      id = agree(ann, volume, globex, gus)
+      expect attach(operator, volume, [batch, web]).status() == 200
+      answers = round.race(
+        () => answer(remap(host, web, [(0, 105, 10)])),
+        () => answer(revoke(ann, volume, id)),
+      )
+
+      expect answers is ("200" | "409 needs_grant", "204")
+      has_moved = answers.0 == "200"
+      expect attached(host, volume) == if has_moved { [] } else { [batch, web] }
+      has_moved
+    })
+  })
+}
+
+test "new mappings that race with a detach, and then the volume's removal, are saved" {
+  set_time_limit(10m)
+  with_server(() => {
+    Site { operator, host, acme, .. } = set_up_site()
+    play_rounds(round => {
+      volume = add_volume(host, "{round.number}")
+      web = add_container(host, acme, 200 + round.number)
+      expect attach(operator, volume, [web]).status() == 200
+      (status, left_count) = round.race(
+        () => remap(host, web, [(0, 100, 10)]).status(),
+        () => {
+          expect scene.detach(operator, volume, web).status() == 204
+          count = scene.leftovers(host, volume).size
+          expect host.delete("/volumes/{volume}").status() == 204
+          count
+        },
+      )
+
+      expect (status, left_count) is (200, 1 | 2)
+      expect scene.mappings_of(host, web) == scene.mappings_json([(0, 100, 10)])
+      left_count == 2
+    })
+  })
+}
+
+test "a container that's sent two lists at once ends with one, and remembers the other" {
+  set_time_limit(10m)
+  with_server(() => {
+    Site { operator, host, acme, .. } = set_up_site()
+    (first, second) = ([(0, 100, 10), (10, 120, 10)], [(0, 140, 10), (10, 160, 10)])
+    lists = (scene.mappings_json(first), scene.mappings_json(second))
+    play_rounds(round => {
+      volume = add_volume(host, "{round.number}")
+      web = add_container(host, acme, 200 + round.number)
+      expect attach(operator, volume, [web]).status() == 200
+      statuses =
+        round.race(() => remap(host, web, first).status(), () => remap(host, web, second).status())
+
+      replaced = host.get("/leftovers?volume_id={volume}").json_at("items.1.mappings")
+      outcome = (replaced, scene.mappings_of(host, web))
+      expect statuses == (200, 200) and (outcome == lists or outcome == (lists.1, lists.0))
+      outcome == lists
     })
   })
 }
@@ -435,7 +575,7 @@ fn rows_that_operators_change() -> List<List<Text?>> {
 
 // ## Any change to a volume, against any removal
 
-type VolumeChange = attach | detach | grant | accept | revoke_unused | revoke_used | clear
+type VolumeChange = attach | detach | grant | accept | revoke_unused | revoke_used | clear | remap
 type Removal = volume | container
 
 // Two tenants' overlapping containers and a volume, on a host of their own.
@@ -490,6 +630,7 @@ fn Contest.send_change(self) -> Text {
     :accept => accept(@gus, volume, @grant_id else panic("it has a grant"))
     :revoke_unused | :revoke_used => revoke(@ann, volume, @grant_id else panic("it has a grant"))
     :clear => scene.clear_leftover(host, volume, @leftover_id else panic("it has a leftover"))
+    :remap => remap(host, @pair[0], [(0, 500, 10)])
   })
 }
 
