@@ -140,8 +140,24 @@ pub fn shared_host_id(a: IdMap, b: IdMap) -> Int? {
 
 // Returns a host ID that `before` maps and `after` doesn't, if there is one.
 pub fn dropped_host_id(before: IdMap, after: IdMap) -> Int? {
+  claim if result is some(dropped) {
+    before.has_host_id(dropped) and not after.has_host_id(dropped)
+  }
+
+  claim every other: Int {
+    if before.has_host_id(other) and not after.has_host_id(other) { result is not none }
+  }
+
   var i = 0, j = 0, id = 0
   while i < before.mappings.size {
+    // No ID below `id` is dropped, and the mappings that have been passed have none from there up.
+    invariant every other: Int {
+      if other < id and before.has_host_id(other) { after.has_host_id(other) }
+    }
+
+    invariant every x in 0..i { before.mappings[x].host_end() <= id }
+    invariant every y in 0..j { after.mappings[y].host_end() <= id }
+
     mapping = before.mappings[i]
     id = max(id, mapping.host_start)
     if id >= mapping.host_end() {

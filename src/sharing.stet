@@ -106,6 +106,25 @@ pub spec fn forgets_no_files(before: Volume, after: Volume) -> Bool {
   }
 }
 
+// One of the tenant's attached containers or leftovers has this host ID.
+spec fn remembers_host_id(volume: Volume, tenant_id: Int, id: Int) -> Bool {
+  any container: Container {
+    remembers(volume, container)
+      and container.tenant_id == tenant_id
+      and container.id_map.value.has_host_id(id)
+  }
+}
+
+spec fn gives_up_host_id(container: Container, ids: IdMap) -> Bool {
+  any id: Int {
+    container.id_map.value.has_host_id(id) and not ids.has_host_id(id)
+  }
+}
+
+spec fn has_leftover(volume: Volume, container: Container) -> Bool {
+  any _, left in volume.leftovers { left == container }
+}
+
 // There's a leftover like this container, under an id that wasn't in use before.
 pub spec fn has_new_leftover(before: Volume, after: Volume, container: Container) -> Bool {
   any id, left in after.leftovers { not before.leftovers.has(id) and left == container }
@@ -143,6 +162,15 @@ pub spec fn leftovers_follow_detaches(before: Volume, after: Volume) -> Bool {
     and new_ones_are_from_detaches(before, after)
 }
 
+// The only new leftover is like this container, and it replaced any older one that was.
+spec fn gained_just(before: Volume, after: Volume, container: Container) -> Bool {
+  older_ones_stay_unless_replaced(before, after) and any new_id, _ in after.leftovers {
+    not before.leftovers.has(new_id)
+      and after.leftovers.get(new_id) == some(container)
+      and every id, _ in after.leftovers { id == new_id or before.leftovers.has(id) }
+  }
+}
+
 pub spec fn room_taken(volume: Volume) -> Int { volume.attached.size + volume.leftovers.size }
 
 // A container of `wanted` that isn't attached yet may not share the volume with this leftover.
@@ -165,6 +193,16 @@ spec fn may_all_join(volume: Volume, wanted: Map<Int, Container>) -> Bool {
       or (may_join(volume, a)
         and every b_id, b in wanted { volume.attached.has(b_id) or may_share(volume, a, b) })
   }
+}
+
+// The container may join the volume, and share it with each leftover.
+spec fn may_stay(volume: Volume, container: Container) -> Bool {
+  may_join(volume, container)
+    and every _, left in volume.leftovers { may_share(volume, container, left) }
+}
+
+spec fn with_mappings(container: Container, host_id: Int, ids: IdMap) -> Container {
+  Container { host_id, tenant_id: container.tenant_id, id_map: json.AsText(ids) }
 }
 
 // ## Comparing containers
@@ -367,6 +405,7 @@ fn Volume.detach_all(edit self, leaving: Map<Int, Container>) {
     @attached.get(id) == if leaving.has(id) { none } else { before.attached.get(id) }
   }
 
+  claim @attached.size == before.attached.size - leaving.size
   claim leftovers_follow_detaches(before, self)
   claim room_taken(self) <= room_taken(before)
   claim identical(self, Volume { ..before, attached: @attached, leftovers: @leftovers })
@@ -391,6 +430,7 @@ fn Volume.detach_all(edit self, leaving: Map<Int, Container>) {
       }
     }
 
+    invariant @attached.size - _rest.size() == before.attached.size - leaving.size
     invariant room_taken(self) <= room_taken(before)
 
     _ = @attached.swap_remove(container_id)
@@ -433,6 +473,7 @@ pub fn Volume.detach(edit self, container_id: Int) {
 
   claim identical(self, Volume { ..old self, attached: @attached, leftovers: @leftovers })
   claim if fails { identical(self, old self) } else { leftovers_follow_detaches(old self, self) }
+  claim if succeeds { @attached.size == (old @attached).size - 1 }
   claim room_taken(self) <= room_taken(old self)
   claim if all_may_share(old self) { all_may_share(self) }
   claim if is_safe_with_leftovers(old self) { is_safe_with_leftovers(self) }
@@ -441,20 +482,126 @@ pub fn Volume.detach(edit self, container_id: Int) {
   @detach_all(Map.of_pairs([(container_id, container)]))
 }
 
+// Detaches a container, with or without a leftover.
+fn Volume.take_off(edit self, container_id: Int, container: Container, is_leaving_files: Bool) {
+  proved require @attached.get(container_id) == some(container)
+  spec before = old self
+  claim succeeds
+  claim @attached.size == before.attached.size - 1 and room_taken(self) <= room_taken(before)
+  claim every id: Int {
+    @attached.get(id) == if id == container_id { none } else { before.attached.get(id) }
+  }
+
+  claim identical(self, Volume { ..before, attached: @attached, leftovers: @leftovers })
+  claim if is_leaving_files {
+    gained_just(before, self, container)
+  } else {
+    identical(@leftovers, before.leftovers)
+  }
+
+  claim every files: Container {
+    has_leftover(self, files)
+      == (has_leftover(before, files) or (is_leaving_files and files == container))
+  }
+
+  claim if all_may_share(before) { all_may_share(self) }
+  claim if is_safe_with_leftovers(before) { is_safe_with_leftovers(self) }
+
+  if not is_leaving_files {
+    _ = @attached.swap_remove(container_id)
+    return
+  }
+
+  @detach(container_id)
+  prove has_new_leftover(before, self, container)
+  prove every id, left in @leftovers { before.leftovers.has(id) or left == container }
+  prove every id, left in before.leftovers { left == container or @leftovers.get(id) == some(left) }
+}
+
+// `attach_all`, for one container that isn't attached.
+fn Volume.attach_afresh(edit self, container_id: Int, container: Container) {
+  proved require not @attached.has(container_id)
+  spec before = old self
+  claim succeeds
+    == (may_stay(before, container) and before.attached.size < 256 and room_taken(before) < 512)
+  claim if succeeds {
+    @attached.size == before.attached.size + 1 and every id: Int {
+      @attached.get(id)
+        == if id == container_id { some(container) } else { before.attached.get(id) }
+    }
+  }
+
+  claim identical(self, Volume { ..before, attached: @attached })
+  claim if all_may_share(before) { all_may_share(self) }
+  claim if is_safe_with_leftovers(before) { is_safe_with_leftovers(self) }
+
+  @attach_all(Map.of_pairs([(container_id, container)]))
+}
+
 // Gives an attached container new mappings, for its host. They have to pass as if it were attached
 // afresh. Its files stay under the old host IDs, so giving up any leaves what a detach would.
 pub fn Volume.remap(edit self, container_id: Int, host_id: Int, ids: IdMap) {
+  spec before = old self
+  spec found = before.attached.get(container_id)
+  claim if fails { identical(self, before) }
+  claim if succeeds {
+    found is some(was)
+      and may_stay(before, with_mappings(was, host_id, ids))
+      and @attached.get(container_id) == some(with_mappings(was, host_id, ids))
+      and room_taken(self) <= 512
+  }
+
+  // On a volume that's within its limits, it's otherwise refused only for a leftover's room.
+  claim if found is some(was)
+      and may_stay(before, with_mappings(was, host_id, ids))
+      and before.attached.size <= 256
+      and room_taken(before) <= if gives_up_host_id(was, ids) { 511 } else { 512 } {
+    succeeds
+  }
+
+  claim every id: Int {
+    id == container_id or @attached.get(id) == before.attached.get(id)
+  }
+
+  claim identical(self, Volume { ..before, attached: @attached, leftovers: @leftovers })
+  claim if succeeds and found is some(was) {
+    if gives_up_host_id(was, ids) {
+      gained_just(before, self, was)
+    } else {
+      identical(@leftovers, before.leftovers)
+    }
+  }
+
+  // No tenant's files are forgotten, so none can pass to another tenant without a grant.
+  claim every tenant_id: Int {
+    every id: Int {
+      if remembers_host_id(before, tenant_id, id) { remembers_host_id(self, tenant_id, id) }
+    }
+  }
+
+  claim if all_may_share(before) { all_may_share(self) }
+  claim if is_safe_with_leftovers(before) { is_safe_with_leftovers(self) }
+
   container = @attached.get(container_id) else fail Refusal.not_attached
   remapped = Container { host_id, tenant_id: container.tenant_id, id_map: json.AsText(ids) }
 
   var changed = copy self
-  if dropped_host_id(container.id_map.value, ids) is none {
-    _ = changed.attached.swap_remove(container_id)
-  } else {
-    changed.detach(container_id)
+  changed.take_off(
+    container_id,
+    container,
+    is_leaving_files: dropped_host_id(container.id_map.value, ids) is not none,
+  )
+  spec without = changed
+  prove may_stay(without, remapped) == may_stay(before, remapped)
+
+  changed.attach_afresh(container_id, remapped)
+  prove every each: Container {
+    if remembers(before, each) and (each != container or gives_up_host_id(container, ids)) {
+      remembers(changed, each)
+    }
   }
 
-  changed.attach_all(Map.of_pairs([(container_id, remapped)]))
+  prove remembers(changed, remapped)
   self = changed
 }
 
