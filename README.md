@@ -1,6 +1,6 @@
 # Shared Volume Ownership Broker
 
-An HTTP service, on Postgres, that decides when a volume may be attached to the containers of several tenants. Hosts register their containers, ID mappings and volumes. An operator's attach is refused if two tenants' containers would share a host user ID, unless an admin of one of them has recorded a grant for that volume and pair, and an admin of the other has accepted it. A detached container leaves a *leftover*, which stands for its files and needs the same grant, until the host clears it. Hosts read the attachments to learn what they may mount. NOTES.md has the finer rules.
+An HTTP service, on Postgres, that decides when a volume may be attached to the containers of several tenants. Hosts register their containers, ID mappings and volumes. An operator's attach is refused if two tenants' containers would share a host user ID, unless an admin of one of them has recorded a grant for that volume and pair, and an admin of the other has accepted it. A detached container leaves a *leftover*, which stands for its files and needs the same grant, until the host clears it. A host can change a container's mappings, under the same rules. Hosts read the attachments to learn what they may mount. NOTES.md has the finer rules.
 
 ## Running it
 `stet build` writes tmp/main. It needs Postgres 14 or later, and adds its own tables. Any number of copies can share a database. To upgrade from a build without leftovers, stop all of its copies first, since they'd ignore leftovers and leave none, and the oldest would take every grant for accepted. That build won't start again afterward.
@@ -47,6 +47,13 @@ The host unmounts batch, and deletes its files or gives them to another owner. O
 
 Acme's own leftover is no obstacle to web. It goes on keeping batch out, even if web is detached again.
 
+### Changing a container's mappings
+Before it restarts web with other host IDs, the host sends the whole new list:
+
+    call $host PUT /containers/1/mappings '{"mappings":[{"container_start":0,"host_start":400000,"count":65536}]}'
+
+The reply is the container, which stays attached. On each of its volumes the new mappings are checked as for an attach, and if any volume refuses, nothing changes. The 409 then names that volume, and is `needs_grant`, `files_remain` or `too_many_leftovers`. Web's files are still under its old host IDs. So if it gives up any of those, its old mappings become a leftover on each of its volumes, which the host clears once it has dealt with the files. Only adding host IDs leaves none.
+
 ## Routes
 | Caller | Route | Body |
 |-|-|-|
@@ -59,6 +66,7 @@ Acme's own leftover is no obstacle to web. It goes on keeping batch out, even if
 | Operator | `POST /volumes/:id/attachments`, `DELETE /volumes/:id/attachments/:container_id` | `container_ids` |
 | Host | `GET /host` | |
 | Host | `POST /containers`, `DELETE /containers/:id` | `name`, `tenant_id`, `mappings` |
+| Host | `PUT /containers/:id/mappings` | `mappings` |
 | Host | `POST /volumes`, `DELETE /volumes/:id` | `name` |
 | Host | `DELETE /volumes/:id/leftovers/:leftover_id` | |
 | Admin | `POST /volumes/:id/grants`, `DELETE /volumes/:id/grants/:grant_id` | `other_tenant_id` |
@@ -66,12 +74,14 @@ Acme's own leftover is no obstacle to web. It goes on keeping batch out, even if
 | Operator or host | `GET /volumes` | |
 | Operator, host or admin | `GET /containers`, `/attachments?volume_id=&container_id=`, `/grants?volume_id=` and `/leftovers?volume_id=` | |
 
-The body is that of the row's first `POST`. A list has up to 100 `items`, and a `next` to pass as `?after=` if there are more. For `/attachments` that limit counts volumes, so that all of a volume's attachments come on one page, as they were at one moment. A refusal has an `error` in words, and usually a `code`. One whose code is `files_remain` also has `leftover_ids`. A change to tenants, hosts, containers, volumes, attachments, grants or leftovers that's repeated within a day with the same `Idempotency-Key` header is done once. The repeat may get the first reply, even if what that attached has since been detached.
+The body is that of the row's first `POST` or `PUT`. A list has up to 100 `items`, and a `next` to pass as `?after=` if there are more. For `/attachments` that limit counts volumes, so that all of a volume's attachments come on one page, as they were at one moment. A refusal has an `error` in words, and usually a `code`. One whose code is `files_remain` also has `leftover_ids`. A change to tenants, hosts, containers, volumes, attachments, grants or leftovers that's repeated within a day with the same `Idempotency-Key` header is done once. The repeat may get the first reply, even if what that attached has since been detached, or the mappings that it shows have since changed.
 
 ## Limits
 - Only user IDs are compared. The broker knows nothing of group IDs.
 - Containers that were detached before the upgrade to leftovers are unknown. Another tenant's container with their host IDs can be attached with no grant, and owns any files that they left.
 - A host is trusted when it clears a leftover. The broker can't see whether the files are gone.
+- A change of mappings gets 409 `too_much_to_check` if it has over 500,000 mappings to check. That counts those of every attachment and leftover on the container's volumes, the new ones once for each volume, and ten for each grant there. It allows any two volumes, five that each have 256 containers of 340 mappings, or all 10,000 for a container of 25 mappings that's alone on them. Past it, the host has to clear leftovers, or an operator to detach the container from some volumes.
+- A change of mappings near that limit took up to 13 seconds in trials. Other changes to its volumes wait for it, including revocations. If it's on thousands, so may changes to other volumes, which can share their locks.
 - An operator can't clear a volume's grants. Ten tenants on a host can use up a volume's 1,000 without being attached to it. Its real users can then record none, and only those grants' own tenants can revoke them.
 - If another program leaves a volume unsafe, only a change that makes it safe is saved. If no single change does, as with three tenants who all overlap, even a detach gets 500, and it has to be mended in SQL. Hosts are still shown its attachments. A detach that does make it safe leaves its leftover as usual, though what stays attached overlaps that.
 - Callers have no rate limit. Each change to a volume with 256 containers of 340 mappings takes over half a second, or about three with all of its leftovers too, and changes take turns. So any admin who can record or accept a grant there can delay a revocation, by about 9 seconds in a trial without leftovers, and a change that waits for 30 seconds gets 503.
@@ -81,14 +91,16 @@ Of each decision:
 - A list of up to 340 mappings is accepted exactly if it isn't empty, no two overlap on either side, and none runs past the last 32-bit ID. None of them is lost or altered in the process.
 - A list of containers is attached exactly if those that are new to the volume are on its host, don't take it past 256 attachments or past 512 attachments and leftovers together, and have an accepted grant for each overlap with another tenant's leftover there or container, whether that's on the volume or in the list. They're then all attached, and nothing else changes. A list that's refused changes nothing.
 - A detach succeeds exactly if the container is attached. It removes that one container and leaves its leftover, and changes nothing else.
+- On each of its volumes, a container gets new mappings only if the volume's host asks, they have an accepted grant for each overlap with another tenant's container or leftover there, and the volume ends with at most 512 attachments and leftovers. Such a change succeeds on a volume that's within its limits, if it gives up no host ID or there's room for one more leftover. One that's refused changes nothing on that volume.
+- That change keeps the container's tenant, and leaves the other attachments and the grants alone. The old mappings become a leftover, in place of any that's the same, exactly if they had a host ID that the new ones lack. No other leftover changes, and each host ID that a tenant had on the volume is still on record as theirs.
 - A leftover is cleared exactly if it's on the volume and the volume's host asks. That removes the one leftover, and changes nothing else.
 - A grant is recorded exactly if it names two tenants who have none on the volume, accepted or not, the volume has fewer than 1,000, and the tenant has recorded fewer than 100 of those. It's stored once, as it was given, and nothing else changes.
 - A grant is accepted exactly if it exists and the tenant that didn't record it asks. The first acceptance stores who gave it and when, and changes nothing else. A later one changes nothing.
 - A grant is revoked exactly if it exists and one of its two tenants asks. That removes the grant and exactly the attachments that relied on it, for an overlap with the other tenant's container or leftover. They leave their leftovers, and nothing else changes. If every overlap on the volume had its grant, it detaches nothing if the pair had no accepted grant.
 
-Of every attach, detach, grant, acceptance, revocation and clearing, and of any change that a later route makes through src/volume_store.stet's three `update_as_` functions:
+Of every attach, detach, grant, acceptance, revocation and clearing, and of any change that a later route makes through src/volume_store.stet's three `update_as_` functions. The first four hold of a change of mappings too:
 - If no two tenants' containers shared a host ID on the volume without an accepted grant for that pair, none do afterward. If no container shared one that way with a leftover either, none does afterward.
-- A container that's newly attached has an accepted grant for each overlap with another tenant's container or leftover that was there.
+- A container that's newly attached, or has new mappings, has an accepted grant for each overlap with another tenant's container or leftover that was there.
 - The attachments and leftovers together don't grow past 512.
 - The volume stays on its host, and gains only that host's containers.
 - The change is an operator's, an admin's or a host's. An operator's leaves the grants alone. A host's only takes leftovers away, from its own volume.
@@ -96,12 +108,12 @@ Of every attach, detach, grant, acceptance, revocation and clearing, and of any 
 - An admin's attaches nothing, records grants only unaccepted and in their own name and their tenant's, and takes away only grants that name their tenant. It detaches exactly the containers that relied on those.
 - An admin's change edits a grant only to accept it, in their own name, and only if another tenant recorded it for theirs. So no admin can allow any sharing alone.
 
-The proofs are about a volume once it has been loaded, and stop before it's saved. They take as given who the caller is, which tenant an admin speaks for, and which containers a request named. They show that a new leftover has an id that none on the volume had, but it's the database that never uses one again. They don't cover a volume's removal, which takes its grants and leftovers with it, or SQL that writes attachments, grants or leftovers directly. No route has such SQL, but the proofs wouldn't notice one that did.
+The proofs are about a volume once it has been loaded, and stop before it's saved. They take as given who the caller is, which tenant an admin speaks for, which containers a request named, and which volumes a container is on. They show that a new leftover has an id that none on the volume had, but it's the database that never uses one again. They don't cover a volume's removal, which takes its grants and leftovers with it, or SQL that writes attachments, grants or leftovers directly. No route has such SQL, but the proofs wouldn't notice one that did.
 
 ## What's checked at run time
-- At each attach, detach, grant, acceptance, revocation and clearing, that no two tenants' attached containers then share a host ID on the volume without an accepted grant. If another program has left it unsafe, only a change that makes it safe is saved. This check leaves out leftovers, or no detach could mend such a volume.
+- At each attach, detach, grant, acceptance, revocation, clearing and change of mappings, that no two tenants' attached containers then share a host ID on the volume without an accepted grant. If another program has left it unsafe, only a change that makes it safe is saved. This check leaves out leftovers, or no detach could mend such a volume.
 - Each time a container's or a leftover's mappings are read from the database, that they're still sound.
-- By the database, on every write: an attachment has its container's real host, tenant and mappings, and neither is ever edited. A container or a volume that's attached isn't removed. A leftover has its volume's host, is never edited, and goes with its volume. A pair of tenants has one grant on a volume. A host has at most 10,000 containers and 10,000 volumes.
+- By the database, on every write: an attachment has its container's real host, tenant and mappings. Only their mappings are ever edited, and only together. A container or a volume that's attached isn't removed. A leftover has its volume's host, is never edited, and goes with its volume. A pair of tenants has one grant on a volume. A host has at most 10,000 containers and 10,000 volumes.
 
 ## What's only tested
 - Signing in, who may call each route, and on which hosts an admin may record a grant.
@@ -111,7 +123,9 @@ The proofs are about a volume once it has been loaded, and stop before it's save
 - That a list of attachments shows each volume as it was at one moment, whatever changes between its pages.
 - That no reply, even a refusal, tells an outsider a container's name or mappings, a volume's name, or which other tenants a grant is for. How many there are isn't hidden, since ids count up.
 - Loading the right rows, and saving a change whole or not at all, even when the server crashes or two copies run. The whole server is also compared with a plain model.
-- Which refusal an attach gets, its words, and the `leftover_ids` in its reply.
-- Races: an attach with another attach, a detach, a revocation, or the removal of its container or volume; a clearing with the detach that replaces its leftover; a grant with another grant, or the removal of its volume or admin; an acceptance with another, or with a revocation and a new grant; any change to a volume with the removal of the volume or a container, which has to end as if one had come first; a host's change with its key's revocation; an operator's change with their removal; and two operators who remove each other. Each is tried at 40 offsets in time, and most in a sample of orders too, which isn't every order.
-- That the grants which an older build stored count as accepted, and that its volumes start with no leftovers.
-- The limits on names and on the number of mappings. On a volume that's at all of its limits, with 256 containers and 256 leftovers of 340 mappings each and 1,000 grants, every change succeeds, in three to five seconds. That's slow/crowded_volume.py, which is run by hand. Without the leftovers, a change takes about two.
+- That only a container's own host changes its mappings, that they change in the container and on all of its volumes or nowhere, and that sending the same ones does nothing.
+- The limit on what a change of mappings checks, and that it can replace a leftover on a full volume.
+- Which refusal an attach or a change of mappings gets, its words, and the `leftover_ids` in its reply.
+- Races: an attach with another attach, a detach, a revocation, or the removal of its container or volume; a clearing with the detach that replaces its leftover; a grant with another grant, or the removal of its volume or admin; an acceptance with another, or with a revocation and a new grant; any change to a volume with the removal of the volume or a container, which has to end as if one had come first; a change of mappings with another, an attach, a detach, a revocation or its container's removal; a host's change with its key's revocation; an operator's change with their removal; and two operators who remove each other. Each is tried at 40 offsets in time, and most in a sample of orders too, which isn't every order.
+- That the grants which an older build stored count as accepted, that its volumes start with no leftovers, and that its containers' mappings can be changed.
+- The limits on names and on the number of mappings. On a volume that's at all of its limits, with 256 containers and 256 leftovers of 340 mappings each and 1,000 grants, every change succeeds, in three to five seconds. That's slow/crowded_volume.py, which is run by hand. Without the leftovers, a change takes about two. A change of mappings on 10,000 volumes is in slow/many_volumes.py.

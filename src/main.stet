@@ -34,6 +34,7 @@ claim never uses db_group.update except [
   volume_store.update_as_host,
 ]
 
+// Only a change of mappings updates several volumes at once.
 claim never uses db_group.update_each except [volume_store.remap_as_host]
 
 fn add_routes(edit router: http.Router<Text>) {
