@@ -88,7 +88,10 @@ fn remap(caller: SignedIn<Text>, edit tx: Tx, id: Int, new: NewMappings) -> Cont
   host = access.lock_host(edit tx, caller)
   ids = IdMap(new.mappings) catch flaw { fail explain(flaw) }
   containers = access.own_containers(host)
-  container = error.found(tx.find_for_update<Container>(containers, id))
+
+  // The last build's attach wouldn't wait for the weaker lock of `find_for_update`.
+  container =
+    error.found(tx.one<Container>("select * from {containers} where id = {id} for update"))
   if container.id_map.value == ids { return container.view() }
 
   volume_store.remap_as_host(edit tx, host, id, ids)
