@@ -87,28 +87,36 @@ The body is that of the row's first `POST` or `PUT`. A list has up to 100 `items
 - Callers have no rate limit. Each change to a volume with 256 containers of 340 mappings takes over half a second, or about three with all of its leftovers too, and changes take turns. So any admin who can record or accept a grant there can delay a revocation, by about 9 seconds in a trial without leftovers, and a change that waits for 30 seconds gets 503.
 
 ## What's proved
+Here an *overlap* is a host ID that two tenants both map on a volume, in an attached container or a leftover.
+
 Of each decision:
-- A list of up to 340 mappings is accepted exactly if it isn't empty, no two overlap on either side, and none runs past the last 32-bit ID. None of them is lost or altered in the process.
-- A list of containers is attached exactly if those that are new to the volume are on its host, don't take it past 256 attachments or past 512 attachments and leftovers together, and have an accepted grant for each overlap with another tenant's leftover there or container, whether that's on the volume or in the list. They're then all attached, and nothing else changes. A list that's refused changes nothing.
+- A list of up to 340 mappings is accepted exactly if it isn't empty, no two share an ID on either side, and none runs past the last 32-bit ID. None of them is lost or altered in the process.
+- A list of containers is attached exactly if those that are new to the volume are on its host, fit, and have an accepted grant for each overlap, including with each other. They fit if the volume ends with at most 256 attachments, and 512 attachments and leftovers together. They're then all attached, and nothing else changes. A list that's refused changes nothing.
 - A detach succeeds exactly if the container is attached. It removes that one container and leaves its leftover, and changes nothing else.
-- On each of its volumes, a container gets new mappings only if the volume's host asks, they have an accepted grant for each overlap with another tenant's container or leftover there, and the volume ends with at most 512 attachments and leftovers. Such a change succeeds on a volume that's within its limits, if it gives up no host ID or there's room for one more leftover. One that's refused changes nothing on that volume.
+- On each of its volumes, a container gets new mappings only if the volume's host asks, they have an accepted grant for each overlap with another tenant's container or leftover there, and the volume ends with at most 512 attachments and leftovers. A volume that's within its limits allows any such change, if it gives up no host ID or there's room for one more leftover. A volume that refuses is left as it was.
 - That change keeps the container's tenant, and leaves the other attachments and the grants alone. The old mappings become a leftover, in place of any that's the same, exactly if they had a host ID that the new ones lack. No other leftover changes, and each host ID that a tenant had on the volume is still on record as theirs.
 - A leftover is cleared exactly if it's on the volume and the volume's host asks. That removes the one leftover, and changes nothing else.
 - A grant is recorded exactly if it names two tenants who have none on the volume, accepted or not, the volume has fewer than 1,000, and the tenant has recorded fewer than 100 of those. It's stored once, as it was given, and nothing else changes.
 - A grant is accepted exactly if it exists and the tenant that didn't record it asks. The first acceptance stores who gave it and when, and changes nothing else. A later one changes nothing.
-- A grant is revoked exactly if it exists and one of its two tenants asks. That removes the grant and exactly the attachments that relied on it, for an overlap with the other tenant's container or leftover. They leave their leftovers, and nothing else changes. If every overlap on the volume had its grant, it detaches nothing if the pair had no accepted grant.
+- A grant is revoked exactly if it exists and one of its two tenants asks. That removes the grant and exactly the attachments that relied on it, for an overlap with the other tenant's container or leftover. They leave their leftovers, and nothing else changes. If the pair had no accepted grant, nothing is detached, unless a container there already lacked a grant that it needed.
 
-Of every attach, detach, grant, acceptance, revocation and clearing, and of any change that a later route makes through src/volume_store.stet's three `update_as_` functions. The first four hold of a change of mappings too:
+Of every attach, detach, grant, acceptance, revocation, clearing and change of mappings:
 - If no two tenants' containers shared a host ID on the volume without an accepted grant for that pair, none do afterward. If no container shared one that way with a leftover either, none does afterward.
 - A container that's newly attached, or has new mappings, has an accepted grant for each overlap with another tenant's container or leftover that was there.
 - The attachments and leftovers together don't grow past 512.
 - The volume stays on its host, and gains only that host's containers.
-- The change is an operator's, an admin's or a host's. An operator's leaves the grants alone. A host's only takes leftovers away, from its own volume.
+
+Of each of those but a change of mappings, by who makes it:
+- An operator's change leaves the grants alone. A host's only takes leftovers away, from its own volume.
 - In an operator's or an admin's, each container that's detached leaves a leftover with its tenant and mappings, and there's then just one like it. No other is added, none is edited, and one goes exactly if a new one replaces it. So they can't make the volume forget anyone's files.
 - An admin's attaches nothing, records grants only unaccepted and in their own name and their tenant's, and takes away only grants that name their tenant. It detaches exactly the containers that relied on those.
 - An admin's change edits a grant only to accept it, in their own name, and only if another tenant recorded it for theirs. So no admin can allow any sharing alone.
 
-The proofs are about a volume once it has been loaded, and stop before it's saved. They take as given who the caller is, which tenant an admin speaks for, which containers a request named, and which volumes a container is on. They show that a new leftover has an id that none on the volume had, but it's the database that never uses one again. They don't cover a volume's removal, which takes its grants and leftovers with it, or SQL that writes attachments, grants or leftovers directly. No route has such SQL, but the proofs wouldn't notice one that did.
+The last two lists also hold of any change that a later route makes through src/volume_store.stet's three `update_as_` functions.
+
+A request that these rules allow can still be refused. A change of mappings may have too much to check, or be refused by another of its volumes. An admin can't record a grant on a host that has none of their containers. And any change can run out of time, or meet a volume that another program has left unsafe.
+
+The proofs are about one volume once it has been loaded, and stop before it's saved. So it's only tested that new mappings reach all of a container's volumes or none. The proofs take as given who the caller is, which tenant an admin speaks for, what a request asked for, and which volumes a container is on. They show that a new leftover has an id that none on the volume had, but it's the database that never uses one again. They don't cover a volume's removal, which takes its grants and leftovers with it, or SQL that writes attachments, grants or leftovers directly. No route has such SQL, but the proofs wouldn't notice one that did.
 
 ## What's checked at run time
 - At each attach, detach, grant, acceptance, revocation, clearing and change of mappings, that no two tenants' attached containers then share a host ID on the volume without an accepted grant. If another program has left it unsafe, only a change that makes it safe is saved. This check leaves out leftovers, or no detach could mend such a volume.
