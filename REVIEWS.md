@@ -35,3 +35,28 @@ All of it was on the built program, with two copies on one Postgres.
 - Changes of mappings near the limit in seven shapes, whose volumes, attachments and grants I copied in by SQL. Each succeeded alone, in 5.5 to 16.5 seconds.
 
 I didn't try an upgrade from an older build, or an admin's delaying a revocation.
+
+## 2027-01-07, a second review, of 8d241f2
+No new bug. I looked where the review above didn't: upgrades, a failing database, a large fleet, and admins who hold up a revocation. Its one bug is still there, since no code has changed.
+
+### For the owner to decide
+README.md or NOTES.md allows each of these. I saw each happen, and it could hurt a user.
+- **The other tenant's admin can make a revocation fail.** They only have to keep accepting a grant that's already accepted. The volume had 256 containers and 256 leftovers of 340 mappings each, and 990 grants. With 16 such requests going at each copy, a revocation took 13 seconds with one copy and 29.8 with two. With three it got 503, and its retry took 29. An attach on another host waited up to 8 seconds. README.md's only figure is about 9 seconds, without leftovers.
+- **A removed operator can still make a grant, through admins whom they added.** Olga added an admin to each of acme and globex, and was then removed. With the passwords that she'd chosen, those two recorded and accepted a grant, and the overlapping containers were attached. A tenant's real admins can't list its admins, and a grant shows only their ids.
+- **A removed admin's waiting grant can still be accepted.** Ann recorded one and was removed. Gus then accepted it, and the attach succeeded, though acme had no admin left who could revoke it.
+- **Removing a volume forgets its leftovers, with no warning.** An attach got 409 `files_remain`. The host removed the volume and registered it again under the same name, and the attach got 200 with no grant. A host that rebuilds its registrations would do that with the files still there.
+- **An upgrade lets in what the new rules would refuse.** A grant that only acme had recorded in the oldest build let both tenants attach, though globex never agreed. Globex was also attached over the host IDs of a container that acme had there before the upgrade, and that had been detached.
+- **Nothing stops an old copy that's still running.** README.md says to stop them first. One that I left attached two tenants under a grant that was only waiting. The new build then gave 500 to an unrelated attach on that volume, until one of the two was detached.
+
+### What else I tried
+All of it was on the built program, on Postgres 15. I seeded the largest data by SQL.
+- Upgrades from the builds at dfc4611, e544bde and 5374168, with three new copies starting at once. Grants, attachments, leftovers and repeats carried over, and old containers took new mappings. The two builds without leftovers then refused to start, as they should.
+- The build at 5374168 and this one side by side, upgraded under load, for about 37,000 random requests from six callers. None got a 5xx, and none of 303 snapshots had an ungranted overlap, or an attachment whose mappings weren't its container's.
+- About 1,950 database connections cut at random, while four hosts went from registering to removal 508 times, and retried each 5xx under its `Idempotency-Key`. Each step ended with the right status, the leftovers were exact, and no volume or container was left behind.
+- A copy frozen during a change to a volume. A revocation through the other copy took 4 seconds, and the frozen request got 503.
+- Ten hosts with 99,900 volumes and as many containers, a million attachments and half a million leftovers. No page or change took over 0.2 seconds, and paging through a host's lists lost and repeated nothing.
+- Removing an admin, and revoking a host's key, while they kept up to 12 slow changes going. Each took at most about 4 seconds.
+- Races on two copies for a host's last five volumes and containers, for its new key, and of 16 requests under one `Idempotency-Key`.
+- People's repeats across a new login or password, odd admin names and passwords, one role's id on another's route, and one list's `next` on another. A filter that's misspelled or empty is ignored, so `/leftovers?volumeId=2` lists every volume's.
+
+I didn't try a restore from a backup, a pooler or a failover, or serving through a proxy or TLS. A request under any other host name gets 421 until `HOSTS` lists it, which README.md doesn't mention.
