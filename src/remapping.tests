@@ -3,8 +3,8 @@ import server/db { Db }
 import server/scenarios { TestClient }
 import server/test_db
 import ./scene {
-  add_admin, attach, attached, leftovers, listed, mappings_json, mappings_of, refusal, register,
-  remap, with_server,
+  Stage, all_lists, set_up_stage, add_admin, attach, attached, leftovers, listed, mappings_json,
+  mappings_of, refusal, register, remap, with_server,
 }
 
 with scenarios
@@ -12,44 +12,8 @@ with scenarios
 const web_at_first: List<(Int, Int, Int)> = [(0, 100_000, 65_536)]
 const web_moved: List<(Int, Int, Int)> = [(0, 400_000, 65_536)]
 
-// North runs acme's web and globex's batch, whose host IDs overlap. Nothing is attached.
-data Stage {
-  olga: TestClient,
-  ann: TestClient,
-  gus: TestClient,
-  north: TestClient,
-  south: TestClient,
-  acme: Int,
-  globex: Int,
-  data: Int,
-  logs: Int,
-  web: Int,
-  batch: Int,
-}
-
-fn set_up_stage() -> Stage {
-  scene.Site { operator, host, acme, globex, volume } = scene.set_up_site()
-  Stage {
-    olga: operator,
-    ann: add_admin(operator, acme, "ann"),
-    gus: add_admin(operator, globex, "gus"),
-    north: host,
-    south: scene.add_host(operator, "south"),
-    acme,
-    globex,
-    data: volume,
-    logs: scene.add_volume(host, "logs"),
-    web: register(host, "web", acme, web_at_first).int_at("id"),
-    batch: register(host, "batch", globex, [(0, 165_000, 65_536)]).int_at("id"),
-  }
-}
-
 fn single_ids(count: Size) -> List<(Int, Int, Int)> {
   List.filled_by(count, i => (Int(i), Int(i), 1))
-}
-
-fn all_lists(operator: TestClient) -> List<Text> {
-  ["/containers", "/attachments", "/leftovers", "/grants"].map(path => operator.get(path).body)
 }
 
 test "a host changes a container's mappings, and nothing else" {

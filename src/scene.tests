@@ -164,6 +164,42 @@ pub fn set_up_site() -> Site {
   Site { operator, host, acme, globex, volume: add_volume(host, "data") }
 }
 
+// North runs acme's web and globex's batch, whose host IDs overlap. Nothing is attached.
+pub data Stage {
+  olga: TestClient,
+  ann: TestClient,
+  gus: TestClient,
+  north: TestClient,
+  south: TestClient,
+  acme: Int,
+  globex: Int,
+  data: Int,
+  logs: Int,
+  web: Int,
+  batch: Int,
+}
+
+pub fn set_up_stage() -> Stage {
+  Site { operator, host, acme, globex, volume } = set_up_site()
+  Stage {
+    olga: operator,
+    ann: add_admin(operator, acme, "ann"),
+    gus: add_admin(operator, globex, "gus"),
+    north: host,
+    south: add_host(operator, "south"),
+    acme,
+    globex,
+    data: volume,
+    logs: add_volume(host, "logs"),
+    web: register(host, "web", acme, [(0, 100_000, 65_536)]).int_at("id"),
+    batch: register(host, "batch", globex, [(0, 165_000, 65_536)]).int_at("id"),
+  }
+}
+
+pub fn all_lists(operator: TestClient) -> List<Text> {
+  ["/containers", "/attachments", "/leftovers", "/grants"].map(path => operator.get(path).body)
+}
+
 // One field of each item in a list's first page.
 pub fn listed(client: TestClient, path: Str, field: Str = "id") -> List<Int> {
   page = client.get(path)
