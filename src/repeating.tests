@@ -1,5 +1,5 @@
 // A host repeats a change under its idempotency key.
-import server/scenarios { TestClient }
+import server/scenarios { TestClient, kill, start, wait }
 import ./scene { Stage, issue_key, named, refusal, remap, set_up_stage, with_server }
 
 with scenarios
@@ -40,5 +40,73 @@ test "a host's repeats outlast its key's revocation, and aren't another host's" 
 
     other = under("k3", south).post("/volumes", named("spare"))
     expect other.status() == 201 and other.int_at("id") != spare and other.int_at("host_id") == 2
+  })
+}
+
+// ## Every change, whatever comes between
+
+test "the tests know of every route by which a host changes something" {
+  with_server(() => {
+    stage = set_up_stage()
+    count = scenarios.served_routes().count(((method, pattern)) => {
+      status = stage.north.call(method, scenarios.fill_in_path(pattern, ["99"])[0], "").status()
+      method is not "GET" | "HEAD" and pattern != "/login" and status != 401
+    })
+
+    expect count == scene.prepare_host_changes(stage).size
+  })
+}
+
+type Event = new_key | revocation_and_new_key | restart | hours_pass
+type Events = List<Event> where it.size <= 4
+
+test "each of a host's changes is done once within a day" (events: Events) {
+  set_time_limit(10m)
+  with_server(() => {
+    stage = set_up_stage()
+    changes = scene.prepare_host_changes(stage)
+    first = send_each(stage.north, changes)
+    expect first.all(((status, _)) => status < 300)
+    expect remap(stage.north, stage.web, [(0, 500_000, 10)]).status() == 200
+    before = scene.all_lists(stage.olga)
+
+    var north = copy stage.north
+    for event in events {
+      match event {
+        :new_key => north = issue_key(stage.olga, 1)
+        :revocation_and_new_key => {
+          expect stage.olga.delete("/hosts/1/key").status() == 204
+          expect send_each(north, changes).all(((status, _)) => status == 401)
+          north = issue_key(stage.olga, 1)
+        }
+        :restart => {
+          kill()
+          start([])
+        }
+        :hours_pass => scenarios.move_clock(5h)
+      }
+
+      expect send_each(north, changes) == first and scene.all_lists(stage.olga) == before
+    }
+  })
+}
+
+// Sends each under a key of its own, and returns the replies' statuses and bodies.
+fn send_each(host: TestClient, changes: [scenarios.Call]) -> List<(Int, Text)> {
+  changes.map(change => {
+    reply = under(change.path, host).call(change.method, change.path, change.body)
+    (reply.status(), reply.body)
+  })
+}
+
+test "a request with another method, path or body isn't a repeat" {
+  with_server(() => {
+    stage = set_up_stage()
+    changes = scene.prepare_host_changes(stage)
+    north = under("once", stage.north)
+    expect north.post("/volumes", named("spare")).status() == 201
+    for change in changes {
+      expect refusal(north.call(change.method, change.path, change.body)) == "409 key_reused"
+    }
   })
 }
