@@ -16,6 +16,7 @@
 10. A leftover goes only when its host clears it or removes its volume, or when a newer one replaces it.
 11. A container's mappings are replaced whole or not at all, on all of its volumes at once, and a refused request changes nothing.
 12. Only a container's own host changes its mappings, and that never changes its id, name or tenant, or what's attached to any volume.
+13. A host's change that's repeated within a day is done once, even if its key was replaced.
 
 ## Other rules
 - A container's name and tenant never change. To change them, its host removes it and registers it again.

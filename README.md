@@ -5,6 +5,8 @@ An HTTP service, on Postgres, that decides when a volume may be attached to the 
 ## Running it
 `stet build` writes tmp/main. It needs Postgres 14 or later, and adds its own tables. Any number of copies can share a database. To upgrade from a build without leftovers, stop all of its copies first, since they'd ignore leftovers and leave none, and the oldest would take every grant for accepted. That build won't start again afterward.
 
+Earlier builds knew a host's repeats by its key, and this one can't recognize what a host sent to them. Such a change is done again if it's repeated after the upgrade, even with the same key. So let hosts finish their retries first, and don't run the two builds side by side.
+
     export OPERATOR_NAME=olga OPERATOR_PASSWORD='choose a long password'
     DATABASE_URL=postgres://broker@localhost/broker tmp/main
 
@@ -74,7 +76,7 @@ The reply is the container, which stays attached. On each of its volumes the new
 | Operator or host | `GET /volumes` | |
 | Operator, host or admin | `GET /containers`, `/attachments?volume_id=&container_id=`, `/grants?volume_id=` and `/leftovers?volume_id=` | |
 
-The body is that of the row's first `POST` or `PUT`. A list has up to 100 `items`, and a `next` to pass as `?after=` if there are more. For `/attachments` that limit counts volumes, so that all of a volume's attachments come on one page, as they were at one moment. A refusal has an `error` in words, and usually a `code`. One whose code is `files_remain` also has `leftover_ids`. A change to tenants, hosts, containers, volumes, attachments, grants or leftovers that's repeated within a day with the same `Idempotency-Key` header is done once. The repeat may get the first reply, even if what that attached has since been detached, or the mappings that it shows have since changed.
+The body is that of the row's first `POST` or `PUT`. A list has up to 100 `items`, and a `next` to pass as `?after=` if there are more. For `/attachments` that limit counts volumes, so that all of a volume's attachments come on one page, as they were at one moment. A refusal has an `error` in words, and usually a `code`. One whose code is `files_remain` also has `leftover_ids`. A change to tenants, hosts, containers, volumes, attachments, grants or leftovers that's repeated within a day with the same `Idempotency-Key` header is done once. A host's counts as a repeat whichever of its keys sends it, though a key that has ended gets 401. The repeat may get the first reply, even if what that attached has since been detached, or the mappings that it shows have since changed.
 
 ## Limits
 - Only user IDs are compared. The broker knows nothing of group IDs.

@@ -13,3 +13,6 @@ limits src/main.stet
 
   // Only an operator's removal may reach an account whose role is as high as the caller's.
   only src/operators may use members.allowed_by_app
+
+  // A host changes things only by the kind of route that knows its repeats.
+  only src/changes may use src/access.lock_host

@@ -43,7 +43,7 @@ pub const for_hosts = http.Options { caller_kinds: ["device"] }
 
 fn host_id_of(device: Str) -> Int { device.to_int() else panic("a key's device is a host's id") }
 
-fn calling_host_id(caller: SignedIn<Text>) -> Int { host_id_of(api_keys_sql.device_of(caller)) }
+pub fn calling_host_id(caller: SignedIn<Text>) -> Int { host_id_of(api_keys_sql.device_of(caller)) }
 
 // A host machine whose key is locked. It takes one of these to change a host's rows, so only
 // `lock_host` may make one.

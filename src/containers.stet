@@ -7,19 +7,18 @@ import server/db { Page, Tx }
 import server/http { Created, SignedIn }
 import server/row_ids { Id }
 import server/verbs { Verbs }
-import ./access { Containers }
+import ./access { Containers, Host }
 import ./api { Name, Paging }
+import ./changes
 import ./id_map { Flaw, IdMap, Mapping, Mappings }
 import ./volume_store
 
 pub fn add_routes(edit router: http.Router<Text>) {
-  router.with(access.for_hosts, group => {
-    group.change("POST /containers", register)
-    group.change("DELETE /containers/:id", unregister)
-    group.with(volume_store.limits, limited => {
-      limited.with_errors(volume_store.reply_with_leftover_ids, remapping => {
-        remapping.change("PUT /containers/:id/mappings", remap)
-      })
+  changes.add_for_hosts(edit router, "POST /containers", register)
+  changes.add_for_hosts(edit router, "DELETE /containers/:id", unregister)
+  router.with(volume_store.limits, group => {
+    group.with_errors(volume_store.reply_with_leftover_ids, remapping => {
+      changes.add_for_hosts(edit remapping, "PUT /containers/:id/mappings", remap)
     })
   })
 
@@ -69,8 +68,7 @@ fn explain(flaw: Flaw) -> error.Error {
   }
 }
 
-fn register(caller: SignedIn<Text>, edit tx: Tx, new: NewContainer) -> Created<ContainerView> {
-  host = access.lock_host(edit tx, caller)
+fn register(host: Host, edit tx: Tx, new: NewContainer) -> Created<ContainerView> {
   ids = IdMap(new.mappings) catch flaw { fail explain(flaw) }
   access.check_tenant_exists(edit tx, new.tenant_id)
   container = tx.execute_one<Container>("""
@@ -84,8 +82,7 @@ fn register(caller: SignedIn<Text>, edit tx: Tx, new: NewContainer) -> Created<C
 
 // The container is locked first, so that an attach that's under way is seen, and a later one gets
 // the new mappings.
-fn remap(caller: SignedIn<Text>, edit tx: Tx, id: Int, new: NewMappings) -> ContainerView {
-  host = access.lock_host(edit tx, caller)
+fn remap(host: Host, edit tx: Tx, id: Int, new: NewMappings) -> ContainerView {
   ids = IdMap(new.mappings) catch flaw { fail explain(flaw) }
   containers = access.own_containers(host)
 
@@ -100,8 +97,7 @@ fn remap(caller: SignedIn<Text>, edit tx: Tx, id: Int, new: NewMappings) -> Cont
 }
 
 // The container is locked first, so that an attach that's under way is seen, and a later one waits.
-fn unregister(caller: SignedIn<Text>, edit tx: Tx, id: Int) {
-  host = access.lock_host(edit tx, caller)
+fn unregister(host: Host, edit tx: Tx, id: Int) {
   containers = access.own_containers(host)
   _ = error.found(tx.one<Int>("select id from {containers} where id = {id} for update"))
 

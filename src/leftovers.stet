@@ -6,22 +6,22 @@ import sql { Row }
 import server/db { Page, Tx }
 import server/http { SignedIn }
 import server/verbs { Verbs }
-import ./access
+import ./access { Host }
 import ./api { Paging }
+import ./changes
 import ./id_map { IdMap, Mapping }
 import ./volume_store
 
 pub fn add_routes(edit router: http.Router<Text>) {
-  router.with(access.for_hosts, hosts => hosts.with(volume_store.limits, group => {
-    group.change("DELETE /volumes/:id/leftovers/:leftover_id", clear)
-  }))
+  router.with(volume_store.limits, group => {
+    changes.add_for_hosts(edit group, "DELETE /volumes/:id/leftovers/:leftover_id", clear)
+  })
 
   router.with(access.for_viewers, group => group.read("GET /leftovers", list))
 }
 
 // This looks for the leftover first, so that a host can't hold the lock of a stranger's volume.
-fn clear(caller: SignedIn<Text>, edit tx: Tx, id: Int, leftover_id: Int) {
-  host = access.lock_host(edit tx, caller)
+fn clear(host: Host, edit tx: Tx, id: Int, leftover_id: Int) {
   leftovers = access.own_leftovers(host).where("volume_id = {id}")
   _ = error.found(tx.one<Int>("select id from {leftovers} where id = {leftover_id}"))
   _ = volume_store.update_as_host(edit tx, host, id, (volume, by) => {

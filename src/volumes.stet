@@ -6,23 +6,20 @@ import server/db { Page, Tx }
 import server/http { Created, SignedIn }
 import server/row_ids { Id }
 import server/verbs { Verbs }
-import ./access { Volumes }
+import ./access { Host, Volumes }
 import ./api { Name, Paging }
+import ./changes
 
 pub fn add_routes(edit router: http.Router<Text>) {
-  router.with(access.for_hosts, group => {
-    group.change("POST /volumes", register)
-    group.change("DELETE /volumes/:id", unregister)
-  })
-
+  changes.add_for_hosts(edit router, "POST /volumes", register)
+  changes.add_for_hosts(edit router, "DELETE /volumes/:id", unregister)
   router.with(access.for_viewers, group => group.read("GET /volumes", list))
 }
 
 data NewVolume is Json { name: Name }
 data VolumeView is Json, Row { id: Id<Volumes>, host_id: Int, name: Text }
 
-fn register(caller: SignedIn<Text>, edit tx: Tx, new: NewVolume) -> Created<VolumeView> {
-  host = access.lock_host(edit tx, caller)
+fn register(host: Host, edit tx: Tx, new: NewVolume) -> Created<VolumeView> {
   volume = tx.execute_one<VolumeView>("""
     insert into {access.own_volumes(host)} (host_id, name) values ({host.id}, {new.name})
     on conflict (host_id, name) do nothing returning *
@@ -32,8 +29,7 @@ fn register(caller: SignedIn<Text>, edit tx: Tx, new: NewVolume) -> Created<Volu
 }
 
 // The volume is locked first, so that an attach that's under way is seen, and a later one waits.
-fn unregister(caller: SignedIn<Text>, edit tx: Tx, id: Int) {
-  host = access.lock_host(edit tx, caller)
+fn unregister(host: Host, edit tx: Tx, id: Int) {
   volumes = access.own_volumes(host)
   _ = error.found(tx.one<Int>("select id from {volumes} where id = {id} for update"))
 
