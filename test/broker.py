@@ -8,8 +8,8 @@ import urllib.request
 from contextlib import contextmanager
 
 PASSWORD = "a password for this script"
-PORTS = [int(os.environ["PORT"]), int(os.environ["PORT"]) + 1]
-OPERATORS = ["olga", "otto"]  # Each copy is started with one.
+PORTS = [int(os.environ["PORT"]) + n for n in range(3)]
+OPERATORS = ["olga", "otto", "opal"]  # Each copy is started with one.
 MAX_ATTACHMENTS, MAX_MAPPINGS = 256, 340
 
 

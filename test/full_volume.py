@@ -69,7 +69,7 @@ def list_largest_page(site):
 def remove_each_other(site):
     tokens = [site.operator, log_in("otto")]
     ids = {item["name"]: item["id"] for item in expect(200, site.operator, "GET", "/operators")["items"]}
-    paths = [f"/operators/{ids[name]}/remove" for name in reversed(OPERATORS)]
+    paths = [f"/operators/{ids[name]}/remove" for name in reversed(OPERATORS[:2])]
     with ThreadPoolExecutor(2) as pool:
         statuses = list(pool.map(lambda n: send(tokens[n], "POST", paths[n], {"password": PASSWORD}, n)[0], range(2)))
     assert sorted(statuses) == [204, 401], statuses
