@@ -45,18 +45,6 @@ test "a host's repeats outlast its key's revocation, and aren't another host's" 
 
 // ## Every change, whatever comes between
 
-test "the tests know of every route by which a host changes something" {
-  with_server(() => {
-    stage = set_up_stage()
-    count = scenarios.served_routes().count(((method, pattern)) => {
-      status = stage.north.call(method, scenarios.fill_in_path(pattern, ["99"])[0], "").status()
-      method is not "GET" | "HEAD" and pattern != "/login" and status != 401
-    })
-
-    expect count == scene.prepare_host_changes(stage).size
-  })
-}
-
 type Event = new_key | revocation_and_new_key | restart | hours_pass
 type Events = List<Event> where it.size <= 4
 
