@@ -1,7 +1,7 @@
 # Notes
 
 ## Open questions about the spec
-- Is the limit on a change of mappings acceptable? The ticket allows for a limit, but gives none. Without one, a container on many large volumes would keep them all locked, and their revocations waiting, until the request ran out of time. So `too_much_to_check`, below, refuses a change that could take much more than ten seconds.
+- Is ten minutes right for a revocation's time limit? The ticket lets it wait for one change per copy from each tenant, but not fail for that, and with enough tenants or copies those add up to more than the usual 30 seconds.
 
 ## Rules that must always hold
 1. No ID in a container stands for two host IDs, no host ID stands for two of its IDs, and no mapping runs past ID 4294967295.
@@ -17,6 +17,7 @@
 11. A container's mappings are replaced whole or not at all, on all of its volumes at once, and a refused request changes nothing.
 12. Only a container's own host changes its mappings, and that never changes its id, name or tenant, or what's attached to any volume.
 13. A host's change that's repeated within a day is done once, even if its key was replaced.
+14. No other tenant can make my revocation fail by keeping the volume busy.
 
 ## Other rules
 - A container's name and tenant never change. To change them, its host removes it and registers it again.

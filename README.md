@@ -83,10 +83,18 @@ The body is that of the row's first `POST` or `PUT`. A list has up to 100 `items
 - Containers that were detached before the upgrade to leftovers are unknown. Another tenant's container with their host IDs can be attached with no grant, and owns any files that they left.
 - A host is trusted when it clears a leftover. The broker can't see whether the files are gone.
 - A change of mappings gets 409 `too_much_to_check` if it has over 500,000 mappings to check. That counts those of every attachment and leftover on the container's volumes, the new ones once for each volume, and ten for each grant there. It allows any two volumes, five that each have 256 containers of 340 mappings, or all 10,000 for a container of 25 mappings that's alone on them. Past it, the host has to clear leftovers, or an operator to detach the container from some volumes.
-- A change of mappings near that limit took up to 13 seconds in trials. Other changes to its volumes wait for it, including revocations. If it's on thousands, so may changes to other volumes, which can share their locks.
+- A change of mappings on thousands of volumes may delay changes to other volumes, which can share their locks.
 - An operator can't clear a volume's grants. Ten tenants on a host can use up a volume's 1,000 without being attached to it. Its real users can then record none, and only those grants' own tenants can revoke them.
 - If another program leaves a volume unsafe, only a change that makes it safe is saved. If no single change does, as with three tenants who all overlap, even a detach gets 500, and it has to be mended in SQL. Hosts are still shown its attachments. A detach that does make it safe leaves its leftover as usual, though what stays attached overlaps that.
-- Callers have no rate limit. Each change to a volume with 256 containers of 340 mappings takes over half a second, or about three with all of its leftovers too, and changes take turns. So any admin who can record or accept a grant there can delay a revocation, by about 9 seconds in a trial without leftovers, and a change that waits for 30 seconds gets 503.
+- Callers have no rate limit.
+
+### Waits
+Changes to one volume take turns. Each copy also runs one change at a time for each host, and one for each tenant, whichever of its admins sent it. The rest of theirs queue where they're in nobody else's way, and a revocation goes ahead of its tenant's recordings and acceptances. A change that isn't done in 30 seconds gets 503 and saves nothing, except that a revocation has ten minutes. These waits remain:
+- **A revocation waits for one change per copy** from the volume's host, and from each tenant who's changing it, and for whatever those are waiting for. On a volume with 256 containers and 256 leftovers of 340 mappings each, one took 0.7 seconds alone, and about 2 while another tenant kept 16 changes going at each of three copies.
+- **The longest such change is a change of mappings** near the limit of `too_much_to_check`, which has taken up to 17 seconds.
+- **A host or a tenant waits for its own queue,** even on another volume. When 100 containers on the same 200 volumes were all given new host IDs at once, a little over 40 were saved, and the rest got 503. A hundred quick changes all succeed. A revocation waits for its tenant's earlier revocations, each with waits of its own, and for one of its other changes.
+- **Operators' changes aren't queued,** so a revocation waits for all that they've already sent for its volume.
+- **All callers share a copy's cores and database connections.** A flood of large lists made that revocation take up to 3 seconds. A change holds a connection while it waits for its volume, so if 14 are waiting at one copy, from as many hosts and tenants or from operators, changes to other volumes wait too. `SQL_POOL`, which is 16 by default, raises that number.
 
 ## What's proved
 Here an *overlap* is a host ID that two tenants both map on a volume, in an attached container or a leftover.
@@ -128,6 +136,8 @@ The proofs are about one volume once it has been loaded, and stop before it's sa
 ## What's only tested
 - Signing in, who may call each route, and on which hosts an admin may record a grant.
 - That a key which has been revoked or replaced reads and changes nothing, even if its request was already under way.
+- That each of a host's changes is done once, whichever of its keys repeats it.
+- That no host's or tenant's queue holds up a revocation or another host's volumes. The gate tests that on one copy with a slowed database. slow/busy_volume.py, which is run by hand, times it on three copies and a full volume.
 - That a removed operator can do nothing, even by a request that was already under way or by a restart with their name, and that a removal always leaves an operator.
 - Which rows each caller's lists and filters show, and that a request changes only the rows that it names.
 - That a list of attachments shows each volume as it was at one moment, whatever changes between its pages.

@@ -14,5 +14,5 @@ limits src/main.stet
   // Only an operator's removal may reach an account whose role is as high as the caller's.
   only src/operators may use members.allowed_by_app
 
-  // A host changes things only by the kind of route that knows its repeats.
+  // A host changes things only by the kind of route that takes turns and knows its repeats.
   only src/changes may use src/access.lock_host

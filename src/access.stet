@@ -38,6 +38,10 @@ pub Admin is verbs.Caller<Text> {
   }
 }
 
+pub fn calling_tenant_id(caller: SignedIn<Text>) -> Int {
+  db.one<Int>("select tenant_id from {own_admin_row(caller)}") else fail error.forbidden()
+}
+
 // A host's key works only on the routes that are added under these options.
 pub const for_hosts = http.Options { caller_kinds: ["device"] }
 
@@ -70,9 +74,7 @@ pub fn viewer(caller: SignedIn<Text>) -> Viewer {
   }
 
   if caller.role >= operator_role { return Viewer { party: :operator } }
-  tenant_id =
-    db.one<Int>("select tenant_id from {own_admin_row(caller)}") else fail error.forbidden()
-  Viewer { party: :tenant(tenant_id) }
+  Viewer { party: :tenant(calling_tenant_id(caller)) }
 }
 
 // ## Tables

@@ -11,14 +11,20 @@ import server/row_ids { Id }
 import server/verbs { Verbs }
 import ./access { Admin, Grants }
 import ./api { Paging }
+import ./changes
 import ./sharing { Grant }
 import ./volume_store
 
 pub fn add_routes(edit router: http.Router<Text>) {
   router.with(volume_store.limits, group => {
-    group.change("POST /volumes/:id/grants", record)
-    group.change("POST /volumes/:id/grants/:grant_id/accept", accept)
-    group.change("DELETE /volumes/:id/grants/:grant_id", revoke)
+    changes.add_for_admins(edit group, "POST /volumes/:id/grants", record)
+    changes.add_for_admins(edit group, "POST /volumes/:id/grants/:grant_id/accept", accept)
+    
+    // A revocation may have to wait for a slow change from each other tenant at each copy, and
+    // that mustn't make it fail.
+    group.with(http.Options { time_limit: 10m }, revoking => {
+      changes.add_for_admins(edit revoking, "DELETE /volumes/:id/grants/:grant_id", revoke, is_urgent: true)
+    })
   })
 
   router.with(access.for_viewers, group => group.read("GET /grants", list))

@@ -11,6 +11,7 @@ import server/http
 import server/members
 import server/session
 import server/session_sql
+import server/slots
 import ./access
 import ./accounts
 import ./admins
@@ -64,7 +65,7 @@ pub fn main() {
   var opened = db.open_from_settings(db.all_read_committed())
   opened.migrate<database.Migrations>()
 
-  with Db = opened, session.Sessions = session_sql.in_db() {
+  with Db = opened, session.Sessions = session_sql.in_db(), slots.Slots = slots.SlotTable.new() {
     members.add_admin_from_env(
       "OPERATOR_NAME",
       "OPERATOR_PASSWORD",
