@@ -14,8 +14,8 @@ import ./sharing { Clash, Container, Grant, Refusal, Volume }
 pub const limits = http.Options { cpu: 15s }
 
 // A change of mappings keeps all of the container's volumes locked while it loads and checks each,
-// and a revocation gives up after waiting for 30 seconds. Checking this many mappings takes up to
-// 13, and any two volumes have fewer.
+// and most changes give up after waiting for 30 seconds. Checking this many mappings takes up to
+// 17, and any two volumes have fewer.
 const max_remap_size = 500_000
 
 // A grant counts as this many mappings, since it may be looked at for each pair of attachments.
@@ -26,6 +26,17 @@ fn tables_of(edit volume: Volume, edit tables: db_group.Tables) {
   tables.rows("attachment (volume_id, container_id)", edit volume.attached)
   tables.rows("sharing_grant (volume_id, id)", edit volume.grants)
   tables.rows("leftover (volume_id, id)", edit volume.leftovers)
+}
+
+// The same rows, for a change to many volumes. A volume's own group lock may be shared with other
+// hosts' volumes, so taking thousands would hold those up, and this takes one for the host instead.
+// It's the lock on the volume's row that makes the two kinds of change wait for each other.
+fn tables_by_host(edit volume: Volume, edit tables: db_group.Tables) {
+  tables.lock_by(["host_id"])
+  tables.required_row("volume (host_id, id)", edit volume.location)
+  tables.rows("attachment (host_id, volume_id, container_id)", edit volume.attached)
+  tables.rows("grant_on_host (host_id, volume_id, id)", edit volume.grants)
+  tables.rows("leftover (host_id, volume_id, id)", edit volume.leftovers)
 }
 
 // ## The rules
@@ -204,7 +215,8 @@ fn update<T: Owned>(
   volume_id: Int,
   change: pure fn(edit Volume) -> T fails Refusal,
 ) -> (T, Volume) {
-  access.lock_volume(edit tx, volume_id)  // A removal doesn't take the group's lock.
+  // A removal and a change of mappings don't take this group's lock.
+  access.lock_volume(edit tx, volume_id)
   key = db_group.key(["{volume_id}"])
   db_group.update(edit tx, key, Volume {}, tables_of, Volume.is_safe, volume => {
     keep_rules(edit volume, change) catch refusal { fail explain(refusal) }
@@ -214,6 +226,8 @@ fn update<T: Owned>(
 // Gives a container new mappings on all of its volumes, or else fails. The caller has to have
 // locked the container, and to save the same mappings in its own row.
 pub fn remap_as_host(edit tx: Tx, host: Host, container_id: Int, ids: IdMap) {
+  // Those at other copies wait here, and not for the host's group lock with their volumes locked.
+  tx.execute("select pg_advisory_xact_lock(hashtextextended(current_schema() || ' remap', {host.id}))")
   volume_ids = access.lock_volumes_of(edit tx, host, container_id)
   check_remap_size(edit tx, host, volume_ids, ids)
 
@@ -225,7 +239,7 @@ pub fn remap_as_host(edit tx: Tx, host: Host, container_id: Int, ids: IdMap) {
     volume_ids,
     Volume {},
     (volume, groups, id) => {
-      groups.add(db_group.key(["{id}"]), edit volume, tables_of, Volume.is_safe)
+      groups.add(db_group.key(["{host.id}", "{id}"]), edit volume, tables_by_host, Volume.is_safe)
     },
     (volume, id) => {
       keep_rules(edit volume, same => same.remap(container_id, host.id, ids)) catch refusal {
