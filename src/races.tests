@@ -199,6 +199,27 @@ test "an attach and its volume's removal can't both succeed" {
   })
 }
 
+test "a removal that races with a detach doesn't take the new leftover with it" {
+  set_time_limit(10m)
+  with_server(() => {
+    Site { operator, host, acme, .. } = set_up_site()
+    web = add_container(host, acme, 100)
+    play_rounds(round => {
+      volume = add_volume(host, "{round.number}")
+      expect attach(operator, volume, [web]).status() == 200
+      answers = round.race(
+        () => answer(scene.detach(operator, volume, web)),
+        () => answer(host.delete("/volumes/{volume}")),
+      )
+
+      expect answers is ("204", "409 attached" | "409 files_remain")
+      expect scene.clear_leftover(host, volume, scene.leftovers(host, volume)[0]).status() == 204
+      expect host.delete("/volumes/{volume}").status() == 204
+      answers.1 == "409 files_remain"
+    })
+  })
+}
+
 test "a grant that races with its volume's removal doesn't outlast the volume" {
   set_time_limit(10m)
   with_server(() => {
