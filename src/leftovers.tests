@@ -84,6 +84,27 @@ test "a host clears just the leftover that it names, even while containers are a
   })
 }
 
+// The proofs cover changes within a volume. This is for routes that remove what a leftover refers
+// to, including any that are added later.
+test "no route but a clearing takes a leftover away, unless it's told that the files are gone" {
+  with_server(() => {
+    scene.Stage { olga, ann, gus, north, south, globex, data, logs, web, batch, .. } =
+      scene.set_up_stage()
+    _ = agree(ann, data, globex, gus)
+    scene.attach_and_detach(olga, data, web)
+    scene.attach_and_detach(olga, logs, batch)
+
+    client = each(olga, ann, north, south)
+    for (method, pattern) in scenarios.served_routes() {
+      if pattern is "/volumes/:id/leftovers/:leftover_id" | "/logout" { continue }
+      for path in scenarios.fill_in_path(pattern, ["1", "2"]) {
+        _ = client.call(method, path, "")
+        expect test_db.rows("select id from leftover").size == 2
+      }
+    }
+  })
+}
+
 // ## What a leftover is in the way of
 
 // Three tenants on one host. Batch overlaps web and etl, and there's no other overlap.
