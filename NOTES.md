@@ -13,7 +13,7 @@
 7. A list of attachments never mixes two moments of one volume, since the mix may not be safe to mount.
 8. A removed operator can do nothing, and a removal always leaves an operator.
 9. Once my container has had a host ID on a volume, no other tenant's container gets that ID there without our accepted grant, by an attach or by new mappings, until mine is detached or gives the ID up, and the host has cleared what it left.
-10. A leftover goes only when its host clears it or removes its volume, or when a newer one replaces it.
+10. A leftover goes only when its host clears it or says that the volume's files are gone, or when a newer one replaces it.
 11. A container's mappings are replaced whole or not at all, on all of its volumes at once, and a refused request changes nothing.
 12. Only a container's own host changes its mappings, and that never changes its id, name or tenant, or what's attached to any volume.
 13. A host's change that's repeated within a day is done once, even if its key was replaced.
@@ -39,7 +39,7 @@
 - Only a volume's host clears a leftover, which changes no attachment or grant, and is allowed while containers are attached. One that's gone, on another volume or on another host gets 404.
 - A container that was detached before there were leftovers left none. One that was still attached then leaves one like any other.
 - Attaching a container that's already attached does nothing. Recording or accepting a grant attaches nothing.
-- A container or a volume can't be removed while it's attached. A volume's grants and leftovers don't stop its removal, and go with it. A request that loses a race with a removal gets the reply that it would get a moment later.
+- A container or a volume can't be removed while it's attached. A volume's grants don't stop its removal, and go with it. A request that loses a race with a removal gets the reply that it would get a moment later.
 - A pair of tenants has one grant on a volume, whichever of them records it, and whether or not it's been accepted. It outlasts the admin who recorded it, and its acceptance outlasts the admin who accepted it.
 - A grant starts unaccepted, even if it's recorded again after a revocation. An attach that needs it gets 409 `needs_grant`, which says that it's waiting to be accepted.
 - Accepting a grant again changes nothing. An admin of the tenant that recorded it gets 409 `own_grant`, whether or not it's been accepted, and a third tenant's gets 404.

@@ -56,6 +56,15 @@ Before it restarts web with other host IDs, the host sends the whole new list:
 
 The reply is the container, which stays attached. On each of its volumes the new mappings are checked as for an attach, and if any volume refuses, nothing changes. The 409 then names that volume, and is `needs_grant`, `files_remain` or `too_many_leftovers`. Web's files are still under its old host IDs. So if it gives up any of those, its old mappings become a leftover on each of its volumes, which the host clears once it has dealt with the files. Only adding host IDs leaves none.
 
+### Removing a volume
+A volume's leftovers would go with it, so the host has to clear them first, or say that all of its files are gone:
+
+    call $operator DELETE /volumes/1/attachments/1
+    call $host DELETE /volumes/1                                           # refused: files_remain, with all of its leftover_ids
+    call $host DELETE '/volumes/1?files_gone=true'                         # removed
+
+`files_gone=false` is like leaving it out, and any other value gets 400. A volume that's attached gets 409 `attached` either way.
+
 ## Routes
 | Caller | Route | Body |
 |-|-|-|
@@ -69,19 +78,19 @@ The reply is the container, which stays attached. On each of its volumes the new
 | Host | `GET /host` | |
 | Host | `POST /containers`, `DELETE /containers/:id` | `name`, `tenant_id`, `mappings` |
 | Host | `PUT /containers/:id/mappings` | `mappings` |
-| Host | `POST /volumes`, `DELETE /volumes/:id` | `name` |
+| Host | `POST /volumes`, `DELETE /volumes/:id?files_gone=` | `name` |
 | Host | `DELETE /volumes/:id/leftovers/:leftover_id` | |
 | Admin | `POST /volumes/:id/grants`, `DELETE /volumes/:id/grants/:grant_id` | `other_tenant_id` |
 | Admin of the other tenant | `POST /volumes/:id/grants/:grant_id/accept` | |
 | Operator or host | `GET /volumes` | |
 | Operator, host or admin | `GET /containers`, `/attachments?volume_id=&container_id=`, `/grants?volume_id=` and `/leftovers?volume_id=` | |
 
-The body is that of the row's first `POST` or `PUT`. A list has up to 100 `items`, and a `next` to pass as `?after=` if there are more. For `/attachments` that limit counts volumes, so that all of a volume's attachments come on one page, as they were at one moment. A refusal has an `error` in words, and usually a `code`. One whose code is `files_remain` also has `leftover_ids`. A change to tenants, hosts, containers, volumes, attachments, grants or leftovers that's repeated within a day with the same `Idempotency-Key` header is done once. A host's counts as a repeat whichever of its keys sends it, though a key that has ended gets 401. The repeat may get the first reply, even if what that attached has since been detached, or the mappings that it shows have since changed.
+The body is that of the row's first `POST` or `PUT`. A list has up to 100 `items`, and a `next` to pass as `?after=` if there are more. For `/attachments` that limit counts volumes, so that all of a volume's attachments come on one page, as they were at one moment. A refusal has an `error` in words, and usually a `code`. One whose code is `files_remain` also has `leftover_ids`, ascending. A change to tenants, hosts, containers, volumes, attachments, grants or leftovers that's repeated within a day with the same `Idempotency-Key` header is done once. A host's counts as a repeat whichever of its keys sends it, though a key that has ended gets 401. The repeat may get the first reply, even if what that attached has since been detached, or the mappings that it shows have since changed.
 
 ## Limits
 - Only user IDs are compared. The broker knows nothing of group IDs.
 - Containers that were detached before the upgrade to leftovers are unknown. Another tenant's container with their host IDs can be attached with no grant, and owns any files that they left.
-- A host is trusted when it clears a leftover. The broker can't see whether the files are gone.
+- A host is trusted when it clears a leftover or sends `files_gone=true`. The broker can't see whether the files are gone.
 - A change of mappings gets 409 `too_much_to_check` if it has over 500,000 mappings to check. That counts those of every attachment and leftover on the container's volumes, the new ones once for each volume, and ten for each grant there. It allows any two volumes, five that each have 256 containers of 340 mappings, or all 10,000 for a container of 25 mappings that's alone on them. Past it, the host has to clear leftovers, or an operator to detach the container from some volumes.
 - An operator can't clear a volume's grants. Ten tenants on a host can use up a volume's 1,000 without being attached to it. Its real users can then record none, and only those grants' own tenants can revoke them.
 - If another program leaves a volume unsafe, only a change that makes it safe is saved. If no single change does, as with three tenants who all overlap, even a detach gets 500, and it has to be mended in SQL. Hosts are still shown its attachments. A detach that does make it safe leaves its leftover as usual, though what stays attached overlaps that.
@@ -144,6 +153,7 @@ The proofs are about one volume once it has been loaded, and stop before it's sa
 - That no reply, even a refusal, tells an outsider a container's name or mappings, a volume's name, or which other tenants a grant is for. How many there are isn't hidden, since ids count up.
 - Loading the right rows, and saving a change whole or not at all, even when the server crashes or two copies run. The whole server is also compared with a plain model.
 - That only a container's own host changes its mappings, that they change in the container and on all of its volumes or nowhere, and that sending the same ones does nothing.
+- That a volume with leftovers is removed only with `files_gone=true`, and that no other removal takes a leftover away.
 - The limit on what a change of mappings checks, and that it can replace a leftover on a full volume.
 - Which refusal an attach or a change of mappings gets, its words, and the `leftover_ids` in its reply.
 - Races: an attach with another attach, a detach, a revocation, or the removal of its container or volume; a clearing with the detach that replaces its leftover; a grant with another grant, or the removal of its volume or admin; an acceptance with another, or with a revocation and a new grant; any change to a volume with the removal of the volume or a container, which has to end as if one had come first; a change of mappings with another, an attach, a detach, a revocation or its container's removal; a host's change with its key's revocation; an operator's change with their removal; and two operators who remove each other. Each is tried at 40 offsets in time, and most in a sample of orders too, which isn't every order.

@@ -26,7 +26,7 @@ test "a detached container leaves a leftover, which outlasts it but not its volu
     expect detach(operator, volume, id).status() == 404
     expect host.delete("/containers/{id}").status() == 204
     expect host.get("/leftovers").body == left.body
-    expect host.delete("/volumes/{volume}").status() == 204
+    expect host.delete("/volumes/{volume}?files_gone=true").status() == 204
     expect listed(operator, "/leftovers").is_empty()
   })
 }
@@ -214,7 +214,7 @@ test "only its own host clears a leftover, and only by its newest id" {
     for client in [operator, host, ann] { expect listed(client, "/leftovers") == [2] }
     for client in [gus, south] { expect listed(client, "/leftovers").is_empty() }
 
-    expect host.delete("/volumes/{volume}").status() == 204
+    expect host.delete("/volumes/{volume}?files_gone=true").status() == 204
     expect listed(operator, "/leftovers").is_empty()
   })
 }

@@ -326,7 +326,7 @@ test "a host's change that races with its key's revocation is saved before that,
           :add_container => scene.register(host, name, acme, [(0, 0, 1)]).status()
           :add_volume => host.post("/volumes", scene.named(name)).status()
           :remove_container => host.delete("/containers/{container}").status()
-          :remove_volume => host.delete("/volumes/{volume}").status()
+          :remove_volume => host.delete("/volumes/{volume}?files_gone=true").status()
           :clear_leftover => scene.clear_leftover(host, volume, leftover).status()
           :remap => remap(host, container, [(0, 500, 10)]).status()
         },
@@ -477,7 +477,7 @@ test "new mappings that race with a detach, and then the volume's removal, are s
         () => {
           expect scene.detach(operator, volume, web).status() == 204
           count = scene.leftovers(host, volume).size
-          expect host.delete("/volumes/{volume}").status() == 204
+          expect host.delete("/volumes/{volume}?files_gone=true").status() == 204
           count
         },
       )
@@ -597,7 +597,7 @@ fn rows_that_operators_change() -> List<List<Text?>> {
 // ## Any change to a volume, against any removal
 
 type VolumeChange = attach | detach | grant | accept | revoke_unused | revoke_used | clear | remap
-type Removal = volume | container
+type Removal = volume | volume_and_files | container
 
 // Two tenants' overlapping containers and a volume, on a host of their own.
 data Contest {
@@ -658,6 +658,7 @@ fn Contest.send_change(self) -> Text {
 fn Contest.send_removal(self) -> Text {
   answer(match @removal {
     :volume => @site.host.delete("/volumes/{@site.volume}")
+    :volume_and_files => @site.host.delete("/volumes/{@site.volume}?files_gone=true")
     :container => @site.host.delete("/containers/{@pair[0]}")
   })
 }

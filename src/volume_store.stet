@@ -283,10 +283,7 @@ fn explain(refusal: Refusal, prefix: error.Sentence = "") -> error.Error {
       "{prefix}containers {clash.container_id} and {clash.other_id} both map host ID {clash.shared_id}, and their tenants have no grant for this volume",
       code: "needs_grant",
     )
-    :files_remain(clash, leftover_ids) => {
-      ids = json.encode(leftover_ids).into_bytes()
-      error.with_attachment(explain_files_remain(clash, prefix), "leftover_ids", ids)
-    }
+    :files_remain(clash, leftover_ids) => with_leftover_ids(explain_files_remain(clash, prefix), leftover_ids)
     :too_many_attachments => error.conflict(
       "a volume can have at most {sharing.max_attachments} attachments",
       code: "too_many_attachments",
@@ -321,10 +318,15 @@ fn explain_files_remain(clash: Clash, prefix: error.Sentence) -> error.Error {
   )
 }
 
+// The route has to be added under `reply_with_leftover_ids`.
+pub fn with_leftover_ids(take refusal: error.Error, ids: List<Int>) -> error.Error {
+  error.with_attachment(refusal, "leftover_ids", json.encode(ids).into_bytes())
+}
+
 // Writes the reply for `files_remain`, which has a field that others don't. It passes the rest on.
 pub fn reply_with_leftover_ids(_: http.Request, refusal: error.Error) -> http.Response {
   [(name, encoded)] = refusal.attachments() else fail refusal
-  ids = json.decode<List<Int>>(encoded) catch _ { panic("`explain` attached a list of ids") }
+  ids = json.decode<List<Int>>(encoded) catch _ { panic("the attachment is a list of ids") }
   body = json.object().put("error", "{refusal.public_message()}").put("code", refusal.code)
   http.json(refusal.status, body.put(name, ids).finish())
 }

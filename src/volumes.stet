@@ -9,10 +9,14 @@ import server/verbs { Verbs }
 import ./access { Host, Volumes }
 import ./api { Name, Paging }
 import ./changes
+import ./volume_store
 
 pub fn add_routes(edit router: http.Router<Text>) {
   changes.add_for_hosts(edit router, "POST /volumes", register)
-  changes.add_for_hosts(edit router, "DELETE /volumes/:id", unregister)
+  router.with_errors(volume_store.reply_with_leftover_ids, removing => {
+    changes.add_for_hosts(edit removing, "DELETE /volumes/:id", unregister)
+  })
+
   router.with(access.for_viewers, group => group.read("GET /volumes", list))
 }
 
@@ -28,14 +32,29 @@ fn register(host: Host, edit tx: Tx, new: NewVolume) -> Created<VolumeView> {
   Created(volume)
 }
 
-// The volume is locked first, so that an attach that's under way is seen, and a later one waits.
-fn unregister(host: Host, edit tx: Tx, id: Int) {
+// A Bool would also be read from words such as "1" and "on".
+type TrueOrFalse = Text where it == "true" or it == "false", "has to be true or false"
+
+data Removal is http.Query { files_gone: TrueOrFalse = "false" }
+
+// The volume is locked first, so that a change that's under way is seen, and a later one waits.
+fn unregister(host: Host, edit tx: Tx, id: Int, removal: Removal) {
   volumes = access.own_volumes(host)
   _ = error.found(tx.one<Int>("select id from {volumes} where id = {id} for update"))
 
   attachments = access.own_attachments(host).where("volume_id = {id}")
   if tx.one<Int>("select volume_id from {attachments} limit 1") is not none {
     fail error.conflict("an operator has to detach it first", code: "attached")
+  }
+
+  leftovers = access.own_leftovers(host).where("volume_id = {id}")
+  leftover_ids = tx.all<Int>("select id from {leftovers} order by id")
+  if not leftover_ids.is_empty() and removal.files_gone != "true" {
+    refusal = error.conflict(
+      "this volume has leftovers, so clear them, or send files_gone=true if its files are gone",
+      code: "files_remain",
+    )
+    fail volume_store.with_leftover_ids(refusal, leftover_ids)
   }
 
   tx.must_change("delete from {volumes} where id = {id}")

@@ -24,4 +24,5 @@ with running(copies=1):
     volume.attach(200, containers[:1])
     volume.detach(containers[0])
     assert len(volume.leftovers()) == 511
-    expect(204, site.host, "DELETE", volume.path)
+    assert expect(409, site.host, "DELETE", volume.path)["leftover_ids"] == volume.leftovers()
+    expect(204, site.host, "DELETE", f"{volume.path}?files_gone=true")
