@@ -1,5 +1,6 @@
+import json
 import tasks
-import server/scenarios
+import server/scenarios { TestClient }
 import ./scene {
   Site, add_operator, id_of, operator_names, password, refusal, set_up_site, with_server,
 }
@@ -83,5 +84,36 @@ test "three operators who each remove the next at once leave just those who were
       was_removed = statuses[(i + 2) % 3] == 204
       expect client.get("/operators").status() == if was_removed { 401 } else { 200 }
     }
+  })
+}
+
+// ## What a removed operator made
+
+// One optional field of each item in a list.
+fn makers(client: TestClient, path: Str, field: Str) -> List<Text?> {
+  page = json.parse(client.get(path).body)
+  page.at("items").items().map(item => item.at(field).opt_text())
+}
+
+test "an operator can tell who made each host's key, and who added each admin" {
+  with_server(() => {
+    scene.Stage { north, acme, .. } = scene.set_up_stage()
+    otto = add_operator("otto")
+    (olgas, ottos) = (id_of("olga"), id_of("otto"))
+    _ = (scene.add_admin(otto, acme, "amy"), scene.issue_key(otto, 2))
+    expect otto.post("/hosts", scene.named("east")).status() == 201
+    expect scene.remove_operator(otto, olgas).status() == 204
+
+    expect makers(otto, "/hosts", "key_made_by") == [some(olgas), some(ottos), none]
+    admins = otto.get("/tenants/{acme}/admins")
+    for (name, id) in [("ann", olgas), ("amy", ottos)] {
+      expect admins.body.contains("\"name\":\"{name}\",\"added_by\":\"{id}\"")
+    }
+
+    expect not north.get("/host").contains("key_made_by")
+    _ = scene.issue_key(otto, 1)
+    expect otto.get("/hosts").text_at("items.0.key_made_by") == ottos
+    expect otto.delete("/hosts/1/key").status() == 204
+    expect otto.get("/hosts").json_at("items.0") == `{"id":1,"name":"north"}`
   })
 }
