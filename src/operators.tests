@@ -90,7 +90,7 @@ test "three operators who each remove the next at once leave just those who were
 // ## What a removed operator made
 
 // One optional field of each item in a list.
-fn makers(client: TestClient, path: Str, field: Str) -> List<Text?> {
+fn texts_of(client: TestClient, path: Str, field: Str) -> List<Text?> {
   page = json.parse(client.get(path).body)
   page.at("items").items().map(item => item.at(field).opt_text())
 }
@@ -104,7 +104,7 @@ test "an operator can tell who made each host's key, and who added each admin" {
     expect otto.post("/hosts", scene.named("east")).status() == 201
     expect scene.remove_operator(otto, olgas).status() == 204
 
-    expect makers(otto, "/hosts", "key_made_by") == [some(olgas), some(ottos), none]
+    expect texts_of(otto, "/hosts", "key_made_by") == [some(olgas), some(ottos), none]
     admins = otto.get("/tenants/{acme}/admins")
     for (name, id) in [("ann", olgas), ("amy", ottos)] {
       expect admins.body.contains("\"name\":\"{name}\",\"added_by\":\"{id}\"")
@@ -115,5 +115,46 @@ test "an operator can tell who made each host's key, and who added each admin" {
     expect otto.get("/hosts").text_at("items.0.key_made_by") == ottos
     expect otto.delete("/hosts/1/key").status() == 204
     expect otto.get("/hosts").json_at("items.0") == `{"id":1,"name":"north"}`
+  })
+}
+
+type Either = Int where 0 <= it < 2
+type Doing = issue_key(host: Either) | revoke_key(host: Either) | add_admin
+type Doings = List<(Either, Doing)> where it.size <= 8
+
+test "every key and admin that still works is listed with the operator who made it" (
+  doings: Doings,
+) {
+  set_time_limit(10m)
+  with_server(() => {
+    names = ["olga", "otto"]
+    (operators, ids) = (names.map(name => add_operator(name)), names.map(name => id_of(name)))
+    acme = scene.add_tenant(operators[0], "acme")
+    for name in ["north", "south"] { _ = operators[0].post("/hosts", scene.named(name)) }
+
+    var keys = List<(TestClient, Text)>(), added_by = Map<Text?, Text?>()
+    for i, (by, doing) in doings {
+      match doing {
+        :issue_key(host) => keys.push((scene.issue_key(operators[by], host + 1), ids[by]))
+        :revoke_key(host) => expect operators[by].delete("/hosts/{host + 1}/key").status() == 204
+        :add_admin => {
+          _ = scene.add_admin(operators[by], acme, "admin{i}")
+          added_by[some(id_of("admin{i}"))] = some(ids[by])
+        }
+      }
+    }
+
+    expect scene.remove_operator(operators[1], ids[0]).status() == 204
+    var key_made_by: List<Text?> = [none, none]
+    for (key, maker) in keys {
+      reply = key.get("/host")
+      if reply.status() == 200 { key_made_by[reply.int_at("id") - 1] = maker }
+    }
+
+    expect texts_of(operators[1], "/hosts", "key_made_by") == key_made_by
+    path = "/tenants/{acme}/admins"
+    admin_ids = texts_of(operators[1], path, "id")
+    expect admin_ids.size == added_by.size
+    expect texts_of(operators[1], path, "added_by") == admin_ids.map(id => added_by[id])
   })
 }
