@@ -65,6 +65,14 @@ A volume's leftovers would go with it, so the host has to clear them first, or s
 
 `files_gone=false` is like leaving it out, and any other value gets 400. A volume that's attached gets 409 `attached` either way.
 
+### After removing an operator
+The hosts' keys that they made and the admins that they added go on working, and they may have kept those keys and passwords. `GET /hosts` gives `key_made_by`, the id of the operator who made each host's current key, and `GET /tenants/:id/admins` gives `added_by`. Both outlast that operator, and only operators see them. `key_made_by` is absent if the host has no key. `added_by` is absent for an admin who was added before the upgrade that brought it, whereas keys from before then do have their maker.
+
+Look for each key and admin whose maker is absent, or is no longer in `GET /operators`. Then:
+1. Give each such host a new key, and have it check its containers, mappings, volumes and leftovers.
+2. Note each such admin's id, remove them, and add them again with a new password.
+3. Have the tenants' admins look in `GET /grants` for those ids, in `recorded_by` and `accepted_by`, and revoke what they didn't agree to.
+
 ## Routes
 | Caller | Route | Body |
 |-|-|-|
@@ -148,6 +156,7 @@ The proofs are about one volume once it has been loaded, and stop before it's sa
 - That each of a host's changes is done once, whichever of its keys repeats it.
 - That no host's or tenant's queue holds up a revocation or another host's volumes. The gate tests that on one copy with a slowed database. slow/busy_volume.py, which is run by hand, times it on three copies and a full volume.
 - That a removed operator can do nothing, even by a request that was already under way or by a restart with their name, and that a removal always leaves an operator.
+- That each host's key and each admin is listed with the operator who made it.
 - Which rows each caller's lists and filters show, and that a request changes only the rows that it names.
 - That a list of attachments shows each volume as it was at one moment, whatever changes between its pages.
 - That no reply, even a refusal, tells an outsider a container's name or mappings, a volume's name, or which other tenants a grant is for. How many there are isn't hidden, since ids count up.

@@ -28,17 +28,21 @@ fn add_admin(operator: Operator, request: Request, id: Int, new: NewAdmin) -> ht
     if not access.has_tenant(edit tx, id) { fail error.not_found() }
     member = members.add_account(edit tx, new.name, hash, database.accounts)
     tx.execute("""
-      insert into {access.admins_of(operator, id)} (member_id, tenant_id) values ({member.id}, {id})
+      insert into {access.admins_of(operator, id)} (member_id, tenant_id, added_by)
+      values ({member.id}, {id}, {operator.id})
       """)
     http.json(201, json.encode(AdminView { id: member.id, name: member.name }))
   })
 }
 
-fn list_admins(operator: Operator, edit tx: Tx, id: Int, paging: Paging) -> Page<AdminView> {
+data ListedAdmin is Json, Row { id: Text, name: Text, added_by: Text? }
+
+fn list_admins(operator: Operator, edit tx: Tx, id: Int, paging: Paging) -> Page<ListedAdmin> {
   if not access.has_tenant(edit tx, id) { fail error.not_found() }
   admins = access.admins_of(operator, id)
-  rows = members_sql.member_names().where("id in (select tenant_admin.member_id from {admins})")
-  tx.page<AdminView>(rows, "id", paging.page())
+  rows: sql.Rows<ListedAdmin> =
+    "select id, name, added_by from {members_sql.member_names()} join {admins} on member_id = id"
+  tx.page<ListedAdmin>(rows, "id", paging.page())
 }
 
 // Their sessions end with their account.

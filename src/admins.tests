@@ -1,4 +1,6 @@
+import server/db { Db }
 import server/scenarios
+import server/test_db
 import ./scene { Site, add_container, credentials, listed, password, set_up_site, with_server }
 
 with scenarios
@@ -49,5 +51,18 @@ test "an admin who is removed is signed out for good" {
     expect operator.delete("/tenants/{acme}/admins/{id}").status() == 204
     expect ann.get("/containers").status() == 401 and gus.get("/containers").status() == 200
     expect scene.try_login("ann", password).status() == 401
+  })
+}
+
+test "an admin whom an older build added is listed without added_by" {
+  with_server(() => {
+    Site { operator, acme, .. } = set_up_site()
+    added = operator.post("/tenants/{acme}/admins", credentials("ann", password))
+    with db.Pool = db.new_pool(), Db = test_db.of_scene() {
+      expect db.execute("update tenant_admin set added_by = null where true") == 1
+    }
+
+    expect operator.get("/tenants/{acme}/admins").json_at("items")
+      == "[\{\"id\":\"{added.text_at("id")}\",\"name\":\"ann\"}]"
   })
 }

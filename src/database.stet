@@ -181,5 +181,7 @@ pub Migrations is db.Schema {
       create index concurrently if not exists leftover_by_host_and_volume
         on leftover (host_id, volume_id, id)
       """),
+    // This outlasts the operator that it names, so it has no foreign key.
+    db.step("add_admin_added_by", "alter table tenant_admin add column added_by text"),
   ]
 }

@@ -2,6 +2,7 @@
 import error
 import json { Json }
 import sql { Row }
+import tasks
 import server/api_keys_sql
 import server/auth
 import server/db { Page, Tx }
@@ -36,8 +37,17 @@ fn add_host(operator: Operator, edit tx: Tx, new: NewHost) -> Created<HostView> 
   Created(host)
 }
 
-fn list_hosts(operator: Operator, paging: Paging) -> Page<HostView> {
-  db.page<HostView>(access.hosts(operator), "id", paging.page())
+data ListedHost is Json { id: Id<Hosts>, name: Text, key_made_by: Text? }
+
+// The library records who made each key, and keeps that after they're removed.
+fn list_hosts(operator: Operator, paging: Paging) -> Page<ListedHost> {
+  page = db.page<HostView>(access.hosts(operator), "id", paging.page())
+  items = tasks.map(page.items, host => {
+    keys = api_keys_sql.list_device_keys("{host.id}")
+    ListedHost { id: host.id, name: host.name, key_made_by: keys.last()?.creator }
+  })
+
+  Page { items, next: page.next }
 }
 
 fn show_own_host(caller: SignedIn<Text>) -> HostView {
