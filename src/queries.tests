@@ -30,3 +30,43 @@ test "an attach that asks for a dry run is refused" {
     expect reply.status() == 400 and scene.attached(olga, data).is_empty()
   })
 }
+
+// No parameter takes these values, so a route that doesn't refuse one has ignored it.
+test "no route but the health check ignores a query parameter" {
+  set_time_limit(10m)
+  with_server(() => {
+    Stage { olga, ann, north, .. } = set_up_stage()
+    before = scene.all_lists(olga)
+    name = each("after", "limit", "volume_id", "container_id", "files_gone", "id", "dry_run")
+    values: List<Text> = if name == "after" { ["=junk"] } else { ["=junk", "=", ""] }
+    for (method, pattern) in scenarios.served_routes() {
+      if pattern == "/healthz" { continue }
+      for value in values {
+        path = "{scenarios.fill_in_path(pattern, ["1"])[0]}?{name}{value}"
+        replies = [olga, ann, north].map(client => client.call(method, path, ""))
+        admitted = replies.filter(reply => reply.status() is not 401 | 403)
+        expect not admitted.is_empty()
+        for reply in admitted {
+          expect reply.status() == 400 and reply.text_at("error").starts_with(name)
+        }
+      }
+    }
+
+    expect scene.all_lists(olga) == before
+  })
+}
+
+test "every list takes a limit and an empty after" {
+  with_server(() => {
+    Stage { olga, .. } = set_up_stage()
+    for (method, pattern) in scenarios.served_routes() {
+      if method != "GET" or pattern == "/host" { continue }
+      path = "{scenarios.fill_in_path(pattern, ["1"])[0]}?limit=1&after="
+      expect olga.get(path).status() == 200 and olga.call("HEAD", path, "").status() == 200
+    }
+  })
+}
+
+test "a caller who isn't signed in gets 401, whatever the query" {
+  with_server(() => expect anonymous().get("/leftovers?volumeId=1").status() == 401)
+}
