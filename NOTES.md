@@ -50,6 +50,7 @@
 - An operator is added by starting the broker with a new `OPERATOR_NAME` and `OPERATOR_PASSWORD`. An operator chooses each admin's first password, so is trusted not to act as them.
 - An operator removes another by giving their own password. An id that isn't an operator's gets 404, and their own gets 409 `is_self`. If two remove each other at once, exactly one remains.
 - A removed operator's sessions end at once, and starting the broker with their name doesn't bring them back. The hosts' keys, admins and attachments that they made go on working.
+- A request with a query parameter that its route doesn't take gets any 401 first, and on an operator's route any 403.
 - Tenants' names are unique, and so are hosts'. A container's or a volume's is unique on its host. Each has 1 to 253 characters.
 - A container has at most 340 mappings, as in Linux. A host has at most 10,000 containers and 10,000 volumes. A volume has at most 256 attachments and 1,000 grants, accepted or not, of which one tenant may record 100.
 - An attach that would take a volume's attachments and leftovers together past 512 gets 409 `too_many_leftovers`. A container that's attached again counts beside its own leftover. A detach or a revocation is never refused for room.

@@ -93,7 +93,7 @@ Look for each key and admin whose maker is absent, or is no longer in `GET /oper
 | Operator or host | `GET /volumes` | |
 | Operator, host or admin | `GET /containers`, `/attachments?volume_id=&container_id=`, `/grants?volume_id=` and `/leftovers?volume_id=` | |
 
-The body is that of the row's first `POST` or `PUT`. A list has up to 100 `items`, and a `next` to pass as `?after=` if there are more. For `/attachments` that limit counts volumes, so that all of a volume's attachments come on one page, as they were at one moment. A refusal has an `error` in words, and usually a `code`. One whose code is `files_remain` also has `leftover_ids`, ascending. A change to tenants, hosts, containers, volumes, attachments, grants or leftovers that's repeated within a day with the same `Idempotency-Key` header is done once. A host's counts as a repeat whichever of its keys sends it, though a key that has ended gets 401. The repeat may get the first reply, even if what that attached has since been detached, or the mappings that it shows have since changed.
+The body is that of the row's first `POST` or `PUT`. A list has up to 100 `items`, or fewer with `?limit=`, and a `next` to pass as `?after=` if there are more. For `/attachments` that limit counts volumes, so that all of a volume's attachments come on one page, as they were at one moment. On every route but `/healthz`, a query parameter that the route doesn't take, or an empty filter, gets a 400 that names it, and changes nothing. An empty `after` means the first page. A refusal has an `error` in words, and usually a `code`. One whose code is `files_remain` also has `leftover_ids`, ascending. A change to tenants, hosts, containers, volumes, attachments, grants or leftovers that's repeated within a day with the same `Idempotency-Key` header is done once. A host's counts as a repeat whichever of its keys sends it, though a key that has ended gets 401. The repeat may get the first reply, even if what that attached has since been detached, or the mappings that it shows have since changed.
 
 ## Limits
 - Only user IDs are compared. The broker knows nothing of group IDs.
@@ -158,6 +158,7 @@ The proofs are about one volume once it has been loaded, and stop before it's sa
 - That a removed operator can do nothing, even by a request that was already under way or by a restart with their name, and that a removal always leaves an operator.
 - That each host's key and each admin is listed with the operator who made it.
 - Which rows each caller's lists and filters show, and that a request changes only the rows that it names.
+- That no route ignores a query parameter.
 - That a list of attachments shows each volume as it was at one moment, whatever changes between its pages.
 - That no reply, even a refusal, tells an outsider a container's name or mappings, a volume's name, or which other tenants a grant is for. How many there are isn't hidden, since ids count up.
 - Loading the right rows, and saving a change whole or not at all, even when the server crashes or two copies run. The whole server is also compared with a plain model.

@@ -47,7 +47,9 @@ fn detach(operator: Operator, edit tx: Tx, id: Int, container_id: Int) {
   _ = volume_store.update_as_operator(edit tx, operator, id, volume => volume.detach(container_id))
 }
 
-data Filter is http.Query { volume_id: Int? = none, container_id: Int? = none }
+data Filter { volume_id: Int? = none, container_id: Int? = none }
+Filter is http.Query { null_is_none = false }
+
 data AttachmentView is Json, Row { volume_id: Int, container_id: Int, tenant_id: Int }
 data ListedVolume is Row { volume_id: Int }
 

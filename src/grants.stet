@@ -85,7 +85,8 @@ fn revoke(admin: Admin, edit tx: Tx, id: Int, grant_id: Int) {
   })
 }
 
-data Filter is http.Query { volume_id: Int? = none }
+data Filter { volume_id: Int? = none }
+Filter is http.Query { null_is_none = false }
 
 fn list(caller: SignedIn<Text>, filter: Filter, paging: Paging) -> Page<GrantView> {
   var rows = access.visible_grants(access.viewer(caller))

@@ -55,7 +55,8 @@ fn Leftover.view(self) -> LeftoverView {
   }
 }
 
-data Filter is http.Query { volume_id: Int? = none }
+data Filter { volume_id: Int? = none }
+Filter is http.Query { null_is_none = false }
 
 fn list(caller: SignedIn<Text>, filter: Filter, paging: Paging) -> Page<LeftoverView> {
   var rows = access.visible_leftovers(access.viewer(caller))

@@ -127,7 +127,7 @@ test "each caller lists exactly its own attachments, by volume, by container or 
     for (client, party) in fleet.callers {
       for volume_id in [none, some(0), some(3)] {
         for container_id in [none, some(0), some(2), some(5)] {
-          query = "volume_id={text_of(volume_id)}&container_id={text_of(container_id)}"
+          query = "{filter_by("volume_id", volume_id)}&{filter_by("container_id", container_id)}"
           wanted = fleet.attachments.filter(row => {
             (volume_id is none or volume_id == row.volume_id)
               and (container_id is none or container_id == row.container_id)
@@ -141,8 +141,7 @@ test "each caller lists exactly its own attachments, by volume, by container or 
   })
 }
 
-// An empty value filters nothing.
-fn text_of(filter: Int?) -> Text { filter.map(id => "{id}") else "" }
+fn filter_by(name: Str, filter: Int?) -> Text { filter.map(id => "{name}={id}") else "" }
 
 // ## Changes between pages
 

@@ -22,6 +22,7 @@ import ./grants
 import ./hosts
 import ./leftovers
 import ./operators
+import ./queries
 import ./tenants
 import ./volume_store
 import ./volumes
@@ -74,7 +75,7 @@ pub fn main() {
     )
 
     cores.each(config.core_count(port), _ => {
-      http.serve(host, port, http_config, access.sign_in, http.json_errors, add_routes)
+      http.serve(host, port, http_config, access.sign_in, http.json_errors, add_routes, order: queries.Strict {})
     })
   }
 }
