@@ -60,7 +60,7 @@ test "a container or a volume can't be removed while it's attached" {
   with_server(() => {
     Site { operator, host, acme, volume, .. } = set_up_site()
     container = add_container(host, acme, 100)
-    paths = ["/containers/{container}", "/volumes/{volume}"]
+    paths = ["/containers/{container}", "/volumes/{volume}?files_gone=true"]
     _ = scene.attach(operator, volume, [container])
     for path in paths { expect refusal(host.delete(path)) == "409 attached" }
     _ = operator.delete("/volumes/{volume}/attachments/{container}")
