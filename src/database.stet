@@ -173,14 +173,20 @@ pub Migrations is db.Schema {
     ),
     db_rules.drop("attachment_is_final"),
     // A change of mappings finds each volume's rows by their host too.
-    db.step("create_grant_on_host", """
-      create view grant_on_host as select volume.host_id, sharing_grant.*
-        from sharing_grant join volume on volume.id = sharing_grant.volume_id
-      """),
-    db.step("index_leftover_by_host_and_volume", """
-      create index concurrently if not exists leftover_by_host_and_volume
-        on leftover (host_id, volume_id, id)
-      """),
+    db.step(
+      "create_grant_on_host",
+      """
+        create view grant_on_host as select volume.host_id, sharing_grant.*
+          from sharing_grant join volume on volume.id = sharing_grant.volume_id
+        """,
+    ),
+    db.step(
+      "index_leftover_by_host_and_volume",
+      """
+        create index concurrently if not exists leftover_by_host_and_volume
+          on leftover (host_id, volume_id, id)
+        """,
+    ),
     // This outlasts the operator that it names, so it has no foreign key.
     db.step("add_admin_added_by", "alter table tenant_admin add column added_by text"),
   ]

@@ -75,7 +75,15 @@ pub fn main() {
     )
 
     cores.each(config.core_count(port), _ => {
-      http.serve(host, port, http_config, access.sign_in, http.json_errors, add_routes, order: queries.Strict {})
+      http.serve(
+        host,
+        port,
+        http_config,
+        access.sign_in,
+        http.json_errors,
+        add_routes,
+        order: queries.Strict {},
+      )
     })
   }
 }

@@ -227,7 +227,9 @@ fn update<T: Owned>(
 // locked the container, and to save the same mappings in its own row.
 pub fn remap_as_host(edit tx: Tx, host: Host, container_id: Int, ids: IdMap) {
   // Those at other copies wait here, and not for the host's group lock with their volumes locked.
-  tx.execute("select pg_advisory_xact_lock(hashtextextended(current_schema() || ' remap', {host.id}))")
+  tx.execute(
+    "select pg_advisory_xact_lock(hashtextextended(current_schema() || ' remap', {host.id}))"
+  )
   volume_ids = access.lock_volumes_of(edit tx, host, container_id)
   check_remap_size(edit tx, host, volume_ids, ids)
 
@@ -283,7 +285,8 @@ fn explain(refusal: Refusal, prefix: error.Sentence = "") -> error.Error {
       "{prefix}containers {clash.container_id} and {clash.other_id} both map host ID {clash.shared_id}, and their tenants have no grant for this volume",
       code: "needs_grant",
     )
-    :files_remain(clash, leftover_ids) => with_leftover_ids(explain_files_remain(clash, prefix), leftover_ids)
+    :files_remain(clash, leftover_ids) =>
+      with_leftover_ids(explain_files_remain(clash, prefix), leftover_ids)
     :too_many_attachments => error.conflict(
       "a volume can have at most {sharing.max_attachments} attachments",
       code: "too_many_attachments",
