@@ -30,7 +30,11 @@ pub fn add_for_hosts<A: record of Input, O: Searchable + Outcome of Recorded>(
         use,
         (caller, tx) => handler(access.lock_host(edit tx, caller), edit tx, ..call.inputs<A>()),
       )
-    })
+    }) catch refusal {
+      // If the host's API key ended while this waited, the library gives a repeat 409, and not 401.
+      if refusal.status == 409 { _ = access.calling_host_id(call.verified()) }
+      fail refusal
+    }
   }))
 }
 
@@ -58,7 +62,11 @@ pub fn add_for_admins<A: record of Input, O: Searchable + Outcome of Recorded>(
 }
 
 // Those that aren't urgent wait in a queue of their own first, so only one is ahead of one that is.
-fn in_tenants_turn(tenant_id: Int, is_urgent: Bool, change: fn() -> http.Response fails error.Error) -> http.Response {
+fn in_tenants_turn(
+  tenant_id: Int,
+  is_urgent: Bool,
+  change: fn() -> http.Response fails error.Error,
+) -> http.Response {
   queue = "tenant {tenant_id}"
   if is_urgent { return in_turn(queue, change) }
   in_turn("{queue}, not urgent", () => in_turn(queue, change))
@@ -70,8 +78,13 @@ fn in_turn(queue: Str, change: fn() -> http.Response fails error.Error) -> http.
     else fail error.unavailable("it ran out of time behind its sender's other changes")
 }
 
-// The library's would belong to the host's current API key, so that's only made to check the header.
-fn idempotency_key_of(host_id: Int, call: http.Call<SignedIn<Text>>, use: repeats.Use) -> repeats.Key? {
+// This belongs to the host, whereas the one from `key_sent` belongs to its current API key. That
+// call is still needed, to refuse a malformed header.
+fn idempotency_key_of(
+  host_id: Int,
+  call: http.Call<SignedIn<Text>>,
+  use: repeats.Use,
+) -> repeats.Key? {
   _ = try repeats.key_sent(call, use)
   text = try call.request.header("idempotency-key")
   compared = (copy call.request.target(), copy call.sent().body())
@@ -87,5 +100,7 @@ pub Route<W: Caller<Text>, A: record of Input> is FromLiteral<()> {
     http.plan<http.Writes, Text, W.By>(pieces[0], W.checks, http.taken_by<A>)
   }
 
-  fn fill(planned: http.Planned<http.Writes, W.By>, .._holes: ()) -> Route<W, A> { Route { planned } }
+  fn fill(planned: http.Planned<http.Writes, W.By>, .._holes: ()) -> Route<W, A> {
+    Route { planned }
+  }
 }

@@ -245,3 +245,16 @@ test "a change that's still waiting when its key is revoked, or its admin remove
     expect scene.all_lists(olga) == at_removal
   })
 }
+
+test "a repeat that's still waiting when its key is revoked gets 401" {
+  set_time_limit(10m)
+  with_server(() => {
+    Stage { olga, north, web, .. } = set_up_stage()
+    repeated = remapping(north.with_header("idempotency-key", "k1"), web, 900)
+    expect repeated.send().status() == 200
+
+    set_peer("sql", :slow(round_trip))
+    (statuses, _) = behind(20, [repeated], () => expect olga.delete("/hosts/1/key").status() == 204)
+    expect Set.of(statuses) == Set.of([200, 401])
+  })
+}
