@@ -108,7 +108,7 @@ The body is that of the row's first `POST` or `PUT`. A list has up to 100 `items
 Changes to one volume take turns. Each copy also runs one change at a time for each host, and one for each tenant, whichever of its admins sent it. The rest of theirs queue where they're in nobody else's way, and a revocation goes ahead of its tenant's recordings and acceptances. A change that isn't done in 30 seconds gets 503 and saves nothing, except that a revocation has ten minutes. These waits remain:
 - **A revocation waits for one change per copy** from the volume's host, and from each tenant who's changing it, and for whatever those are waiting for. On a volume with 256 containers and 256 leftovers of 340 mappings each, one took 0.7 seconds alone, and about 2 while another tenant kept 16 changes going at each of three copies.
 - **The longest such change is a change of mappings** near the limit of `too_much_to_check`, which has taken up to 17 seconds. A host's run one at a time, even across copies.
-- **A host or a tenant waits for its own queue,** even on another volume. When 100 containers on the same 200 volumes were all given new host IDs at once, a little over 40 were saved, and the rest got 503. Quick changes go at a few hundred a second, so a burst of 5,000 registrations all succeeded. A revocation waits for its tenant's earlier revocations, each with waits of its own, and for one of its other changes.
+- **A host or a tenant waits for its own queue,** even on another volume. When 100 containers on the same 200 volumes were all given new host IDs at once, about 40 were saved, and the rest got 503. Quick changes go at a few hundred a second, so a burst of 5,000 registrations all succeeded. A revocation waits for its tenant's earlier revocations, each with waits of its own, and for one of its other changes.
 - **Operators' changes aren't queued,** so a revocation waits for all that they've already sent for its volume.
 - **All callers share a copy's cores and database connections.** A flood of large lists made that revocation take up to 3 seconds. A change holds a connection while it waits for its volume, so if 14 are waiting at one copy, from as many hosts and tenants or from operators, changes to other volumes wait too. `SQL_POOL`, which is 16 by default, raises that number.
 - **Two unrelated volumes or hosts can share a lock by chance,** as about one pair in 16,000 does. Their changes then take turns.
