@@ -1,8 +1,5 @@
 # Notes
 
-## Open questions about the spec
-- Is ten minutes right for a revocation's time limit? The ticket lets it wait for one change per copy from each tenant, but not fail for that, and with enough tenants or copies those add up to more than the usual 30 seconds.
-
 ## Rules that must always hold
 1. No ID in a container stands for two host IDs, no host ID stands for two of its IDs, and no mapping runs past ID 4294967295.
 2. Another tenant's container never shares both a volume and a host ID with mine, unless there's a grant for exactly that volume and our two tenants, and admins of both agreed to that very grant: one recorded it, and the other accepted it. Only a grant that was stored before grants had to be accepted counts as accepted without that.
