@@ -7,21 +7,21 @@ with scenarios
 
 test "an admin sees only their tenant's containers and attachments" {
   with_server(() => {
-    Site { operator, host, acme, globex, volume } = set_up_site()
-    ann = scene.add_admin(operator, acme, "ann")
-    (own, other) = (add_container(host, acme, 100), add_container(host, globex, 200))
-    expect scene.attach(operator, volume, [own, other]).status() == 200
-    expect listed(ann, "/containers") == [own] and scene.attached(ann, volume) == [own]
+    Site { olga, north, acme, globex, data } = set_up_site()
+    ann = scene.add_admin(olga, acme, "ann")
+    (own, other) = (add_container(north, acme, 100), add_container(north, globex, 200))
+    expect scene.attach(olga, data, [own, other]).status() == 200
+    expect listed(ann, "/containers") == [own] and scene.attached(ann, data) == [own]
     for path in ["/volumes", "/hosts", "/tenants"] { expect ann.get(path).status() == 403 }
   })
 }
 
 test "an admin can't attach, detach, or make accounts or keys" {
   with_server(() => {
-    Site { operator, host, acme, volume, .. } = set_up_site()
-    (ann, own) = (scene.add_admin(operator, acme, "ann"), add_container(host, acme, 100))
-    expect scene.attach(ann, volume, [own]).status() == 403
-    expect ann.delete("/volumes/{volume}/attachments/{own}").status() == 403
+    Site { olga, north, acme, data, .. } = set_up_site()
+    (ann, own) = (scene.add_admin(olga, acme, "ann"), add_container(north, acme, 100))
+    expect scene.attach(ann, data, [own]).status() == 403
+    expect ann.delete("/volumes/{data}/attachments/{own}").status() == 403
     expect ann.post("/tenants/{acme}/admins", credentials("eve", password)).status() == 403
     expect ann.post("/hosts/1/key", credentials("ann", password)).status() == 403
     expect ann.post("/volumes", scene.named("mine")).status() == 401
@@ -30,25 +30,25 @@ test "an admin can't attach, detach, or make accounts or keys" {
 
 test "an admin needs a tenant, a name of their own and a good password" {
   with_server(() => {
-    Site { operator, acme, .. } = set_up_site()
-    expect operator.post("/tenants/99/admins", credentials("ann", password)).status() == 404
-    expect operator.post("/tenants/{acme}/admins", credentials("olga", password)).status() == 409
-    expect operator.post("/tenants/{acme}/admins", credentials("ann", "short")).status() == 400
-    expect operator.get("/tenants/{acme}/admins").int_at("items.size") == 0
+    Site { olga, acme, .. } = set_up_site()
+    expect olga.post("/tenants/99/admins", credentials("ann", password)).status() == 404
+    expect olga.post("/tenants/{acme}/admins", credentials("olga", password)).status() == 409
+    expect olga.post("/tenants/{acme}/admins", credentials("ann", "short")).status() == 400
+    expect olga.get("/tenants/{acme}/admins").int_at("items.size") == 0
   })
 }
 
 test "an admin who is removed is signed out for good" {
   with_server(() => {
-    Site { operator, acme, globex, .. } = set_up_site()
-    (ann, gus) = (scene.add_admin(operator, acme, "ann"), scene.add_admin(operator, globex, "gus"))
-    admins = operator.get("/tenants/{acme}/admins")
+    Site { olga, acme, globex, .. } = set_up_site()
+    (ann, gus) = (scene.add_admin(olga, acme, "ann"), scene.add_admin(olga, globex, "gus"))
+    admins = olga.get("/tenants/{acme}/admins")
     expect admins.int_at("items.size") == 1 and admins.text_at("items.0.name") == "ann"
 
     id = admins.text_at("items.0.id")
-    expect operator.delete("/tenants/{globex}/admins/{id}").status() == 404
+    expect olga.delete("/tenants/{globex}/admins/{id}").status() == 404
     expect ann.get("/containers").status() == 200
-    expect operator.delete("/tenants/{acme}/admins/{id}").status() == 204
+    expect olga.delete("/tenants/{acme}/admins/{id}").status() == 204
     expect ann.get("/containers").status() == 401 and gus.get("/containers").status() == 200
     expect scene.try_login("ann", password).status() == 401
   })
@@ -56,13 +56,13 @@ test "an admin who is removed is signed out for good" {
 
 test "an admin whom an older build added is listed without added_by" {
   with_server(() => {
-    Site { operator, acme, .. } = set_up_site()
-    added = operator.post("/tenants/{acme}/admins", credentials("ann", password))
+    Site { olga, acme, .. } = set_up_site()
+    added = olga.post("/tenants/{acme}/admins", credentials("ann", password))
     with db.Pool = db.new_pool(), Db = test_db.of_scene() {
       expect db.execute("update tenant_admin set added_by = null where true") == 1
     }
 
-    expect operator.get("/tenants/{acme}/admins").json_at("items")
+    expect olga.get("/tenants/{acme}/admins").json_at("items")
       == "[\{\"id\":\"{added.text_at("id")}\",\"name\":\"ann\"}]"
   })
 }

@@ -5,66 +5,66 @@ with scenarios
 
 test "two tenants share a volume only if their host ranges are apart" {
   with_server(() => {
-    Site { operator, host, acme, globex, volume } = set_up_site()
-    first = add_container(host, acme, 100)
-    (apart, overlapping) = (add_container(host, globex, 110), add_container(host, globex, 109))
-    expect scene.attach(operator, volume, [first, apart]).json_at("container_ids") == "[1,2]"
+    Site { olga, north, acme, globex, data } = set_up_site()
+    first = add_container(north, acme, 100)
+    (apart, overlapping) = (add_container(north, globex, 110), add_container(north, globex, 109))
+    expect scene.attach(olga, data, [first, apart]).json_at("container_ids") == "[1,2]"
 
-    refused = scene.attach(operator, volume, [overlapping])
+    refused = scene.attach(olga, data, [overlapping])
     expect refusal(refused) == "409 needs_grant"
     expect refused.contains("containers 3 and 1 both map host ID 109")
-    expect attached(host, volume) == [first, apart]
+    expect attached(north, data) == [first, apart]
 
-    expect operator.delete("/volumes/{volume}/attachments/{first}").status() == 204
-    expect operator.delete("/volumes/{volume}/attachments/{first}").status() == 404
-    expect scene.clear_leftover(host, volume, 1).status() == 204
-    expect scene.attach(operator, volume, [overlapping]).json_at("container_ids") == "[2,3]"
+    expect olga.delete("/volumes/{data}/attachments/{first}").status() == 204
+    expect olga.delete("/volumes/{data}/attachments/{first}").status() == 404
+    expect scene.clear_leftover(north, data, 1).status() == 204
+    expect scene.attach(olga, data, [overlapping]).json_at("container_ids") == "[2,3]"
   })
 }
 
 test "a refused attach attaches nothing, and a repeated one changes nothing" {
   with_server(() => {
-    Site { operator, host, acme, globex, volume } = set_up_site()
-    (first, second) = (add_container(host, acme, 100), add_container(host, globex, 105))
-    expect refusal(scene.attach(operator, volume, [first, second])) == "409 needs_grant"
-    expect refusal(scene.attach(operator, volume, [first, 99])) == "400 unknown_container"
-    expect scene.attach(operator, volume, []).status() == 400
-    expect scene.attach(operator, volume + 1, [first]).status() == 404
-    expect scene.attach(host, volume, [first]).status() == 401
-    expect listed(operator, "/attachments", "container_id").is_empty()
+    Site { olga, north, acme, globex, data } = set_up_site()
+    (first, second) = (add_container(north, acme, 100), add_container(north, globex, 105))
+    expect refusal(scene.attach(olga, data, [first, second])) == "409 needs_grant"
+    expect refusal(scene.attach(olga, data, [first, 99])) == "400 unknown_container"
+    expect scene.attach(olga, data, []).status() == 400
+    expect scene.attach(olga, data + 1, [first]).status() == 404
+    expect scene.attach(north, data, [first]).status() == 401
+    expect listed(olga, "/attachments", "container_id").is_empty()
 
     for _ in 0..2 {
-      expect scene.attach(operator, volume, [first, first]).status() == 200
+      expect scene.attach(olga, data, [first, first]).status() == 200
     }
 
-    expect attached(operator, volume) == [first]
+    expect attached(olga, data) == [first]
   })
 }
 
 test "a volume and its attachments stay on one host" {
   with_server(() => {
-    Site { operator, host, acme, volume, .. } = set_up_site()
-    south = scene.add_host(operator, "south")
-    (near, far) = (add_container(host, acme, 100), add_container(south, acme, 100))
-    expect refusal(scene.attach(operator, volume, [far])) == "409 other_host"
-    expect scene.attach(operator, volume, [near]).status() == 200
-    expect attached(south, volume).is_empty()
-    expect listed(host, "/attachments?container_id={near}", "volume_id") == [volume]
-    expect listed(operator, "/attachments?container_id={far}", "volume_id").is_empty()
-    expect south.delete("/volumes/{volume}").status() == 404
+    Site { olga, north, acme, data, .. } = set_up_site()
+    south = scene.add_host(olga, "south")
+    (near, far) = (add_container(north, acme, 100), add_container(south, acme, 100))
+    expect refusal(scene.attach(olga, data, [far])) == "409 other_host"
+    expect scene.attach(olga, data, [near]).status() == 200
+    expect attached(south, data).is_empty()
+    expect listed(north, "/attachments?container_id={near}", "volume_id") == [data]
+    expect listed(olga, "/attachments?container_id={far}", "volume_id").is_empty()
+    expect south.delete("/volumes/{data}").status() == 404
     expect south.delete("/containers/{near}").status() == 404
   })
 }
 
 test "a container or a volume can't be removed while it's attached" {
   with_server(() => {
-    Site { operator, host, acme, volume, .. } = set_up_site()
-    container = add_container(host, acme, 100)
-    paths = ["/containers/{container}", "/volumes/{volume}?files_gone=true"]
-    _ = scene.attach(operator, volume, [container])
-    for path in paths { expect refusal(host.delete(path)) == "409 attached" }
-    _ = operator.delete("/volumes/{volume}/attachments/{container}")
-    for path in paths { expect host.delete(path).status() == 204 }
+    Site { olga, north, acme, data, .. } = set_up_site()
+    container = add_container(north, acme, 100)
+    paths = ["/containers/{container}", "/volumes/{data}?files_gone=true"]
+    _ = scene.attach(olga, data, [container])
+    for path in paths { expect refusal(north.delete(path)) == "409 attached" }
+    _ = olga.delete("/volumes/{data}/attachments/{container}")
+    for path in paths { expect north.delete(path).status() == 204 }
   })
 }
 
@@ -94,34 +94,32 @@ test "a host removes just the container or volume that it names, and only its ow
 
 test "an attach or a detach affects just the container and volume that it names" {
   with_server(() => {
-    Site { operator, host, acme, volume, .. } = set_up_site()
-    volumes = [volume, scene.add_volume(host, "logs"), scene.add_volume(host, "cache")]
-    containers = List.filled_by(3, i => add_container(host, acme, i))
-    expect scene.attach(operator, volumes[1], [containers[1]]).status() == 200
-    expect volumes.map(id => attached(host, id)) == [[], [containers[1]], []]
+    Site { olga, north, acme, data, .. } = set_up_site()
+    volumes = [data, scene.add_volume(north, "logs"), scene.add_volume(north, "cache")]
+    containers = List.filled_by(3, i => add_container(north, acme, i))
+    expect scene.attach(olga, volumes[1], [containers[1]]).status() == 200
+    expect volumes.map(id => attached(north, id)) == [[], [containers[1]], []]
 
-    for id in volumes {
-      expect scene.attach(operator, id, containers).status() == 200
-    }
+    for id in volumes { expect scene.attach(olga, id, containers).status() == 200 }
 
-    expect operator.delete("/volumes/{volumes[1]}/attachments/{containers[1]}").status() == 204
-    expect volumes.map(id => attached(host, id))
+    expect olga.delete("/volumes/{volumes[1]}/attachments/{containers[1]}").status() == 204
+    expect volumes.map(id => attached(north, id))
       == [containers, [containers[0], containers[2]], containers]
   })
 }
 
 test "a swap between two pages doesn't show a host two containers that may not share" {
   with_server(() => {
-    Site { operator, host, acme, globex, volume } = set_up_site()
-    (leaving, coming) = (add_container(host, acme, 100), add_container(host, globex, 105))
-    logs = scene.add_volume(host, "logs")
-    for id in [volume, logs] { expect scene.attach(operator, id, [leaving]).status() == 200 }
+    Site { olga, north, acme, globex, data } = set_up_site()
+    (leaving, coming) = (add_container(north, acme, 100), add_container(north, globex, 105))
+    logs = scene.add_volume(north, "logs")
+    for id in [data, logs] { expect scene.attach(olga, id, [leaving]).status() == 200 }
 
-    first = host.get("/attachments?limit=1")
+    first = north.get("/attachments?limit=1")
     expect first.int_at("items.0.container_id") == leaving
-    expect operator.delete("/volumes/{volume}/attachments/{leaving}").status() == 204
-    expect scene.clear_leftover(host, volume, 1).status() == 204
-    expect scene.attach(operator, volume, [coming]).status() == 200
-    expect listed(host, "/attachments?after={first.text_at("next")}", "volume_id") == [logs]
+    expect olga.delete("/volumes/{data}/attachments/{leaving}").status() == 204
+    expect scene.clear_leftover(north, data, 1).status() == 204
+    expect scene.attach(olga, data, [coming]).status() == 200
+    expect listed(north, "/attachments?after={first.text_at("next")}", "volume_id") == [logs]
   })
 }

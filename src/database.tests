@@ -10,15 +10,15 @@ with scenarios
 // The proofs take it for granted that an attachment's row tells the truth about its container.
 test "the database refuses an attachment that differs from its container" {
   with_server(() => {
-    Site { operator, host, acme, globex, volume } = set_up_site()
-    (first, second) = (add_container(host, acme, 100), add_container(host, acme, 200))
-    far = add_container(scene.add_host(operator, "south"), acme, 100)
-    logs = scene.add_volume(host, "logs")
+    Site { olga, north, acme, globex, data } = set_up_site()
+    (first, second) = (add_container(north, acme, 100), add_container(north, acme, 200))
+    far = add_container(scene.add_host(olga, "south"), acme, 100)
+    logs = scene.add_volume(north, "logs")
     with db.Pool = db.new_pool(), Db = test_db.of_scene() {
-      expect copy_into(volume, first, acme, mappings_of: second) fails _
-      expect copy_into(volume, first, globex, mappings_of: first) fails _
-      expect copy_into(volume, far, acme, mappings_of: far) fails _
-      expect copy_into(volume, first, acme, mappings_of: first) == 1
+      expect copy_into(data, first, acme, mappings_of: second) fails _
+      expect copy_into(data, first, globex, mappings_of: first) fails _
+      expect copy_into(data, far, acme, mappings_of: far) fails _
+      expect copy_into(data, first, acme, mappings_of: first) == 1
       expect db.execute("update container set id_map = '\{}' where true") fails _
       expect db.execute("update attachment set id_map = '\{}' where true") fails _
       expect db.execute("update attachment set volume_id = {logs} where true") fails _
@@ -28,8 +28,8 @@ test "the database refuses an attachment that differs from its container" {
 
 test "the database lets nothing of a container change but its mappings" {
   with_server(() => {
-    Site { operator, host, acme, globex, .. } = set_up_site()
-    _ = (add_container(host, acme, 100), scene.add_host(operator, "south"))
+    Site { olga, north, acme, globex, .. } = set_up_site()
+    _ = (add_container(north, acme, 100), scene.add_host(olga, "south"))
     with db.Pool = db.new_pool(), Db = test_db.of_scene() {
       expect db.execute("update container set id = 9 where true") fails _
       expect db.execute("update container set host_id = 2 where true") fails _
@@ -43,8 +43,8 @@ test "the database lets nothing of a container change but its mappings" {
 // The routes lock and look before they remove anything, so no request reaches these keys.
 test "the database keeps an attachment's container and volume" {
   with_server(() => {
-    Site { operator, host, acme, volume, .. } = set_up_site()
-    expect scene.attach(operator, volume, [add_container(host, acme, 100)]).status() == 200
+    Site { olga, north, acme, data, .. } = set_up_site()
+    expect scene.attach(olga, data, [add_container(north, acme, 100)]).status() == 200
     with db.Pool = db.new_pool(), Db = test_db.of_scene() {
       expect db.execute("delete from container where true") fails _
       expect db.execute("delete from volume where true") fails _
@@ -54,9 +54,9 @@ test "the database keeps an attachment's container and volume" {
 
 test "the database refuses a leftover that's edited, or that isn't on its volume's host" {
   with_server(() => {
-    Site { operator, host, acme, globex, volume } = set_up_site()
-    _ = scene.add_host(operator, "south")
-    scene.attach_and_detach(operator, volume, add_container(host, acme, 100))
+    Site { olga, north, acme, globex, data } = set_up_site()
+    _ = scene.add_host(olga, "south")
+    scene.attach_and_detach(olga, data, add_container(north, acme, 100))
     with db.Pool = db.new_pool(), Db = test_db.of_scene() {
       expect db.execute("update leftover set tenant_id = {globex} where true") fails _
       expect copy_leftover(host_id: 2) fails _
@@ -68,11 +68,11 @@ test "the database refuses a leftover that's edited, or that isn't on its volume
 // A second grant for a pair would keep the sharing allowed after the first was revoked.
 test "the database refuses a pair's second grant, and a tenant's grant to itself" {
   with_server(() => {
-    Site { acme, globex, volume, .. } = set_up_site()
+    Site { acme, globex, data, .. } = set_up_site()
     with db.Pool = db.new_pool(), Db = test_db.of_scene() {
-      expect insert_grant(volume, acme, globex) == 1
+      expect insert_grant(data, acme, globex) == 1
       for (by, other) in [(acme, globex), (globex, acme), (acme, acme)] {
-        expect insert_grant(volume, by, other) fails _
+        expect insert_grant(data, by, other) fails _
       }
     }
   })
@@ -81,20 +81,20 @@ test "the database refuses a pair's second grant, and a tenant's grant to itself
 // The proofs start from a volume that's safe, and another program could leave one that isn't.
 test "an unsafe volume takes only a change that makes it safe" {
   with_server(() => {
-    Site { operator, host, acme, globex, volume } = set_up_site()
-    (first, second) = (add_container(host, acme, 100), add_container(host, globex, 105))
-    apart = add_container(host, acme, 500)
-    expect scene.attach(operator, volume, [first]).status() == 200
+    Site { olga, north, acme, globex, data } = set_up_site()
+    (first, second) = (add_container(north, acme, 100), add_container(north, globex, 105))
+    apart = add_container(north, acme, 500)
+    expect scene.attach(olga, data, [first]).status() == 200
     with db.Pool = db.new_pool(), Db = test_db.of_scene() {
-      expect copy_into(volume, second, globex, mappings_of: second) == 1
+      expect copy_into(data, second, globex, mappings_of: second) == 1
     }
 
-    expect scene.attach(operator, volume, [apart]).status() == 500
-    expect operator.delete("/volumes/{volume}/attachments/{second}").status() == 204
-    expect scene.attached(host, volume) == [first]
-    expect scene.listed(host, "/leftovers", "tenant_id") == [globex]
-    expect scene.attach(operator, volume, [apart]).status() == 200
-    expect scene.attach(operator, volume, [first]).status() == 200
+    expect scene.attach(olga, data, [apart]).status() == 500
+    expect olga.delete("/volumes/{data}/attachments/{second}").status() == 204
+    expect scene.attached(north, data) == [first]
+    expect scene.listed(north, "/leftovers", "tenant_id") == [globex]
+    expect scene.attach(olga, data, [apart]).status() == 200
+    expect scene.attach(olga, data, [first]).status() == 200
   })
 }
 

@@ -43,28 +43,28 @@ test "a key stops working when it's replaced or revoked" {
 
 test "a key that has been revoked or replaced reads and changes nothing" {
   with_server(() => {
-    Site { operator, host, acme, volume, .. } = scene.set_up_site()
-    container = scene.add_container(host, acme, 100)
-    repeater = host.with_header("idempotency-key", "once")
+    Site { olga, north, acme, data, .. } = scene.set_up_site()
+    container = scene.add_container(north, acme, 100)
+    repeater = north.with_header("idempotency-key", "once")
     expect repeater.post("/volumes", named("logs")).status() == 201
-    before = registered(operator)
+    before = registered(olga)
 
     if each(true, false) {
-      expect operator.delete("/hosts/1/key").status() == 204
+      expect olga.delete("/hosts/1/key").status() == 204
     } else {
-      _ = issue_key(operator, 1)
+      _ = issue_key(olga, 1)
     }
 
     for path in ["/host", "/containers", "/volumes", "/attachments", "/grants", "/leftovers"] {
-      expect host.get(path).status() == 401
+      expect north.get(path).status() == 401
     }
 
     expect repeater.post("/volumes", named("logs")).status() == 401
-    expect try_each_change(host, acme, container, volume) == [401, 401, 401, 401]
-    expect registered(operator) == before
+    expect try_each_change(north, acme, container, data) == [401, 401, 401, 401]
+    expect registered(olga) == before
 
     // It was only the key that was wrong with those.
-    expect try_each_change(issue_key(operator, 1), acme, container, volume) == [201, 201, 204, 204]
+    expect try_each_change(issue_key(olga, 1), acme, container, data) == [201, 201, 204, 204]
   })
 }
 
@@ -79,23 +79,23 @@ fn try_each_change(host: TestClient, tenant_id: Int, container: Int, volume: Int
 
 test "a request that's still arriving when its key is revoked changes nothing" {
   with_server(() => {
-    Site { operator, host, .. } = scene.set_up_site()
+    Site { olga, north, .. } = scene.set_up_site()
 
     // If a body took several seconds, the library says that nothing was done, and to try again.
     (duration, refused_status) = each((1s, 401), (4s, 503))
-    slow = host.with_slow_body(duration)
+    slow = north.with_slow_body(duration)
     expect slow.post("/volumes", named("in time")).status() == 201
-    before = registered(operator)
+    before = registered(olga)
 
     statuses = tasks.all(
       () => slow.post("/volumes", named("late")).status(),
       () => {
         wait(duration / 2)
-        operator.delete("/hosts/1/key").status()
+        olga.delete("/hosts/1/key").status()
       },
     )
 
-    expect statuses == (refused_status, 204) and registered(operator) == before
+    expect statuses == (refused_status, 204) and registered(olga) == before
   })
 }
 

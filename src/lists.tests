@@ -173,17 +173,17 @@ test "whatever changes between pages, each volume is listed as it was at one mom
 ) {
   set_time_limit(10m)
   with_server(() => {
-    Site { operator, host, acme, .. } = scene.set_up_site()
-    _ = (add_volume(host, "logs"), add_volume(host, "cache"))
-    for slot in 0..3 { _ = add_container(host, acme, slot) }
+    Site { olga, north, acme, .. } = scene.set_up_site()
+    _ = (add_volume(north, "logs"), add_volume(north, "cache"))
+    for slot in 0..3 { _ = add_container(north, acme, slot) }
 
     var moments = List<Layout>(), shown = nothing_attached, after = ""
     loop {
       layout = layouts[moments.size % 3]
-      rearrange(operator, moments.last() else nothing_attached, layout)
+      rearrange(olga, moments.last() else nothing_attached, layout)
       moments.push(layout)
 
-      page = json.parse(host.get("/attachments?limit={limit}&after={after}").body)
+      page = json.parse(north.get("/attachments?limit={limit}&after={after}").body)
       for item in page.at("items").items() {
         shown[item.at("volume_id").int() - 1][item.at("container_id").int() - 1] = true
       }

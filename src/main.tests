@@ -165,19 +165,20 @@ fn leftover_ids(host: TestClient, disk: Int) -> Map<Int, Int> {
 test "the server agrees with a plain model" (actions: Actions) {
   set_time_limit(10m)
   with_server(() => {
-    Site { operator, host, .. } = set_up_site()
-    _ = (scene.add_tenant(operator, "initech"), scene.add_volume(host, "logs"))
-    admins = List.filled_by(3, i => add_admin(operator, i + 1, "admin{i}"))
+    Site { olga, north, .. } = set_up_site()
+    _ = (scene.add_tenant(olga, "initech"), scene.add_volume(north, "logs"))
+    admins = List.filled_by(3, i => add_admin(olga, i + 1, "admin{i}"))
     for slot, container in model_containers[..6] {
       mappings = model_mappings(slot)
-      expect scene.register(host, "{slot}", container.tenant + 1, mappings).int_at("id") == slot + 1
+      expect scene.register(north, "{slot}", container.tenant + 1, mappings).int_at("id")
+        == slot + 1
     }
 
     var model = Model {}, ids = [Map<Int, Int>(), Map<Int, Int>()]
     for action in actions {
       match action {
         :attach(disk, a, b) => {
-          reply = attach(operator, disk + 1, [a + 1, b + 1])
+          reply = attach(olga, disk + 1, [a + 1, b + 1])
           added = [model.forms[a], model.forms[b]]
           expect scene.answer(reply) == model.attach(disk, added)
           if scene.answer(reply) == "409 files_remain" {
@@ -187,7 +188,7 @@ test "the server agrees with a plain model" (actions: Actions) {
           }
         }
         :detach(disk, slot) => {
-          status = operator.delete("/volumes/{disk + 1}/attachments/{slot + 1}").status()
+          status = olga.delete("/volumes/{disk + 1}/attachments/{slot + 1}").status()
           expect status == if model.detach(disk, model.forms[slot]) { 204 } else { 404 }
         }
         :grant(disk, by, other, is_accepted_at_once) => {
@@ -222,26 +223,26 @@ test "the server agrees with a plain model" (actions: Actions) {
           if is_party { model.revoke_oldest() }
         }
         :clear(disk, form) => if ids[disk].get(form) is some(id) {
-          expect scene.clear_leftover(host, disk + 1, id).status() == 204
+          expect scene.clear_leftover(north, disk + 1, id).status() == 204
           model.left[disk].retain(other => other != form)
         }
         :remap(slot) => {
           form = (model.forms[slot] + 6) % 12
-          expect scene.answer(scene.remap(host, slot + 1, model_mappings(form)))
+          expect scene.answer(scene.remap(north, slot + 1, model_mappings(form)))
             == model.remap(slot, form)
-          expect scene.mappings_of(host, slot + 1)
+          expect scene.mappings_of(north, slot + 1)
             == scene.mappings_json(model_mappings(model.forms[slot]).sorted_by(each => each.1))
         }
       }
 
-      grants = json.parse(host.get("/grants").body)
+      grants = json.parse(north.get("/grants").body)
       expect grants.at("items")
           .items()
           .map(item => (item.at("id").int(), item.at("accepted").bool()))
         == model.grants.map(each => (each.id, each.agreed == each.tenants))
       for disk, forms in model.attached {
-        expect attached(host, disk + 1) == forms.keys().map(form => form % 6 + 1).sorted()
-        ids[disk] = leftover_ids(host, disk)
+        expect attached(north, disk + 1) == forms.keys().map(form => form % 6 + 1).sorted()
+        ids[disk] = leftover_ids(north, disk)
         expect Set.of(ids[disk].keys()) == model.left[disk]
 
         // Nothing that's attached can own another tenant's files without their consent.
@@ -256,54 +257,54 @@ test "the server agrees with a plain model" (actions: Actions) {
 test "whatever fails, a grant and its attachments go together, and leave their leftovers" {
   set_time_limit(10m)
   with_server(() => {
-    Site { operator, host, acme, globex, volume } = set_up_site()
-    ann = add_admin(operator, acme, "ann").with_header("idempotency-key", "revoke")
-    pair = [add_container(host, acme, 100), add_container(host, globex, 105)]
-    id = agree(scene.log_in("ann"), volume, globex, add_admin(operator, globex, "gus"))
-    expect attach(operator, volume, pair).status() == 200
+    Site { olga, north, acme, globex, data } = set_up_site()
+    ann = add_admin(olga, acme, "ann").with_header("idempotency-key", "revoke")
+    pair = [add_container(north, acme, 100), add_container(north, globex, 105)]
+    id = agree(scene.log_in("ann"), data, globex, add_admin(olga, globex, "gus"))
+    expect attach(olga, data, pair).status() == 200
 
-    reply = simulate(() => revoke(ann, volume, id))
-    state = (listed(host, "/grants"), attached(host, volume), leftovers(host, volume).size)
+    reply = simulate(() => revoke(ann, data, id))
+    state = (listed(north, "/grants"), attached(north, data), leftovers(north, data).size)
     expect state == ([], [], 2) or (state == ([id], pair, 0) and reply.end is not :status(204))
 
-    expect revoke(ann, volume, id).status() == 204
+    expect revoke(ann, data, id).status() == 204
     kill()
     start([])
-    expect listed(host, "/grants").is_empty() and attached(host, volume).is_empty()
-    expect leftovers(host, volume).size == 2
+    expect listed(north, "/grants").is_empty() and attached(north, data).is_empty()
+    expect leftovers(north, data).size == 2
   })
 }
 
 test "whatever fails, a list of containers is attached whole or not at all" {
   set_time_limit(10m)
   with_server(() => {
-    Site { operator, host, acme, globex, volume } = set_up_site()
-    pair = [add_container(host, acme, 100), add_container(host, globex, 200)]
+    Site { olga, north, acme, globex, data } = set_up_site()
+    pair = [add_container(north, acme, 100), add_container(north, globex, 200)]
 
-    reply = simulate(() => attach(operator, volume, pair))
-    found = attached(host, volume)
+    reply = simulate(() => attach(olga, data, pair))
+    found = attached(north, data)
     expect found == pair or (found.is_empty() and reply.end is not :status(200))
 
-    expect attach(operator, volume, pair).status() == 200 and attached(host, volume) == pair
+    expect attach(olga, data, pair).status() == 200 and attached(north, data) == pair
   })
 }
 
 test "whatever fails, mappings are changed on all of a container's volumes or on none" {
   set_time_limit(10m)
   with_server(() => {
-    Site { operator, host, acme, volume, .. } = set_up_site()
-    (web, logs) = (add_container(host, acme, 100), scene.add_volume(host, "logs"))
-    for id in [volume, logs] { expect attach(operator, id, [web]).status() == 200 }
+    Site { olga, north, acme, data, .. } = set_up_site()
+    (web, logs) = (add_container(north, acme, 100), scene.add_volume(north, "logs"))
+    for id in [data, logs] { expect attach(olga, id, [web]).status() == 200 }
     (first, moved) = ([(0, 100, 10)], [(0, 200, 5), (5, 300, 5)])
 
-    reply = simulate(() => scene.remap(host, web, moved))
-    state = (scene.mappings_of(host, web), listed(host, "/leftovers", "volume_id"))
-    expect state == (scene.mappings_json(moved), [volume, logs])
+    reply = simulate(() => scene.remap(north, web, moved))
+    state = (scene.mappings_of(north, web), listed(north, "/leftovers", "volume_id"))
+    expect state == (scene.mappings_json(moved), [data, logs])
       or (state == (scene.mappings_json(first), []) and reply.end is not :status(200))
     expect test_db.rows("select id_map from container union select id_map from attachment").size
       == 1
 
-    expect scene.remap(host, web, moved).status() == 200
-    expect listed(host, "/leftovers", "volume_id") == [volume, logs]
+    expect scene.remap(north, web, moved).status() == 200
+    expect listed(north, "/leftovers", "volume_id") == [data, logs]
   })
 }

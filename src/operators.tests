@@ -9,14 +9,14 @@ with scenarios
 
 test "only operators list the operators, a page at a time" {
   with_server(() => {
-    Site { operator, host, acme, .. } = set_up_site()
-    ann = scene.add_admin(operator, acme, "ann")
+    Site { olga, north, acme, .. } = set_up_site()
+    ann = scene.add_admin(olga, acme, "ann")
     _ = add_operator("otto")
-    expect operator_names(operator) == ["olga", "otto"]
-    expect ann.get("/operators").status() == 403 and host.get("/operators").status() == 401
+    expect operator_names(olga) == ["olga", "otto"]
+    expect ann.get("/operators").status() == 403 and north.get("/operators").status() == 401
 
-    first = operator.get("/operators?limit=1")
-    last = operator.get("/operators?limit=1&after={first.text_at("next")}")
+    first = olga.get("/operators?limit=1")
+    last = olga.get("/operators?limit=1&after={first.text_at("next")}")
     expect [first, last].map(page => page.json_at("items")).sorted()
       == ["olga", "otto"].map(name => "[\{\"id\":\"{id_of(name)}\",\"name\":\"{name}\"}]").sorted()
     expect not last.contains("next")
@@ -25,37 +25,37 @@ test "only operators list the operators, a page at a time" {
 
 test "a removal takes an operator's own password, and another operator's id" {
   with_server(() => {
-    Site { operator, host, acme, .. } = set_up_site()
-    (ann, otto) = (scene.add_admin(operator, acme, "ann"), add_operator("otto"))
+    Site { olga, north, acme, .. } = set_up_site()
+    (ann, otto) = (scene.add_admin(olga, acme, "ann"), add_operator("otto"))
     expect refusal(scene.remove_operator(otto, id_of("olga"), "a guess")) == "403 bad_password"
     expect refusal(scene.remove_operator(otto, id_of("otto"))) == "409 is_self"
     for id in [id_of("ann"), "nobody"] { expect scene.remove_operator(otto, id).status() == 404 }
     expect scene.remove_operator(ann, id_of("olga")).status() == 403
-    expect scene.remove_operator(host, id_of("olga")).status() == 401
-    expect operator_names(operator) == ["olga", "otto"] and ann.get("/grants").status() == 200
+    expect scene.remove_operator(north, id_of("olga")).status() == 401
+    expect operator_names(olga) == ["olga", "otto"] and ann.get("/grants").status() == 200
   })
 }
 
 test "a removed operator is signed out for good, and what they made goes on working" {
   with_server(() => {
-    Site { operator, host, acme, volume, .. } = set_up_site()
-    ann = scene.add_admin(operator, acme, "ann")
-    container = scene.add_container(host, acme, 100)
-    expect scene.attach(operator, volume, [container]).status() == 200
+    Site { olga, north, acme, data, .. } = set_up_site()
+    ann = scene.add_admin(olga, acme, "ann")
+    container = scene.add_container(north, acme, 100)
+    expect scene.attach(olga, data, [container]).status() == 200
     (otto, id, second_session) = (add_operator("otto"), id_of("olga"), scene.log_in("olga"))
 
     expect scene.remove_operator(otto, id).status() == 204
-    for client in [operator, second_session] { expect client.get("/tenants").status() == 401 }
+    for client in [olga, second_session] { expect client.get("/tenants").status() == 401 }
     expect scene.remove_operator(otto, id).status() == 404
     for name in ["otto", "olga", "Olga", " olga "] {
       scene.start_with_operator(name)
       expect scene.try_login("olga", password).status() == 401 and operator_names(otto) == ["otto"]
     }
 
-    expect scene.attached(host, volume) == [container]
-    expect host.post("/volumes", scene.named("logs")).status() == 201
-    for admin in [ann, scene.log_in("ann")] { expect scene.attached(admin, volume) == [container] }
-    expect otto.delete("/hosts/1/key").status() == 204 and host.get("/host").status() == 401
+    expect scene.attached(north, data) == [container]
+    expect north.post("/volumes", scene.named("logs")).status() == 201
+    for admin in [ann, scene.log_in("ann")] { expect scene.attached(admin, data) == [container] }
+    expect otto.delete("/hosts/1/key").status() == 204 and north.get("/host").status() == 401
   })
 }
 

@@ -56,16 +56,16 @@ fn play_rounds(play: fn(Round) -> Bool) {
 test "of overlapping containers that are attached at once, only one gets the volume" {
   set_time_limit(10m)
   with_server(() => {
-    Site { operator, host, acme, globex, .. } = set_up_site()
-    (first, second) = (add_container(host, acme, 100), add_container(host, globex, 105))
+    Site { olga, north, acme, globex, .. } = set_up_site()
+    (first, second) = (add_container(north, acme, 100), add_container(north, globex, 105))
     play_rounds(round => {
-      volume = add_volume(host, "{round.number}")
+      volume = add_volume(north, "{round.number}")
       statuses = round.race(
-        () => attach(operator, volume, [first]).status(),
-        () => attach(operator, volume, [second]).status(),
+        () => attach(olga, volume, [first]).status(),
+        () => attach(olga, volume, [second]).status(),
       )
 
-      outcome = (statuses, attached(host, volume))
+      outcome = (statuses, attached(north, volume))
       expect outcome == ((200, 409), [first]) or outcome == ((409, 200), [second])
       statuses.0 == 200
     })
@@ -75,17 +75,15 @@ test "of overlapping containers that are attached at once, only one gets the vol
 test "an attach that races with a revocation doesn't outlast the grant" {
   set_time_limit(10m)
   with_server(() => {
-    Site { operator, host, acme, globex, volume } = set_up_site()
-    (ann, gus) = (add_admin(operator, acme, "ann"), add_admin(operator, globex, "gus"))
-    pair = [add_container(host, acme, 100), add_container(host, globex, 105)]
+    Site { olga, north, acme, globex, data } = set_up_site()
+    (ann, gus) = (add_admin(olga, acme, "ann"), add_admin(olga, globex, "gus"))
+    pair = [add_container(north, acme, 100), add_container(north, globex, 105)]
     play_rounds(round => {
-      id = agree(ann, volume, globex, gus)
-      statuses = round.race(
-        () => attach(operator, volume, pair).status(),
-        () => revoke(ann, volume, id).status(),
-      )
+      id = agree(ann, data, globex, gus)
+      statuses =
+        round.race(() => attach(olga, data, pair).status(), () => revoke(ann, data, id).status())
 
-      expect statuses is (200 | 409, 204) and attached(host, volume).is_empty()
+      expect statuses is (200 | 409, 204) and attached(north, data).is_empty()
       statuses.0 == 200
     })
   })
@@ -94,18 +92,16 @@ test "an attach that races with a revocation doesn't outlast the grant" {
 test "an attach beside a leftover that races with a revocation doesn't outlast the grant" {
   set_time_limit(10m)
   with_server(() => {
-    Site { operator, host, acme, globex, volume } = set_up_site()
-    (ann, gus) = (add_admin(operator, acme, "ann"), add_admin(operator, globex, "gus"))
-    scene.attach_and_detach(operator, volume, add_container(host, acme, 100))
-    batch = add_container(host, globex, 105)
+    Site { olga, north, acme, globex, data } = set_up_site()
+    (ann, gus) = (add_admin(olga, acme, "ann"), add_admin(olga, globex, "gus"))
+    scene.attach_and_detach(olga, data, add_container(north, acme, 100))
+    batch = add_container(north, globex, 105)
     play_rounds(round => {
-      id = agree(ann, volume, globex, gus)
-      answers = round.race(
-        () => answer(attach(operator, volume, [batch])),
-        () => answer(revoke(ann, volume, id)),
-      )
+      id = agree(ann, data, globex, gus)
+      answers =
+        round.race(() => answer(attach(olga, data, [batch])), () => answer(revoke(ann, data, id)))
 
-      expect answers is ("200" | "409 files_remain", "204") and attached(host, volume).is_empty()
+      expect answers is ("200" | "409 files_remain", "204") and attached(north, data).is_empty()
       answers.0 == "200"
     })
   })
@@ -114,18 +110,18 @@ test "an attach beside a leftover that races with a revocation doesn't outlast t
 test "an attach that races with an overlapping container's detach is refused" {
   set_time_limit(10m)
   with_server(() => {
-    Site { operator, host, acme, globex, .. } = set_up_site()
-    (web, batch) = (add_container(host, acme, 100), add_container(host, globex, 105))
+    Site { olga, north, acme, globex, .. } = set_up_site()
+    (web, batch) = (add_container(north, acme, 100), add_container(north, globex, 105))
     play_rounds(round => {
-      volume = add_volume(host, "{round.number}")
-      expect attach(operator, volume, [web]).status() == 200
+      volume = add_volume(north, "{round.number}")
+      expect attach(olga, volume, [web]).status() == 200
       answers = round.race(
-        () => answer(scene.detach(operator, volume, web)),
-        () => answer(attach(operator, volume, [batch])),
+        () => answer(scene.detach(olga, volume, web)),
+        () => answer(attach(olga, volume, [batch])),
       )
 
       expect answers is ("204", "409 files_remain" | "409 needs_grant")
-      expect attached(host, volume).is_empty() and scene.leftovers(host, volume).size == 1
+      expect attached(north, volume).is_empty() and scene.leftovers(north, volume).size == 1
       answers.1 == "409 files_remain"
     })
   })
@@ -134,19 +130,19 @@ test "an attach that races with an overlapping container's detach is refused" {
 test "clearing a leftover as it's replaced doesn't clear the newer one" {
   set_time_limit(10m)
   with_server(() => {
-    Site { operator, host, acme, .. } = set_up_site()
-    web = add_container(host, acme, 100)
+    Site { olga, north, acme, .. } = set_up_site()
+    web = add_container(north, acme, 100)
     play_rounds(round => {
-      volume = add_volume(host, "{round.number}")
-      scene.attach_and_detach(operator, volume, web)
-      expect attach(operator, volume, [web]).status() == 200
-      older = scene.leftovers(host, volume)[0]
+      volume = add_volume(north, "{round.number}")
+      scene.attach_and_detach(olga, volume, web)
+      expect attach(olga, volume, [web]).status() == 200
+      older = scene.leftovers(north, volume)[0]
       statuses = round.race(
-        () => scene.clear_leftover(host, volume, older).status(),
-        () => scene.detach(operator, volume, web).status(),
+        () => scene.clear_leftover(north, volume, older).status(),
+        () => scene.detach(olga, volume, web).status(),
       )
 
-      expect statuses is (204 | 404, 204) and scene.leftovers(host, volume) == [older + 1]
+      expect statuses is (204 | 404, 204) and scene.leftovers(north, volume) == [older + 1]
       statuses.0 == 204
     })
   })
@@ -155,20 +151,20 @@ test "clearing a leftover as it's replaced doesn't clear the newer one" {
 test "an attach and a container's removal can't both succeed" {
   set_time_limit(10m)
   with_server(() => {
-    Site { operator, host, acme, .. } = set_up_site()
-    kept = add_container(host, acme, 100)
+    Site { olga, north, acme, .. } = set_up_site()
+    kept = add_container(north, acme, 100)
     play_rounds(round => {
-      volume = add_volume(host, "{round.number}")
-      id = add_container(host, acme, 200 + round.number)
+      volume = add_volume(north, "{round.number}")
+      id = add_container(north, acme, 200 + round.number)
       answers = round.race(
-        () => answer(attach(operator, volume, [kept, id])),
-        () => answer(host.delete("/containers/{id}")),
+        () => answer(attach(olga, volume, [kept, id])),
+        () => answer(north.delete("/containers/{id}")),
       )
 
       expect answers is ("200", "409 attached") | ("400 unknown_container", "204")
       is_attached = answers.0 == "200"
-      expect attached(host, volume) == if is_attached { [kept, id] } else { [] }
-      expect listed(host, "/containers").has(id) == is_attached
+      expect attached(north, volume) == if is_attached { [kept, id] } else { [] }
+      expect listed(north, "/containers").has(id) == is_attached
       is_attached
     })
   })
@@ -177,23 +173,23 @@ test "an attach and a container's removal can't both succeed" {
 test "an attach and its volume's removal can't both succeed" {
   set_time_limit(10m)
   with_server(() => {
-    Site { operator, host, acme, globex, .. } = set_up_site()
-    (ann, gus) = (add_admin(operator, acme, "ann"), add_admin(operator, globex, "gus"))
-    pair = [add_container(host, acme, 100), add_container(host, globex, 105)]
+    Site { olga, north, acme, globex, .. } = set_up_site()
+    (ann, gus) = (add_admin(olga, acme, "ann"), add_admin(olga, globex, "gus"))
+    pair = [add_container(north, acme, 100), add_container(north, globex, 105)]
     play_rounds(round => {
-      volume = add_volume(host, "{round.number}")
+      volume = add_volume(north, "{round.number}")
       id = agree(ann, volume, globex, gus)
       answers = round.race(
-        () => answer(attach(operator, volume, pair)),
-        () => answer(host.delete("/volumes/{volume}")),
+        () => answer(attach(olga, volume, pair)),
+        () => answer(north.delete("/volumes/{volume}")),
       )
 
       // A removal that's refused mustn't take away the grant that the attachments rely on.
       expect answers is ("200", "409 attached") | ("404", "204")
       is_attached = answers.0 == "200"
-      expect attached(operator, volume) == if is_attached { pair[..] } else { [] }
-      expect listed(operator, "/grants").has(id) == is_attached
-      expect listed(operator, "/volumes").has(volume) == is_attached
+      expect attached(olga, volume) == if is_attached { pair[..] } else { [] }
+      expect listed(olga, "/grants").has(id) == is_attached
+      expect listed(olga, "/volumes").has(volume) == is_attached
       is_attached
     })
   })
@@ -202,19 +198,19 @@ test "an attach and its volume's removal can't both succeed" {
 test "a removal that races with a detach doesn't take the new leftover with it" {
   set_time_limit(10m)
   with_server(() => {
-    Site { operator, host, acme, .. } = set_up_site()
-    web = add_container(host, acme, 100)
+    Site { olga, north, acme, .. } = set_up_site()
+    web = add_container(north, acme, 100)
     play_rounds(round => {
-      volume = add_volume(host, "{round.number}")
-      expect attach(operator, volume, [web]).status() == 200
+      volume = add_volume(north, "{round.number}")
+      expect attach(olga, volume, [web]).status() == 200
       answers = round.race(
-        () => answer(scene.detach(operator, volume, web)),
-        () => answer(host.delete("/volumes/{volume}")),
+        () => answer(scene.detach(olga, volume, web)),
+        () => answer(north.delete("/volumes/{volume}")),
       )
 
       expect answers is ("204", "409 attached" | "409 files_remain")
-      expect scene.clear_leftover(host, volume, scene.leftovers(host, volume)[0]).status() == 204
-      expect host.delete("/volumes/{volume}").status() == 204
+      expect scene.clear_leftover(north, volume, scene.leftovers(north, volume)[0]).status() == 204
+      expect north.delete("/volumes/{volume}").status() == 204
       answers.1 == "409 files_remain"
     })
   })
@@ -223,18 +219,18 @@ test "a removal that races with a detach doesn't take the new leftover with it" 
 test "a grant that races with its volume's removal doesn't outlast the volume" {
   set_time_limit(10m)
   with_server(() => {
-    Site { operator, host, acme, globex, volume } = set_up_site()
-    ann = add_admin(operator, acme, "ann")
-    _ = add_container(host, acme, 100)
+    Site { olga, north, acme, globex, data } = set_up_site()
+    ann = add_admin(olga, acme, "ann")
+    _ = add_container(north, acme, 100)
     play_rounds(round => {
-      doomed = add_volume(host, "doomed")
+      doomed = add_volume(north, "doomed")
       statuses = round.race(
         () => grant(ann, doomed, globex).status(),
-        () => host.delete("/volumes/{doomed}").status(),
+        () => north.delete("/volumes/{doomed}").status(),
       )
 
       expect statuses is (201 | 404, 204)
-      expect listed(operator, "/grants").is_empty() and listed(operator, "/volumes") == [volume]
+      expect listed(olga, "/grants").is_empty() and listed(olga, "/volumes") == [data]
       statuses.0 == 201
     })
   })
@@ -243,16 +239,16 @@ test "a grant that races with its volume's removal doesn't outlast the volume" {
 test "two tenants who record their grant at once get one between them" {
   set_time_limit(10m)
   with_server(() => {
-    Site { operator, host, acme, globex, .. } = set_up_site()
-    (ann, gus) = (add_admin(operator, acme, "ann"), add_admin(operator, globex, "gus"))
-    _ = (add_container(host, acme, 100), add_container(host, globex, 105))
+    Site { olga, north, acme, globex, .. } = set_up_site()
+    (ann, gus) = (add_admin(olga, acme, "ann"), add_admin(olga, globex, "gus"))
+    _ = (add_container(north, acme, 100), add_container(north, globex, 105))
     play_rounds(round => {
-      volume = add_volume(host, "{round.number}")
+      volume = add_volume(north, "{round.number}")
       (anns, guss) = round.race(() => grant(ann, volume, globex), () => grant(gus, volume, acme))
       has_ann_won = anns.status() == 201
       (won, lost) = if has_ann_won { (anns, guss) } else { (guss, anns) }
       expect won.status() == 201 and scene.refusal(lost) == "409 already_granted"
-      expect listed(host, "/grants?volume_id={volume}") == [won.int_at("id")]
+      expect listed(north, "/grants?volume_id={volume}") == [won.int_at("id")]
       has_ann_won
     })
   })
@@ -261,11 +257,11 @@ test "two tenants who record their grant at once get one between them" {
 test "an acceptance that races with a revocation doesn't pass to the next grant" {
   set_time_limit(10m)
   with_server(() => {
-    Site { operator, host, acme, globex, .. } = set_up_site()
-    (ann, gus) = (add_admin(operator, acme, "ann"), add_admin(operator, globex, "gus"))
-    pair = [add_container(host, acme, 100), add_container(host, globex, 105)]
+    Site { olga, north, acme, globex, .. } = set_up_site()
+    (ann, gus) = (add_admin(olga, acme, "ann"), add_admin(olga, globex, "gus"))
+    pair = [add_container(north, acme, 100), add_container(north, globex, 105)]
     play_rounds(round => {
-      volume = add_volume(host, "{round.number}")
+      volume = add_volume(north, "{round.number}")
       id = grant(gus, volume, acme).int_at("id")
       statuses = round.race(
         () => accept(ann, volume, id).status(),
@@ -273,7 +269,7 @@ test "an acceptance that races with a revocation doesn't pass to the next grant"
       )
 
       expect statuses is (200 | 404, (204, 201))
-      expect answer(attach(operator, volume, pair)) == "409 needs_grant"
+      expect answer(attach(olga, volume, pair)) == "409 needs_grant"
       statuses.0 == 200
     })
   })
@@ -282,16 +278,16 @@ test "an acceptance that races with a revocation doesn't pass to the next grant"
 test "two admins who accept a grant at once are both told of the first" {
   set_time_limit(10m)
   with_server(() => {
-    Site { operator, host, acme, globex, .. } = set_up_site()
-    (ann, gus) = (add_admin(operator, acme, "ann"), add_admin(operator, globex, "gus"))
-    gus_id = operator.get("/tenants/{globex}/admins").text_at("items.0.id")
-    gil = add_admin(operator, globex, "gil")
-    _ = add_container(host, acme, 100)
+    Site { olga, north, acme, globex, .. } = set_up_site()
+    (ann, gus) = (add_admin(olga, acme, "ann"), add_admin(olga, globex, "gus"))
+    gus_id = olga.get("/tenants/{globex}/admins").text_at("items.0.id")
+    gil = add_admin(olga, globex, "gil")
+    _ = add_container(north, acme, 100)
     play_rounds(round => {
-      volume = add_volume(host, "{round.number}")
+      volume = add_volume(north, "{round.number}")
       id = grant(ann, volume, globex).int_at("id")
       (guss, gils) = round.race(() => accept(gus, volume, id), () => accept(gil, volume, id))
-      stored = host.get("/grants?volume_id={volume}").json_at("items.0")
+      stored = north.get("/grants?volume_id={volume}").json_at("items.0")
       expect guss.body == stored and gils.body == stored
       guss.text_at("accepted_by") == gus_id
     })
@@ -310,14 +306,14 @@ table HostChange   | done_status: Int {
 test "a host's change that races with its key's revocation is saved before that, or never" {
   set_time_limit(10m)
   with_server(() => {
-    Site { operator, acme, .. } = set_up_site()
+    Site { olga, acme, .. } = set_up_site()
     play_rounds(round => {
-      host = scene.issue_key(operator, 1)
+      host = scene.issue_key(olga, 1)
       container = add_container(host, acme, round.number)
       volume = add_volume(host, "{round.number}")
-      scene.attach_and_detach(operator, volume, container)
+      scene.attach_and_detach(olga, volume, container)
       leftover = scene.leftovers(host, volume)[0]
-      before = rows_that_hosts_change(operator)
+      before = rows_that_hosts_change(olga)
 
       change = HostChange.all[round.number % HostChange.all.size]
       name = "raced {round.number}"
@@ -331,12 +327,12 @@ test "a host's change that races with its key's revocation is saved before that,
           :remap => remap(host, container, [(0, 500, 10)]).status()
         },
         () => {
-          expect operator.delete("/hosts/1/key").status() == 204
-          rows_that_hosts_change(operator)
+          expect olga.delete("/hosts/1/key").status() == 204
+          rows_that_hosts_change(olga)
         },
       )
 
-      expect rows_that_hosts_change(operator) == at_revocation
+      expect rows_that_hosts_change(olga) == at_revocation
       expect status == if at_revocation == before { 401 } else { change.done_status }
       status != 401
     })
@@ -350,22 +346,22 @@ fn rows_that_hosts_change(operator: TestClient) -> List<Text> {
 test "a grant that races with its admin's removal is saved before that, or never" {
   set_time_limit(10m)
   with_server(() => {
-    Site { operator, host, acme, globex, .. } = set_up_site()
-    _ = add_container(host, acme, 100)
+    Site { olga, north, acme, globex, .. } = set_up_site()
+    _ = add_container(north, acme, 100)
     play_rounds(round => {
-      admin = add_admin(operator, acme, "admin{round.number}")
-      admin_id = operator.get("/tenants/{acme}/admins").text_at("items.0.id")
-      volume = add_volume(host, "{round.number}")
+      admin = add_admin(olga, acme, "admin{round.number}")
+      admin_id = olga.get("/tenants/{acme}/admins").text_at("items.0.id")
+      volume = add_volume(north, "{round.number}")
       path = "/grants?volume_id={volume}"
       (status, at_removal) = round.race(
         () => grant(admin, volume, globex).status(),
         () => {
-          expect operator.delete("/tenants/{acme}/admins/{admin_id}").status() == 204
-          listed(operator, path)
+          expect olga.delete("/tenants/{acme}/admins/{admin_id}").status() == 204
+          listed(olga, path)
         },
       )
 
-      expect listed(operator, path) == at_removal
+      expect listed(olga, path) == at_removal
       expect (status, at_removal.size) is (201, 1) | (401 | 403, 0)
       status == 201
     })
@@ -377,20 +373,20 @@ test "a grant that races with its admin's removal is saved before that, or never
 test "an attach that races with its container's new mappings goes by the ones that it ends with" {
   set_time_limit(10m)
   with_server(() => {
-    Site { operator, host, acme, globex, .. } = set_up_site()
-    batch = add_container(host, globex, 100)
+    Site { olga, north, acme, globex, .. } = set_up_site()
+    batch = add_container(north, globex, 100)
     play_rounds(round => {
-      volume = add_volume(host, "{round.number}")
-      web = add_container(host, acme, 200 + round.number)
+      volume = add_volume(north, "{round.number}")
+      web = add_container(north, acme, 200 + round.number)
       answers = round.race(
-        () => answer(remap(host, web, [(0, 105, 10)])),
-        () => answer(attach(operator, volume, [batch, web])),
+        () => answer(remap(north, web, [(0, 105, 10)])),
+        () => answer(attach(olga, volume, [batch, web])),
       )
 
       expect answers is ("200", "409 needs_grant") | ("409 needs_grant", "200")
       has_moved = answers.0 == "200"
-      expect attached(host, volume) == if has_moved { [] } else { [batch, web] }
-      expect (scene.mappings_of(host, web) == scene.mappings_json([(0, 105, 10)])) == has_moved
+      expect attached(north, volume) == if has_moved { [] } else { [batch, web] }
+      expect (scene.mappings_of(north, web) == scene.mappings_json([(0, 105, 10)])) == has_moved
       has_moved
     })
   })
@@ -399,15 +395,15 @@ test "an attach that races with its container's new mappings goes by the ones th
 test "an attach and another container's new mappings can't both take a host ID" {
   set_time_limit(10m)
   with_server(() => {
-    Site { operator, host, acme, globex, .. } = set_up_site()
-    batch = add_container(host, globex, 100)
+    Site { olga, north, acme, globex, .. } = set_up_site()
+    batch = add_container(north, globex, 100)
     play_rounds(round => {
-      volume = add_volume(host, "{round.number}")
-      web = add_container(host, acme, 200 + round.number)
-      expect attach(operator, volume, [web]).status() == 200
+      volume = add_volume(north, "{round.number}")
+      web = add_container(north, acme, 200 + round.number)
+      expect attach(olga, volume, [web]).status() == 200
       answers = round.race(
-        () => answer(remap(host, web, [(0, 105, 10)])),
-        () => answer(attach(operator, volume, [batch])),
+        () => answer(remap(north, web, [(0, 105, 10)])),
+        () => answer(attach(olga, volume, [batch])),
       )
 
       expect answers is ("200", "409 needs_grant") | ("409 needs_grant", "200")
@@ -419,22 +415,20 @@ test "an attach and another container's new mappings can't both take a host ID" 
 test "of two tenants' containers that move to one host ID at once, only one does" {
   set_time_limit(10m)
   with_server(() => {
-    Site { operator, host, acme, globex, .. } = set_up_site()
+    Site { olga, north, acme, globex, .. } = set_up_site()
     play_rounds(round => {
-      volumes = ["data", "logs"].map(name => add_volume(host, "{name} {round.number}"))
-      web = add_container(host, acme, 200 + round.number)
-      batch = add_container(host, globex, 300 + round.number)
-      for volume in volumes {
-        expect attach(operator, volume, [web, batch]).status() == 200
-      }
+      volumes = ["data", "logs"].map(name => add_volume(north, "{name} {round.number}"))
+      web = add_container(north, acme, 200 + round.number)
+      batch = add_container(north, globex, 300 + round.number)
+      for volume in volumes { expect attach(olga, volume, [web, batch]).status() == 200 }
 
       answers = round.race(
-        () => answer(remap(host, web, [(0, 100, 10)])),
-        () => answer(remap(host, batch, [(0, 105, 10)])),
+        () => answer(remap(north, web, [(0, 100, 10)])),
+        () => answer(remap(north, batch, [(0, 105, 10)])),
       )
 
       expect answers is ("200", "409 needs_grant") | ("409 needs_grant", "200")
-      for volume in volumes { expect scene.leftovers(host, volume).size == 1 }
+      for volume in volumes { expect scene.leftovers(north, volume).size == 1 }
       answers.0 == "200"
     })
   })
@@ -443,22 +437,22 @@ test "of two tenants' containers that move to one host ID at once, only one does
 test "an overlap from new mappings that race with a revocation doesn't outlast the grant" {
   set_time_limit(10m)
   with_server(() => {
-    Site { operator, host, acme, globex, .. } = set_up_site()
-    (ann, gus) = (add_admin(operator, acme, "ann"), add_admin(operator, globex, "gus"))
-    batch = add_container(host, globex, 100)
+    Site { olga, north, acme, globex, .. } = set_up_site()
+    (ann, gus) = (add_admin(olga, acme, "ann"), add_admin(olga, globex, "gus"))
+    batch = add_container(north, globex, 100)
     play_rounds(round => {
-      volume = add_volume(host, "{round.number}")
-      web = add_container(host, acme, 200 + round.number)
+      volume = add_volume(north, "{round.number}")
+      web = add_container(north, acme, 200 + round.number)
       id = agree(ann, volume, globex, gus)
-      expect attach(operator, volume, [batch, web]).status() == 200
+      expect attach(olga, volume, [batch, web]).status() == 200
       answers = round.race(
-        () => answer(remap(host, web, [(0, 105, 10)])),
+        () => answer(remap(north, web, [(0, 105, 10)])),
         () => answer(revoke(ann, volume, id)),
       )
 
       expect answers is ("200" | "409 needs_grant", "204")
       has_moved = answers.0 == "200"
-      expect attached(host, volume) == if has_moved { [] } else { [batch, web] }
+      expect attached(north, volume) == if has_moved { [] } else { [batch, web] }
       has_moved
     })
   })
@@ -467,23 +461,23 @@ test "an overlap from new mappings that race with a revocation doesn't outlast t
 test "new mappings that race with a detach, and then the volume's removal, are saved" {
   set_time_limit(10m)
   with_server(() => {
-    Site { operator, host, acme, .. } = set_up_site()
+    Site { olga, north, acme, .. } = set_up_site()
     play_rounds(round => {
-      volume = add_volume(host, "{round.number}")
-      web = add_container(host, acme, 200 + round.number)
-      expect attach(operator, volume, [web]).status() == 200
+      volume = add_volume(north, "{round.number}")
+      web = add_container(north, acme, 200 + round.number)
+      expect attach(olga, volume, [web]).status() == 200
       (status, left_count) = round.race(
-        () => remap(host, web, [(0, 100, 10)]).status(),
+        () => remap(north, web, [(0, 100, 10)]).status(),
         () => {
-          expect scene.detach(operator, volume, web).status() == 204
-          count = scene.leftovers(host, volume).size
-          expect host.delete("/volumes/{volume}?files_gone=true").status() == 204
+          expect scene.detach(olga, volume, web).status() == 204
+          count = scene.leftovers(north, volume).size
+          expect north.delete("/volumes/{volume}?files_gone=true").status() == 204
           count
         },
       )
 
       expect (status, left_count) is (200, 1 | 2)
-      expect scene.mappings_of(host, web) == scene.mappings_json([(0, 100, 10)])
+      expect scene.mappings_of(north, web) == scene.mappings_json([(0, 100, 10)])
       left_count == 2
     })
   })
@@ -492,18 +486,20 @@ test "new mappings that race with a detach, and then the volume's removal, are s
 test "a container that's sent two lists at once ends with one, and remembers the other" {
   set_time_limit(10m)
   with_server(() => {
-    Site { operator, host, acme, .. } = set_up_site()
+    Site { olga, north, acme, .. } = set_up_site()
     (first, second) = ([(0, 100, 10), (10, 120, 10)], [(0, 140, 10), (10, 160, 10)])
     lists = (scene.mappings_json(first), scene.mappings_json(second))
     play_rounds(round => {
-      volume = add_volume(host, "{round.number}")
-      web = add_container(host, acme, 200 + round.number)
-      expect attach(operator, volume, [web]).status() == 200
-      statuses =
-        round.race(() => remap(host, web, first).status(), () => remap(host, web, second).status())
+      volume = add_volume(north, "{round.number}")
+      web = add_container(north, acme, 200 + round.number)
+      expect attach(olga, volume, [web]).status() == 200
+      statuses = round.race(
+        () => remap(north, web, first).status(),
+        () => remap(north, web, second).status(),
+      )
 
-      replaced = host.get("/leftovers?volume_id={volume}").json_at("items.1.mappings")
-      outcome = (replaced, scene.mappings_of(host, web))
+      replaced = north.get("/leftovers?volume_id={volume}").json_at("items.1.mappings")
+      outcome = (replaced, scene.mappings_of(north, web))
       expect statuses == (200, 200) and (outcome == lists or outcome == (lists.1, lists.0))
       outcome == lists
     })
@@ -550,14 +546,14 @@ test "a change that races with its operator's removal is saved before that, or n
   set_time_limit(10m)
   change = each(OperatorChange.all)
   with_server(() => {
-    Site { operator, host, acme, volume, .. } = set_up_site()
-    _ = operator.post("/hosts", scene.named("south"))
+    Site { olga, north, acme, data, .. } = set_up_site()
+    _ = olga.post("/hosts", scene.named("south"))
     wins = List.filled_by(40, number => {
       name = "raced{number}"
       scene.start_with_operator(name)
       leaver = scene.add_operator("leaver{number}")
       (id, leaver_id) = (scene.id_of(name), scene.id_of("leaver{number}"))
-      container = add_container(host, acme, number)
+      container = add_container(north, acme, number)
 
       before = rows_that_operators_change()
       (reply, at_removal) = Round { number }.race_in_one_order(
@@ -568,11 +564,11 @@ test "a change that races with its operator's removal is saved before that, or n
             scene.credentials("admin{number}", scene.password),
           )
           :issue_key => leaver.post("/hosts/2/key", scene.own_password())
-          :attach => attach(leaver, volume, [container])
+          :attach => attach(leaver, data, [container])
           :remove_operator => remove_operator(leaver, id)
         },
         () => {
-          expect remove_operator(operator, leaver_id).status() == 204
+          expect remove_operator(olga, leaver_id).status() == 204
           rows_that_operators_change()
         },
       )
@@ -620,53 +616,51 @@ fn Contest.new(
   change: VolumeChange,
   removal: Removal,
 ) -> Contest {
-  host = scene.add_host(shared.operator, name)
-  site = Site { ..shared, host, volume: add_volume(host, "data") }
+  host = scene.add_host(shared.olga, name)
+  site = Site { ..shared, north: host, data: add_volume(host, "data") }
   pair: List<Int> = [add_container(host, site.acme, 100), add_container(host, site.globex, 105)]
   grant_id: Int? = match change {
     :grant => none
-    :accept => grant(ann, site.volume, site.globex).int_at("id")
-    else => agree(ann, site.volume, site.globex, gus)
+    :accept => grant(ann, site.data, site.globex).int_at("id")
+    else => agree(ann, site.data, site.globex, gus)
   }
 
-  if change is :detach | :revoke_used {
-    expect attach(site.operator, site.volume, pair).status() == 200
-  }
+  if change is :detach | :revoke_used { expect attach(site.olga, site.data, pair).status() == 200 }
 
   if change is :detach {
-    expect site.operator.delete("/volumes/{site.volume}/attachments/{pair[1]}").status() == 204
+    expect site.olga.delete("/volumes/{site.data}/attachments/{pair[1]}").status() == 204
   }
 
-  if change is :clear { scene.attach_and_detach(site.operator, site.volume, pair[0]) }
-  leftover_id = scene.leftovers(host, site.volume).first()
+  if change is :clear { scene.attach_and_detach(site.olga, site.data, pair[0]) }
+  leftover_id = scene.leftovers(host, site.data).first()
   Contest { site, ann, gus, pair, grant_id, leftover_id, change, removal }
 }
 
 fn Contest.send_change(self) -> Text {
-  Site { operator, host, globex, volume, .. } = @site
+  Site { olga, north, globex, data, .. } = @site
   answer(match @change {
-    :attach => attach(operator, volume, @pair)
-    :detach => operator.delete("/volumes/{volume}/attachments/{@pair[0]}")
-    :grant => grant(@ann, volume, globex)
-    :accept => accept(@gus, volume, @grant_id else panic("it has a grant"))
-    :revoke_unused | :revoke_used => revoke(@ann, volume, @grant_id else panic("it has a grant"))
-    :clear => scene.clear_leftover(host, volume, @leftover_id else panic("it has a leftover"))
-    :remap => remap(host, @pair[0], [(0, 500, 10)])
+    :attach => attach(olga, data, @pair)
+    :detach => olga.delete("/volumes/{data}/attachments/{@pair[0]}")
+    :grant => grant(@ann, data, globex)
+    :accept => accept(@gus, data, @grant_id else panic("it has a grant"))
+    :revoke_unused | :revoke_used => revoke(@ann, data, @grant_id else panic("it has a grant"))
+    :clear => scene.clear_leftover(north, data, @leftover_id else panic("it has a leftover"))
+    :remap => remap(north, @pair[0], [(0, 500, 10)])
   })
 }
 
 fn Contest.send_removal(self) -> Text {
   answer(match @removal {
-    :volume => @site.host.delete("/volumes/{@site.volume}")
-    :volume_and_files => @site.host.delete("/volumes/{@site.volume}?files_gone=true")
-    :container => @site.host.delete("/containers/{@pair[0]}")
+    :volume => @site.north.delete("/volumes/{@site.data}")
+    :volume_and_files => @site.north.delete("/volumes/{@site.data}?files_gone=true")
+    :container => @site.north.delete("/containers/{@pair[0]}")
   })
 }
 
 // Both answers, and how many rows of each kind are left on the host.
 fn Contest.outcome(self, of_change: Str, of_removal: Str) -> Text {
   paths = ["/containers", "/volumes", "/attachments", "/grants", "/leftovers"]
-  "{of_change}, {of_removal}, {paths.map(path => @site.host.get(path).int_at("items.size"))}"
+  "{of_change}, {of_removal}, {paths.map(path => @site.north.get(path).int_at("items.size"))}"
 }
 
 test "a change that races with a removal ends as if one of them had come first" {
@@ -674,8 +668,8 @@ test "a change that races with a removal ends as if one of them had come first" 
   (change, removal) = (each(VolumeChange.all), each(Removal.all))
   with_server(() => {
     site = set_up_site()
-    ann = add_admin(site.operator, site.acme, "ann")
-    gus = add_admin(site.operator, site.globex, "gus")
+    ann = add_admin(site.olga, site.acme, "ann")
+    gus = add_admin(site.olga, site.globex, "gus")
 
     early = Contest(site, ann, gus, "early", change, removal)
     change_first = early.outcome(early.send_change(), early.send_removal())

@@ -154,17 +154,20 @@ pub fn revoke(admin: TestClient, volume_id: Int, grant_id: Int) -> Reply {
   admin.delete("/volumes/{volume_id}/grants/{grant_id}")
 }
 
-// Two tenants, and a host with one volume.
-pub data Site { operator: TestClient, host: TestClient, acme: Int, globex: Int, volume: Int }
+// The least that a scene needs: the operator Olga, the tenants acme and globex, and the host north
+// with its volume data. A test that chooses its own containers and admins starts from this.
+pub data Site { olga: TestClient, north: TestClient, acme: Int, globex: Int, data: Int }
 
 pub fn set_up_site() -> Site {
-  operator = log_in_operator()
-  host = add_host(operator, "north")
-  (acme, globex) = (add_tenant(operator, "acme"), add_tenant(operator, "globex"))
-  Site { operator, host, acme, globex, volume: add_volume(host, "data") }
+  olga = log_in_operator()
+  north = add_host(olga, "north")
+  (acme, globex) = (add_tenant(olga, "acme"), add_tenant(olga, "globex"))
+  Site { olga, north, acme, globex, data: add_volume(north, "data") }
 }
 
-// North runs acme's web and globex's batch, whose host IDs overlap. Nothing is attached.
+// A site with the usual cast. Ann is acme's admin and Gus is globex's, and south is another host.
+// North also has the volume logs, and runs acme's web and globex's batch, whose host IDs overlap.
+// Nothing is attached.
 pub data Stage {
   olga: TestClient,
   ann: TestClient,
@@ -180,19 +183,19 @@ pub data Stage {
 }
 
 pub fn set_up_stage() -> Stage {
-  Site { operator, host, acme, globex, volume } = set_up_site()
+  Site { olga, north, acme, globex, data } = set_up_site()
   Stage {
-    olga: operator,
-    ann: add_admin(operator, acme, "ann"),
-    gus: add_admin(operator, globex, "gus"),
-    north: host,
-    south: add_host(operator, "south"),
+    olga,
+    ann: add_admin(olga, acme, "ann"),
+    gus: add_admin(olga, globex, "gus"),
+    north,
+    south: add_host(olga, "south"),
     acme,
     globex,
-    data: volume,
-    logs: add_volume(host, "logs"),
-    web: register(host, "web", acme, [(0, 100_000, 65_536)]).int_at("id"),
-    batch: register(host, "batch", globex, [(0, 165_000, 65_536)]).int_at("id"),
+    data,
+    logs: add_volume(north, "logs"),
+    web: register(north, "web", acme, [(0, 100_000, 65_536)]).int_at("id"),
+    batch: register(north, "batch", globex, [(0, 165_000, 65_536)]).int_at("id"),
   }
 }
 
