@@ -1,40 +1,37 @@
 import server/scenarios { wait }
 import ./scene {
-  Site, add_admin, add_container, add_tenant, agree, attach, attached, grant, listed, refusal,
-  set_up_site, with_server,
+  Site, Stage, add_admin, add_container, add_tenant, agree, attach, attached, grant, listed,
+  refusal, set_up_site, set_up_stage, with_server,
 }
 
 with scenarios
 
 test "a grant covers exactly its volume and its pair of tenants" {
   with_server(() => {
-    Site { olga, north, acme, globex, data } = set_up_site()
-    (ann, initech) = (add_admin(olga, acme, "ann"), add_tenant(olga, "initech"))
-    pair = [add_container(north, acme, 100), add_container(north, globex, 105)]
-    (gus, ivy) = (add_admin(olga, globex, "gus"), add_admin(olga, initech, "ivy"))
-    _ = agree(ann, scene.add_volume(north, "logs"), globex, gus)
-    _ = agree(ann, data, initech, ivy)
+    Stage { olga, ann, gus, north, acme, globex, data, logs, web, batch, .. } = set_up_stage()
+    (pair, initech) = ([web, batch], add_tenant(olga, "initech"))
+    _ = agree(ann, logs, globex, gus)
+    _ = agree(ann, data, initech, add_admin(olga, initech, "ivy"))
     expect refusal(attach(olga, data, pair)) == "409 needs_grant"
 
     recorded = grant(ann, data, globex)
     expect recorded.int_at("tenant_id") == acme and recorded.int_at("other_tenant_id") == globex
     expect scene.accept(gus, data, recorded.int_at("id")).status() == 200
     expect attach(olga, data, pair).status() == 200
-    expect refusal(attach(olga, data, [add_container(north, initech, 105)])) == "409 needs_grant"
+    expect refusal(attach(olga, data, [add_container(north, initech, 165_000)]))
+      == "409 needs_grant"
   })
 }
 
 test "either tenant revokes a grant, which detaches what relied on it" {
   with_server(() => {
-    Site { olga, north, acme, globex, data } = set_up_site()
-    admins = [add_admin(olga, acme, "ann"), add_admin(olga, globex, "gus")]
-    pair = [add_container(north, acme, 100), add_container(north, globex, 105)]
-    (apart, logs) = (add_container(north, globex, 500), scene.add_volume(north, "logs"))
-    _ = agree(admins[0], logs, globex, admins[1])
+    Stage { olga, ann, gus, north, globex, data, logs, web, batch, .. } = set_up_stage()
+    (pair, apart) = ([web, batch], add_container(north, globex, 500))
+    _ = agree(ann, logs, globex, gus)
     _ = attach(olga, logs, pair)
 
-    for admin in admins {
-      id = agree(admins[0], data, globex, admins[1])
+    for admin in [ann, gus] {
+      id = agree(ann, data, globex, gus)
       expect attach(olga, data, pair + [apart]).status() == 200
       expect scene.revoke(admin, logs, id).status() == 404
       expect scene.revoke(admin, data, id).status() == 204
@@ -124,12 +121,9 @@ test "a grant outlasts its admin, but not its volume" {
 
 test "only an admin of the other tenant accepts a grant" {
   with_server(() => {
-    Site { olga, north, acme, globex, data } = set_up_site()
-    (ann, amy) = (add_admin(olga, acme, "ann"), add_admin(olga, acme, "amy"))
-    gus = add_admin(olga, globex, "gus")
+    Stage { olga, ann, gus, north, acme, globex, data, logs, .. } = set_up_stage()
+    amy = add_admin(olga, acme, "amy")
     ivy = add_admin(olga, add_tenant(olga, "initech"), "ivy")
-    _ = (add_container(north, acme, 100), add_container(north, globex, 105))
-    logs = scene.add_volume(north, "logs")
     recorded = grant(ann, data, globex)
     id = recorded.int_at("id")
     expect recorded.json_at("accepted") == "false" and not recorded.contains("accepted_")
@@ -154,11 +148,10 @@ test "only an admin of the other tenant accepts a grant" {
 
 test "a grant is accepted once, which attaches nothing and outlasts its admin" {
   with_server(() => {
-    Site { olga, north, acme, globex, data } = set_up_site()
-    (ann, gus) = (add_admin(olga, acme, "ann"), add_admin(olga, globex, "gus"))
+    Stage { olga, ann, gus, north, globex, data, logs, web, batch, .. } = set_up_stage()
     gus_id = olga.get("/tenants/{globex}/admins").text_at("items.0.id")
     gil = add_admin(olga, globex, "gil")
-    pair = [add_container(north, acme, 100), add_container(north, globex, 105)]
+    pair = [web, batch]
     id = grant(ann, data, globex).int_at("id")
 
     wait(1h)
@@ -177,7 +170,7 @@ test "a grant is accepted once, which attaches nothing and outlasts its admin" {
     expect olga.delete("/tenants/{globex}/admins/{gus_id}").status() == 204
     expect ann.get("/grants").json_at("items.0") == accepted.body
     expect attach(olga, data, pair).status() == 200
-    expect refusal(attach(olga, scene.add_volume(north, "logs"), pair)) == "409 needs_grant"
+    expect refusal(attach(olga, logs, pair)) == "409 needs_grant"
   })
 }
 
@@ -192,9 +185,7 @@ test "an admin accepts a grant on a host that has none of their tenant's contain
 
 test "a grant allows nothing until it's accepted, and revoking it then detaches nothing" {
   with_server(() => {
-    Site { olga, north, acme, globex, data } = set_up_site()
-    (ann, gus) = (add_admin(olga, acme, "ann"), add_admin(olga, globex, "gus"))
-    (web, batch) = (add_container(north, acme, 100), add_container(north, globex, 105))
+    Stage { olga, ann, gus, north, acme, data, web, batch, .. } = set_up_stage()
     expect attach(olga, data, [web]).status() == 200
 
     for admin in [ann, gus] {
@@ -210,9 +201,8 @@ test "a grant allows nothing until it's accepted, and revoking it then detaches 
 
 test "a grant that's recorded again has to be accepted again" {
   with_server(() => {
-    Site { olga, north, acme, globex, data } = set_up_site()
-    (ann, gus) = (add_admin(olga, acme, "ann"), add_admin(olga, globex, "gus"))
-    pair = [add_container(north, acme, 100), add_container(north, globex, 105)]
+    Stage { olga, ann, gus, north, acme, data, web, batch, .. } = set_up_stage()
+    pair = [web, batch]
     revoked = agree(gus, data, acme, ann)
     expect attach(olga, data, pair).status() == 200
     expect scene.revoke(ann, data, revoked).status() == 204 and attached(north, data).is_empty()

@@ -2,8 +2,8 @@ import server/db { Db }
 import server/scenarios { Reply, TestClient, wait }
 import server/test_db
 import ./scene {
-  Site, add_admin, add_container, agree, attach, attached, clear_leftover, detach, leftovers,
-  listed, register, revoke, set_up_site, with_server,
+  Site, Stage, add_admin, add_container, agree, attach, attached, clear_leftover, detach, leftovers,
+  listed, register, revoke, set_up_site, set_up_stage, with_server,
 }
 
 with scenarios
@@ -88,8 +88,7 @@ test "a host clears just the leftover that it names, even while containers are a
 // to, including any that are added later.
 test "no route but a clearing takes a leftover away, unless it's told that the files are gone" {
   with_server(() => {
-    scene.Stage { olga, ann, gus, north, south, globex, data, logs, web, batch, .. } =
-      scene.set_up_stage()
+    Stage { olga, ann, gus, north, south, globex, data, logs, web, batch, .. } = set_up_stage()
     _ = agree(ann, data, globex, gus)
     scene.attach_and_detach(olga, data, web)
     scene.attach_and_detach(olga, logs, batch)
@@ -107,36 +106,6 @@ test "no route but a clearing takes a leftover away, unless it's told that the f
 
 // ## What a leftover is in the way of
 
-// Three tenants on one host. Batch overlaps web and etl, and there's no other overlap.
-data Trio {
-  site: Site,
-  initech: Int,
-  ann: TestClient,
-  gus: TestClient,
-  ivy: TestClient,
-  web: Int,
-  batch: Int,
-  etl: Int,
-  far: Int,
-}
-
-fn set_up_trio() -> Trio {
-  site = set_up_site()
-  Site { olga, north, acme, globex, .. } = site
-  initech = scene.add_tenant(olga, "initech")
-  Trio {
-    site,
-    initech,
-    ann: add_admin(olga, acme, "ann"),
-    gus: add_admin(olga, globex, "gus"),
-    ivy: add_admin(olga, initech, "ivy"),
-    web: add_wide_container(north, acme, 100_000),
-    batch: add_wide_container(north, globex, 165_000),
-    etl: add_wide_container(north, initech, 200_000),
-    far: add_wide_container(north, globex, 300_000),
-  }
-}
-
 fn add_wide_container(host: TestClient, tenant_id: Int, host_start: Int) -> Int {
   register(host, "at {host_start}", tenant_id, [(0, host_start, 65_536)]).int_at("id")
 }
@@ -148,7 +117,8 @@ fn in_the_way(reply: Reply) -> List<Int> {
 
 test "a leftover keeps another tenant's container off its volume until it's cleared" {
   with_server(() => {
-    Trio { site: Site { olga, north, data, .. }, web, batch, far, .. } = set_up_trio()
+    Stage { olga, north, globex, data, logs, web, batch, .. } = set_up_stage()
+    far = add_wide_container(north, globex, 300_000)
     scene.attach_and_detach(olga, data, web)
     expect north.delete("/containers/{web}").status() == 204
     expect leftovers(north, data) == [1]
@@ -156,7 +126,7 @@ test "a leftover keeps another tenant's container off its volume until it's clea
     expect in_the_way(attach(olga, data, [far, batch])) == [1]
     expect attached(north, data).is_empty()
     expect attach(olga, data, [far]).status() == 200
-    expect attach(olga, scene.add_volume(north, "logs"), [batch]).status() == 200
+    expect attach(olga, logs, [batch]).status() == 200
 
     expect clear_leftover(north, data, 1).status() == 204
     expect clear_leftover(north, data, 1).status() == 404
@@ -166,7 +136,7 @@ test "a leftover keeps another tenant's container off its volume until it's clea
 
 test "one shared host ID is in the way, and a tenant's own leftover never is" {
   with_server(() => {
-    Trio { site: Site { olga, north, acme, globex, data }, web, .. } = set_up_trio()
+    Stage { olga, north, acme, globex, data, web, .. } = set_up_stage()
     scene.attach_and_detach(olga, data, web)
 
     edge = add_wide_container(north, globex, 165_535)
@@ -188,8 +158,9 @@ test "one shared host ID is in the way, and a tenant's own leftover never is" {
 
 test "any container's other refusal comes before a leftover's" {
   with_server(() => {
-    Trio { site: Site { olga, acme, data, .. }, web, batch, etl, .. } = set_up_trio()
-    elsewhere = add_container(scene.add_host(olga, "south"), acme, 0)
+    Stage { olga, north, south, acme, data, web, batch, .. } = set_up_stage()
+    etl = add_wide_container(north, scene.add_tenant(olga, "initech"), 200_000)
+    elsewhere = add_container(south, acme, 0)
     scene.attach_and_detach(olga, data, web)
     answers = [etl, elsewhere, 99].map(id => scene.refusal(attach(olga, data, [batch, id])))
     expect answers == ["409 needs_grant", "409 other_host", "400 unknown_container"]
@@ -198,8 +169,7 @@ test "any container's other refusal comes before a leftover's" {
 
 test "only its own host clears a leftover, and only by its newest id" {
   with_server(() => {
-    Trio { site: Site { olga, north, data, .. }, ann, gus, web, batch, .. } = set_up_trio()
-    (south, logs) = (scene.add_host(olga, "south"), scene.add_volume(north, "logs"))
+    Stage { olga, ann, gus, north, south, data, logs, web, batch, .. } = set_up_stage()
     for id in 1..=2 {
       scene.attach_and_detach(olga, data, web)
       expect leftovers(north, data) == [id]
@@ -226,8 +196,8 @@ test "only its own host clears a leftover, and only by its newest id" {
 
 test "an accepted grant lets a container join a leftover, and revoking it detaches that one" {
   with_server(() => {
-    Trio { site, ann, gus, web, batch, far, .. } = set_up_trio()
-    Site { olga, north, acme, globex, data } = site
+    Stage { olga, ann, gus, north, acme, globex, data, web, batch, .. } = set_up_stage()
+    far = add_wide_container(north, globex, 300_000)
     scene.attach_and_detach(olga, data, web)
     id = scene.grant(gus, data, acme).int_at("id")
     waiting = attach(olga, data, [batch])
@@ -248,7 +218,7 @@ test "an accepted grant lets a container join a leftover, and revoking it detach
 
 test "a container stops relying on a grant once the leftover is cleared" {
   with_server(() => {
-    Trio { site: Site { olga, north, acme, data, .. }, ann, gus, web, batch, .. } = set_up_trio()
+    Stage { olga, ann, gus, north, acme, data, web, batch, .. } = set_up_stage()
     scene.attach_and_detach(olga, data, web)
     id = agree(gus, data, acme, ann)
     expect attach(olga, data, [batch]).status() == 200
@@ -261,8 +231,10 @@ test "a container stops relying on a grant once the leftover is cleared" {
 
 test "what one revocation leaves makes others rely only on their own grants" {
   with_server(() => {
-    Trio { site, initech, ann, gus, ivy, web, batch, etl, .. } = set_up_trio()
-    Site { olga, north, acme, data, .. } = site
+    Stage { olga, ann, gus, north, acme, data, web, batch, .. } = set_up_stage()
+    initech = scene.add_tenant(olga, "initech")
+    ivy = add_admin(olga, initech, "ivy")
+    etl = add_wide_container(north, initech, 200_000)  // It overlaps batch, but not web.
     (anns, ivys) = (agree(gus, data, acme, ann), agree(gus, data, initech, ivy))
     expect attach(olga, data, [web, batch, etl]).status() == 200
 
@@ -279,7 +251,8 @@ test "what one revocation leaves makes others rely only on their own grants" {
 
 test "an attach needs room among the leftovers, and a detach never does" {
   with_server(() => {
-    Trio { site: Site { olga, north, acme, data, .. }, web, far, .. } = set_up_trio()
+    Stage { olga, north, acme, globex, data, web, .. } = set_up_stage()
+    far = add_wide_container(north, globex, 300_000)
     with db.Pool = db.new_pool(), Db = test_db.of_scene() {
       _ = db.execute("""
         insert into leftover (volume_id, host_id, tenant_id, id_map)

@@ -155,7 +155,8 @@ pub fn revoke(admin: TestClient, volume_id: Int, grant_id: Int) -> Reply {
 }
 
 // The least that a scene needs: the operator Olga, the tenants acme and globex, and the host north
-// with its volume data. A test that chooses its own containers and admins starts from this.
+// with its volume data. A test starts from this if it chooses its own containers, or if it's
+// simulated, since a shorter scene is tried in more orders.
 pub data Site { olga: TestClient, north: TestClient, acme: Int, globex: Int, data: Int }
 
 pub fn set_up_site() -> Site {
