@@ -21,7 +21,7 @@ test "an admin can't attach, detach, or make accounts or keys" {
     Site { olga, north, acme, data, .. } = set_up_site()
     (ann, own) = (scene.add_admin(olga, acme, "ann"), add_container(north, acme, 100))
     expect scene.attach(ann, data, [own]).status() == 403
-    expect ann.delete("/volumes/{data}/attachments/{own}").status() == 403
+    expect scene.detach(ann, data, own).status() == 403
     expect ann.post("/tenants/{acme}/admins", credentials("eve", password)).status() == 403
     expect ann.post("/hosts/1/key", credentials("ann", password)).status() == 403
     expect ann.post("/volumes", scene.named("mine")).status() == 401

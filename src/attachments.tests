@@ -1,5 +1,5 @@
 import server/scenarios
-import ./scene { Site, add_container, attached, listed, refusal, set_up_site, with_server }
+import ./scene { Site, add_container, answer, attached, listed, set_up_site, with_server }
 
 with scenarios
 
@@ -11,12 +11,12 @@ test "two tenants share a volume only if their host ranges are apart" {
     expect scene.attach(olga, data, [first, apart]).json_at("container_ids") == "[1,2]"
 
     refused = scene.attach(olga, data, [overlapping])
-    expect refusal(refused) == "409 needs_grant"
+    expect answer(refused) == "409 needs_grant"
     expect refused.contains("containers 3 and 1 both map host ID 109")
     expect attached(north, data) == [first, apart]
 
-    expect olga.delete("/volumes/{data}/attachments/{first}").status() == 204
-    expect olga.delete("/volumes/{data}/attachments/{first}").status() == 404
+    expect scene.detach(olga, data, first).status() == 204
+    expect scene.detach(olga, data, first).status() == 404
     expect scene.clear_leftover(north, data, 1).status() == 204
     expect scene.attach(olga, data, [overlapping]).json_at("container_ids") == "[2,3]"
   })
@@ -26,8 +26,8 @@ test "a refused attach attaches nothing, and a repeated one changes nothing" {
   with_server(() => {
     Site { olga, north, acme, globex, data } = set_up_site()
     (first, second) = (add_container(north, acme, 100), add_container(north, globex, 105))
-    expect refusal(scene.attach(olga, data, [first, second])) == "409 needs_grant"
-    expect refusal(scene.attach(olga, data, [first, 99])) == "400 unknown_container"
+    expect answer(scene.attach(olga, data, [first, second])) == "409 needs_grant"
+    expect answer(scene.attach(olga, data, [first, 99])) == "400 unknown_container"
     expect scene.attach(olga, data, []).status() == 400
     expect scene.attach(olga, data + 1, [first]).status() == 404
     expect scene.attach(north, data, [first]).status() == 401
@@ -46,7 +46,7 @@ test "a volume and its attachments stay on one host" {
     Site { olga, north, acme, data, .. } = set_up_site()
     south = scene.add_host(olga, "south")
     (near, far) = (add_container(north, acme, 100), add_container(south, acme, 100))
-    expect refusal(scene.attach(olga, data, [far])) == "409 other_host"
+    expect answer(scene.attach(olga, data, [far])) == "409 other_host"
     expect scene.attach(olga, data, [near]).status() == 200
     expect attached(south, data).is_empty()
     expect listed(north, "/attachments?container_id={near}", "volume_id") == [data]
@@ -62,8 +62,8 @@ test "a container or a volume can't be removed while it's attached" {
     container = add_container(north, acme, 100)
     paths = ["/containers/{container}", "/volumes/{data}?files_gone=true"]
     _ = scene.attach(olga, data, [container])
-    for path in paths { expect refusal(north.delete(path)) == "409 attached" }
-    _ = olga.delete("/volumes/{data}/attachments/{container}")
+    for path in paths { expect answer(north.delete(path)) == "409 attached" }
+    _ = scene.detach(olga, data, container)
     for path in paths { expect north.delete(path).status() == 204 }
   })
 }
@@ -102,7 +102,7 @@ test "an attach or a detach affects just the container and volume that it names"
 
     for id in volumes { expect scene.attach(olga, id, containers).status() == 200 }
 
-    expect olga.delete("/volumes/{volumes[1]}/attachments/{containers[1]}").status() == 204
+    expect scene.detach(olga, volumes[1], containers[1]).status() == 204
     expect volumes.map(id => attached(north, id))
       == [containers, [containers[0], containers[2]], containers]
   })
@@ -117,7 +117,7 @@ test "a swap between two pages doesn't show a host two containers that may not s
 
     first = north.get("/attachments?limit=1")
     expect first.int_at("items.0.container_id") == leaving
-    expect olga.delete("/volumes/{data}/attachments/{leaving}").status() == 204
+    expect scene.detach(olga, data, leaving).status() == 204
     expect scene.clear_leftover(north, data, 1).status() == 204
     expect scene.attach(olga, data, [coming]).status() == 200
     expect listed(north, "/attachments?after={first.text_at("next")}", "volume_id") == [logs]

@@ -2,7 +2,7 @@ import tasks
 import server/db { Db }
 import server/scenarios
 import server/test_db
-import ./scene { add_host, add_tenant, listed, log_in_operator, refusal, with_server }
+import ./scene { add_host, add_tenant, answer, listed, log_in_operator, with_server }
 
 with scenarios
 
@@ -16,8 +16,8 @@ test "a host registers a container with its mappings" {
     expect reply.json_at("mappings.1") == `{"container_start":0,"host_start":200000,"count":1}`
     expect host.get("/containers").json_at("items.0") == reply.body
 
-    expect refusal(scene.register(host, "web", acme, [(0, 0, 1)])) == "409 name_taken"
-    expect refusal(scene.register(host, "db", acme + 1, [(0, 0, 1)])) == "400 unknown_tenant"
+    expect answer(scene.register(host, "web", acme, [(0, 0, 1)])) == "409 name_taken"
+    expect answer(scene.register(host, "db", acme + 1, [(0, 0, 1)])) == "400 unknown_tenant"
     expect scene.register(operator, "db", acme, [(0, 0, 1)]).status() == 401
   })
 }
@@ -34,7 +34,7 @@ test "mappings that overlap, or leave the 32-bit IDs, are refused" {
       ([(4_294_967_295, 0, 2)], "400 past_last_id"),
     ]
     for (mappings, expected) in flawed {
-      expect refusal(scene.register(host, "web", acme, mappings)) == expected
+      expect answer(scene.register(host, "web", acme, mappings)) == expected
     }
 
     for mapping in [(-1, 0, 1), (0, -1, 1), (0, 0, 0), (0, 1 << 32, 1), (0, 1, Int.max_value())] {

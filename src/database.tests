@@ -90,7 +90,7 @@ test "an unsafe volume takes only a change that makes it safe" {
     }
 
     expect scene.attach(olga, data, [apart]).status() == 500
-    expect olga.delete("/volumes/{data}/attachments/{second}").status() == 204
+    expect scene.detach(olga, data, second).status() == 204
     expect scene.attached(north, data) == [first]
     expect scene.listed(north, "/leftovers", "tenant_id") == [globex]
     expect scene.attach(olga, data, [apart]).status() == 200
@@ -123,7 +123,7 @@ test "a grant that was stored before grants had to be accepted counts as accepte
     expect scene.attached(operator, 1) == [1, 2]
     expect scene.accept(gus, 1, 1).body == listed.json_at("items.0")
 
-    expect operator.delete("/volumes/1/attachments/2").status() == 204
+    expect scene.detach(operator, 1, 2).status() == 204
     expect scene.attach(operator, 1, [2]).status() == 200
     expect scene.revoke(gus, 1, 1).status() == 204 and scene.attached(operator, 1).is_empty()
     expect scene.grant(gus, 1, 1).json_at("accepted") == "false"
@@ -151,7 +151,7 @@ test "an upgraded volume has no leftovers until what was attached is detached" {
     expect scene.attach(operator, 2, [1]).status() == 200
 
     expect scene.detach(operator, 1, 1).status() == 204 and scene.leftovers(operator, 1) == [1]
-    expect scene.refusal(scene.attach(operator, 1, [2])) == "409 files_remain"
+    expect scene.answer(scene.attach(operator, 1, [2])) == "409 files_remain"
   })
 }
 
@@ -166,7 +166,7 @@ test "a container that was registered and attached before the upgrade can be cha
     }
 
     expect scene.attached(host, 1) == [1] and scene.leftovers(host, 1) == [1]
-    expect scene.refusal(scene.attach(operator, 1, [2])) == "409 needs_grant"
+    expect scene.answer(scene.attach(operator, 1, [2])) == "409 needs_grant"
   })
 }
 

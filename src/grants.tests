@@ -1,7 +1,7 @@
 import server/scenarios { wait }
 import ./scene {
-  Site, Stage, add_admin, add_container, add_tenant, agree, attach, attached, grant, listed,
-  refusal, set_up_site, set_up_stage, with_server,
+  Site, Stage, add_admin, add_container, add_tenant, agree, answer, attach, attached, grant, listed,
+  set_up_site, set_up_stage, with_server,
 }
 
 with scenarios
@@ -12,14 +12,13 @@ test "a grant covers exactly its volume and its pair of tenants" {
     (pair, initech) = ([web, batch], add_tenant(olga, "initech"))
     _ = agree(ann, logs, globex, gus)
     _ = agree(ann, data, initech, add_admin(olga, initech, "ivy"))
-    expect refusal(attach(olga, data, pair)) == "409 needs_grant"
+    expect answer(attach(olga, data, pair)) == "409 needs_grant"
 
     recorded = grant(ann, data, globex)
     expect recorded.int_at("tenant_id") == acme and recorded.int_at("other_tenant_id") == globex
     expect scene.accept(gus, data, recorded.int_at("id")).status() == 200
     expect attach(olga, data, pair).status() == 200
-    expect refusal(attach(olga, data, [add_container(north, initech, 165_000)]))
-      == "409 needs_grant"
+    expect answer(attach(olga, data, [add_container(north, initech, 165_000)])) == "409 needs_grant"
   })
 }
 
@@ -36,7 +35,7 @@ test "either tenant revokes a grant, which detaches what relied on it" {
       expect scene.revoke(admin, logs, id).status() == 404
       expect scene.revoke(admin, data, id).status() == 204
       expect attached(north, data) == [apart] and attached(north, logs) == pair
-      expect refusal(attach(olga, data, pair)) == "409 needs_grant"
+      expect answer(attach(olga, data, pair)) == "409 needs_grant"
       expect scene.revoke(admin, data, id).status() == 404
     }
   })
@@ -96,12 +95,12 @@ test "a grant needs another tenant, and is recorded once" {
     Site { olga, north, acme, globex, data } = set_up_site()
     ann = add_admin(olga, acme, "ann")
     _ = add_container(north, acme, 100)
-    expect refusal(grant(ann, data, acme)) == "400 same_tenant"
-    for id in [0, 99] { expect refusal(grant(ann, data, id)) == "400 unknown_tenant" }
+    expect answer(grant(ann, data, acme)) == "400 same_tenant"
+    for id in [0, 99] { expect answer(grant(ann, data, id)) == "400 unknown_tenant" }
 
     expect grant(ann, data + 1, globex).status() == 404
     expect grant(ann, data, globex).status() == 201
-    expect refusal(grant(ann, data, globex)) == "409 already_granted"
+    expect answer(grant(ann, data, globex)) == "409 already_granted"
   })
 }
 
@@ -115,7 +114,7 @@ test "a grant outlasts its admin, but not its volume" {
 
     expect north.delete("/volumes/{data}").status() == 204
     expect listed(olga, "/grants").is_empty()
-    expect refusal(attach(olga, scene.add_volume(north, "data"), pair)) == "409 needs_grant"
+    expect answer(attach(olga, scene.add_volume(north, "data"), pair)) == "409 needs_grant"
   })
 }
 
@@ -131,7 +130,7 @@ test "only an admin of the other tenant accepts a grant" {
     for is_accepted in [false, true] {
       if is_accepted { expect scene.accept(gus, data, id).status() == 200 }
       for admin in [ann, amy] {
-        expect refusal(scene.accept(admin, data, id)) == "409 own_grant"
+        expect answer(scene.accept(admin, data, id)) == "409 own_grant"
       }
 
       for (client, status) in [(ivy, 404), (olga, 403), (north, 401)] {
@@ -140,7 +139,7 @@ test "only an admin of the other tenant accepts a grant" {
 
       expect scene.accept(gus, logs, id).status() == 404
         and scene.accept(gus, data, id + 1).status() == 404
-      expect refusal(grant(gus, data, acme)) == "409 already_granted"
+      expect answer(grant(gus, data, acme)) == "409 already_granted"
       expect ann.get("/grants").json_at("items.0.accepted") == "{is_accepted}"
     }
   })
@@ -170,7 +169,7 @@ test "a grant is accepted once, which attaches nothing and outlasts its admin" {
     expect olga.delete("/tenants/{globex}/admins/{gus_id}").status() == 204
     expect ann.get("/grants").json_at("items.0") == accepted.body
     expect attach(olga, data, pair).status() == 200
-    expect refusal(attach(olga, logs, pair)) == "409 needs_grant"
+    expect answer(attach(olga, logs, pair)) == "409 needs_grant"
   })
 }
 
@@ -191,7 +190,7 @@ test "a grant allows nothing until it's accepted, and revoking it then detaches 
     for admin in [ann, gus] {
       id = grant(gus, data, acme).int_at("id")
       waiting = attach(olga, data, [batch])
-      expect refusal(waiting) == "409 needs_grant" and waiting.contains("waiting to be accepted")
+      expect answer(waiting) == "409 needs_grant" and waiting.contains("waiting to be accepted")
 
       expect scene.revoke(admin, data, id).status() == 204 and attached(north, data) == [web]
       expect attach(olga, data, [batch]).contains("have no grant")
@@ -210,6 +209,6 @@ test "a grant that's recorded again has to be accepted again" {
     again = grant(gus, data, acme)
     expect again.int_at("id") != revoked and again.json_at("accepted") == "false"
     expect scene.accept(ann, data, revoked).status() == 404
-    expect refusal(attach(olga, data, pair)) == "409 needs_grant"
+    expect answer(attach(olga, data, pair)) == "409 needs_grant"
   })
 }

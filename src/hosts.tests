@@ -1,6 +1,6 @@
 import tasks
 import server/scenarios { TestClient, anonymous, wait }
-import ./scene { Site, issue_key, log_in_operator, named, refusal, registered, with_server }
+import ./scene { Site, answer, issue_key, log_in_operator, named, registered, with_server }
 
 with scenarios
 
@@ -11,7 +11,7 @@ test "each host signs in with its own key" {
     expect north.get("/host").text_at("name") == "north"
     expect south.get("/host").text_at("name") == "south"
     expect operator.get("/hosts").int_at("items.size") == 2
-    expect refusal(operator.post("/hosts", named("north"))) == "409 name_taken"
+    expect answer(operator.post("/hosts", named("north"))) == "409 name_taken"
 
     expect north.post("/hosts", named("west")).status() == 401
     expect operator.get("/host").status() == 401 and anonymous().get("/host").status() == 401
@@ -22,7 +22,7 @@ test "a key takes the operator's password, and a host that exists" {
   with_server(() => {
     operator = log_in_operator()
     north = scene.add_host(operator, "north")
-    expect refusal(operator.post("/hosts/1/key", `{"password":"a guess"}`)) == "403 bad_password"
+    expect answer(operator.post("/hosts/1/key", `{"password":"a guess"}`)) == "403 bad_password"
     expect operator.post("/hosts/2/key", json.object().put("password", scene.password).finish())
         .status()
       == 404

@@ -1,4 +1,3 @@
-import server/db { Db }
 import server/scenarios { Reply, TestClient, wait }
 import server/test_db
 import ./scene {
@@ -111,7 +110,7 @@ fn add_wide_container(host: TestClient, tenant_id: Int, host_start: Int) -> Int 
 }
 
 fn in_the_way(reply: Reply) -> List<Int> {
-  expect scene.refusal(reply) == "409 files_remain"
+  expect scene.answer(reply) == "409 files_remain"
   json.decode<List<Int>>(reply.json_at("leftover_ids"))
 }
 
@@ -162,7 +161,7 @@ test "any container's other refusal comes before a leftover's" {
     etl = add_wide_container(north, scene.add_tenant(olga, "initech"), 200_000)
     elsewhere = add_container(south, acme, 0)
     scene.attach_and_detach(olga, data, web)
-    answers = [etl, elsewhere, 99].map(id => scene.refusal(attach(olga, data, [batch, id])))
+    answers = [etl, elsewhere, 99].map(id => scene.answer(attach(olga, data, [batch, id])))
     expect answers == ["409 needs_grant", "409 other_host", "400 unknown_container"]
   })
 }
@@ -212,7 +211,7 @@ test "an accepted grant lets a container join a leftover, and revoking it detach
     expect in_the_way(attach(olga, data, [web])) == [2]
     expect clear_leftover(north, data, 2).status() == 204
     expect attach(olga, data, [web]).status() == 200
-    expect scene.refusal(attach(olga, data, [batch])) == "409 needs_grant"
+    expect scene.answer(attach(olga, data, [batch])) == "409 needs_grant"
   })
 }
 
@@ -253,23 +252,16 @@ test "an attach needs room among the leftovers, and a detach never does" {
   with_server(() => {
     Stage { olga, north, acme, globex, data, web, .. } = set_up_stage()
     far = add_wide_container(north, globex, 300_000)
-    with db.Pool = db.new_pool(), Db = test_db.of_scene() {
-      _ = db.execute("""
-        insert into leftover (volume_id, host_id, tenant_id, id_map)
-        select {data}, 1, {acme}, jsonb_build_object('mappings', jsonb_build_array(
-          jsonb_build_object('container_start', 0, 'host_start', n, 'count', 1)))
-        from generate_series(1, 511) n
-        """)
-    }
+    scene.add_leftovers(data, acme, 511)
 
-    expect scene.refusal(attach(olga, data, [web, far])) == "409 too_many_leftovers"
+    expect scene.answer(attach(olga, data, [web, far])) == "409 too_many_leftovers"
     expect attached(north, data).is_empty()
     for _ in 0..2 { expect attach(olga, data, [web]).status() == 200 }
     expect detach(olga, data, web).status() == 204
     expect test_db.rows("select id from leftover").size == 512
 
     for id in [web, far] {
-      expect scene.refusal(attach(olga, data, [id])) == "409 too_many_leftovers"
+      expect scene.answer(attach(olga, data, [id])) == "409 too_many_leftovers"
     }
 
     expect clear_leftover(north, data, 1).status() == 204

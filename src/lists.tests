@@ -158,7 +158,7 @@ fn rearrange(operator: TestClient, before: Layout, after: Layout) {
       if after[disk][slot] {
         expect scene.attach(operator, disk + 1, [slot + 1]).status() == 200
       } else {
-        expect operator.delete("/volumes/{disk + 1}/attachments/{slot + 1}").status() == 204
+        expect scene.detach(operator, disk + 1, slot + 1).status() == 204
       }
     }
   }

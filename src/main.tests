@@ -188,7 +188,7 @@ test "the server agrees with a plain model" (actions: Actions) {
           }
         }
         :detach(disk, slot) => {
-          status = olga.delete("/volumes/{disk + 1}/attachments/{slot + 1}").status()
+          status = scene.detach(olga, disk + 1, slot + 1).status()
           expect status == if model.detach(disk, model.forms[slot]) { 204 } else { 404 }
         }
         :grant(disk, by, other, is_accepted_at_once) => {

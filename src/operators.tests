@@ -2,7 +2,7 @@ import json
 import tasks
 import server/scenarios { TestClient }
 import ./scene {
-  Site, add_operator, id_of, operator_names, password, refusal, set_up_site, with_server,
+  Site, add_operator, answer, id_of, operator_names, password, set_up_site, with_server,
 }
 
 with scenarios
@@ -27,8 +27,8 @@ test "a removal takes an operator's own password, and another operator's id" {
   with_server(() => {
     Site { olga, north, acme, .. } = set_up_site()
     (ann, otto) = (scene.add_admin(olga, acme, "ann"), add_operator("otto"))
-    expect refusal(scene.remove_operator(otto, id_of("olga"), "a guess")) == "403 bad_password"
-    expect refusal(scene.remove_operator(otto, id_of("otto"))) == "409 is_self"
+    expect answer(scene.remove_operator(otto, id_of("olga"), "a guess")) == "403 bad_password"
+    expect answer(scene.remove_operator(otto, id_of("otto"))) == "409 is_self"
     for id in [id_of("ann"), "nobody"] { expect scene.remove_operator(otto, id).status() == 404 }
     expect scene.remove_operator(ann, id_of("olga")).status() == 403
     expect scene.remove_operator(north, id_of("olga")).status() == 401

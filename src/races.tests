@@ -247,7 +247,7 @@ test "two tenants who record their grant at once get one between them" {
       (anns, guss) = round.race(() => grant(ann, volume, globex), () => grant(gus, volume, acme))
       has_ann_won = anns.status() == 201
       (won, lost) = if has_ann_won { (anns, guss) } else { (guss, anns) }
-      expect won.status() == 201 and scene.refusal(lost) == "409 already_granted"
+      expect won.status() == 201 and answer(lost) == "409 already_granted"
       expect listed(north, "/grants?volume_id={volume}") == [won.int_at("id")]
       has_ann_won
     })
@@ -628,7 +628,7 @@ fn Contest.new(
   if change is :detach | :revoke_used { expect attach(site.olga, site.data, pair).status() == 200 }
 
   if change is :detach {
-    expect site.olga.delete("/volumes/{site.data}/attachments/{pair[1]}").status() == 204
+    expect scene.detach(site.olga, site.data, pair[1]).status() == 204
   }
 
   if change is :clear { scene.attach_and_detach(site.olga, site.data, pair[0]) }
@@ -640,7 +640,7 @@ fn Contest.send_change(self) -> Text {
   Site { olga, north, globex, data, .. } = @site
   answer(match @change {
     :attach => attach(olga, data, @pair)
-    :detach => olga.delete("/volumes/{data}/attachments/{@pair[0]}")
+    :detach => scene.detach(olga, data, @pair[0])
     :grant => grant(@ann, data, globex)
     :accept => accept(@gus, data, @grant_id else panic("it has a grant"))
     :revoke_unused | :revoke_used => revoke(@ann, data, @grant_id else panic("it has a grant"))

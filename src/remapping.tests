@@ -3,8 +3,8 @@ import server/db { Db }
 import server/scenarios { TestClient }
 import server/test_db
 import ./scene {
-  Stage, all_lists, set_up_stage, add_admin, attach, attached, leftovers, listed, mappings_json,
-  mappings_of, refusal, register, remap, with_server,
+  Stage, add_admin, all_lists, answer, attach, attached, leftovers, listed, mappings_json,
+  mappings_of, register, remap, set_up_stage, with_server,
 }
 
 with scenarios
@@ -39,7 +39,7 @@ test "an attach goes by the new mappings" {
   with_server(() => {
     Stage { olga, north, data, web, batch, .. } = set_up_stage()
     expect attach(olga, data, [batch]).status() == 200
-    expect refusal(attach(olga, data, [web])) == "409 needs_grant"
+    expect answer(attach(olga, data, [web])) == "409 needs_grant"
     expect remap(north, web, web_moved).status() == 200
     expect attach(olga, data, [web]).status() == 200
   })
@@ -68,7 +68,7 @@ test "new mappings are refused just as they would be at registration" {
       ([(0, 400_000, 10), (10, 400_009, 10)], "400 host_overlap"),
       ([(0, 4_294_967_295, 2)], "400 past_last_id"),
     ]
-    for (mappings, expected) in flawed { expect refusal(remap(north, web, mappings)) == expected }
+    for (mappings, expected) in flawed { expect answer(remap(north, web, mappings)) == expected }
 
     too_many = single_ids(341)
     for mappings in flawed.map(each => each.0) + [too_many, [(0, 0, 0)], [(-1, 0, 1)]] {
@@ -113,7 +113,7 @@ test "a change that's repeated under its idempotency key doesn't undo a later on
     expect first.status() == 200 and remap(north, web, web_at_first).status() == 200
 
     expect remap(keyed, web, web_moved).body == first.body
-    expect refusal(remap(keyed, web, [(0, 0, 1)])) == "409 key_reused"
+    expect answer(remap(keyed, web, [(0, 0, 1)])) == "409 key_reused"
     expect mappings_of(north, web) == mappings_json(web_at_first)
   })
 }
@@ -148,8 +148,8 @@ test "host IDs that are given up keep another tenant off each volume until they'
     newcomer = scene.add_container(north, globex, 400_000)
     for volume in [data, logs] {
       expect leftover_mappings(north, volume) == [mappings_json(web_at_first)]
-      expect refusal(attach(olga, volume, [newcomer])) == "409 needs_grant"
-      expect refusal(attach(olga, volume, [batch])) == "409 files_remain"
+      expect answer(attach(olga, volume, [newcomer])) == "409 needs_grant"
+      expect answer(attach(olga, volume, [batch])) == "409 files_remain"
       expect scene.clear_leftover(north, volume, leftovers(north, volume)[0]).status() == 204
       expect attach(olga, volume, [batch]).status() == 200
       expect attached(north, volume) == [web, batch]
@@ -180,7 +180,7 @@ test "new mappings need a grant on each volume where they'd overlap another tena
 
     before = all_lists(olga)
     refused = remap(north, web, web_at_first)
-    expect refusal(refused) == "409 needs_grant" and all_lists(olga) == before
+    expect answer(refused) == "409 needs_grant" and all_lists(olga) == before
     expect refused.text_at("error")
       == "volume 2: containers 1 and 2 both map host ID 165000, and their tenants have no grant for this volume"
 
@@ -203,7 +203,7 @@ test "another tenant's leftover is in the way of new mappings, only where they'r
 
     before = all_lists(olga)
     refused = remap(north, web, web_at_first)
-    expect refusal(refused) == "409 files_remain" and refused.json_at("leftover_ids") == "[2]"
+    expect answer(refused) == "409 files_remain" and refused.json_at("leftover_ids") == "[2]"
     expect refused.text_at("error").starts_with("volume 2: container 1 and leftover 2 both map")
     expect all_lists(olga) == before
 
@@ -218,7 +218,7 @@ test "two tenants' containers can't swap host IDs on a volume" {
     expect remap(north, web, web_moved).status() == 200
     expect attach(olga, data, [web, batch]).status() == 200
     expect remap(north, web, [(0, 0, 1)]).status() == 200
-    expect refusal(remap(north, batch, web_moved)) == "409 files_remain"
+    expect answer(remap(north, batch, web_moved)) == "409 files_remain"
   })
 }
 
@@ -236,19 +236,12 @@ test "a change needs room only if it adds a leftover" {
   with_server(() => {
     Stage { olga, north, acme, data, logs, web, .. } = set_up_stage()
     for volume in [data, logs] { expect attach(olga, volume, [web]).status() == 200 }
-    with db.Pool = db.new_pool(), Db = test_db.of_scene() {
-      _ = db.execute("""
-        insert into leftover (volume_id, host_id, tenant_id, id_map)
-        select {logs}, 1, {acme}, jsonb_build_object('mappings', jsonb_build_array(
-          jsonb_build_object('container_start', 0, 'host_start', n, 'count', 1)))
-        from generate_series(1, 510) n
-        """)
-    }
+    scene.add_leftovers(logs, acme, 510)
 
     // The first takes the last place, and the second leaves nothing.
     for mapping in [(0, 0, 1), (0, 0, 2)] { expect remap(north, web, [mapping]).status() == 200 }
     before = (all_lists(olga), test_db.rows("select id from leftover order by id"))
-    expect refusal(remap(north, web, web_moved)) == "409 too_many_leftovers"
+    expect answer(remap(north, web, web_moved)) == "409 too_many_leftovers"
     expect (all_lists(olga), test_db.rows("select id from leftover order by id")) == before
 
     // What this gives up is there already, so it's only replaced.
@@ -281,7 +274,7 @@ test "a change with over 500,000 mappings to check is refused, unless it changes
     // With 1,470 lists of 340 and a grant, 190 new mappings are just at the limit.
     expect scene.grant(ann, logs, globex).status() == 201
     for (count, expected) in [(340, "200"), (191, "409 too_much_to_check"), (190, "200")] {
-      expect scene.answer(remap(north, large, single_ids(count))) == expected
+      expect answer(remap(north, large, single_ids(count))) == expected
     }
   })
 }

@@ -1,6 +1,6 @@
 // A host repeats a change under its idempotency key.
 import server/scenarios { TestClient, kill, start, wait }
-import ./scene { Stage, issue_key, named, refusal, remap, set_up_stage, with_server }
+import ./scene { Stage, answer, issue_key, named, remap, set_up_stage, with_server }
 
 with scenarios
 
@@ -21,7 +21,7 @@ test "a change that's repeated with the host's new key doesn't undo a later one"
     expect scene.listed(olga, "/leftovers", "mappings.0.host_start") == [100_000, 400_000]
 
     expect remap(under("k1", north), web, [(0, 400_000, 65_536)]).status() == 401
-    expect refusal(remap(under("k2", renewed), web, [(0, 600_000, 65_536)])) == "409 key_reused"
+    expect answer(remap(under("k2", renewed), web, [(0, 600_000, 65_536)])) == "409 key_reused"
     expect scene.all_lists(olga) == before
   })
 }
@@ -94,7 +94,7 @@ test "a request with another method, path or body isn't a repeat" {
     north = under("once", stage.north)
     expect north.post("/volumes", named("spare")).status() == 201
     for change in changes {
-      expect refusal(north.call(change.method, change.path, change.body)) == "409 key_reused"
+      expect answer(north.call(change.method, change.path, change.body)) == "409 key_reused"
     }
   })
 }

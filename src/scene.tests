@@ -1,6 +1,6 @@
 // Helpers for the tests that run the real server beside an empty database.
 import json
-import server/db { Schema }
+import server/db { Db, Schema }
 import server/scenarios { Call, Reply, TestClient, anonymous, as_user, start }
 import server/test_db
 import ./database
@@ -128,6 +128,19 @@ pub fn leftovers(client: TestClient, volume_id: Int) -> List<Int> {
   listed(client, "/leftovers?volume_id={volume_id}")
 }
 
+// Writes `count` leftovers by SQL, which is quicker than detaching so many containers. They have
+// one host ID each, from 1 up.
+pub fn add_leftovers(volume_id: Int, tenant_id: Int, count: Int) {
+  with db.Pool = db.new_pool(), Db = test_db.of_scene() {
+    _ = db.execute("""
+      insert into leftover (volume_id, host_id, tenant_id, id_map)
+      select id, host_id, {tenant_id}, jsonb_build_object('mappings', jsonb_build_array(
+        jsonb_build_object('container_start', 0, 'host_start', n, 'count', 1)))
+      from volume, generate_series(1, {count}::bigint) n where id = {volume_id} order by n
+      """)
+  }
+}
+
 pub fn clear_leftover(client: TestClient, volume_id: Int, leftover_id: Int) -> Reply {
   client.delete("/volumes/{volume_id}/leftovers/{leftover_id}")
 }
@@ -232,11 +245,8 @@ pub fn registered(client: TestClient) -> (List<Int>, List<Int>) {
   (listed(client, "/containers"), listed(client, "/volumes"))
 }
 
-// The status and the error's code, as in "409 name_taken".
-pub fn refusal(reply: Reply) -> Text { "{reply.status()} {reply.text_at("code")}" }
-
-// Like `refusal`, for a reply that may have no code, as in "204".
+// The status, and the error's code if it has one, as in "204" or "409 name_taken".
 pub fn answer(reply: Reply) -> Text {
   has_code = reply.status() >= 400 and json.parse(reply.body).at("code").opt_text() is not none
-  if has_code { refusal(reply) } else { "{reply.status()}" }
+  if has_code { "{reply.status()} {reply.text_at("code")}" } else { "{reply.status()}" }
 }

@@ -1,5 +1,5 @@
 import server/scenarios
-import ./scene { log_in_operator, named, refusal, with_server }
+import ./scene { answer, log_in_operator, named, with_server }
 
 with scenarios
 
@@ -7,7 +7,7 @@ test "each tenant has a name of its own" {
   with_server(() => {
     operator = log_in_operator()
     expect operator.post("/tenants", named("acme")).status() == 201
-    expect refusal(operator.post("/tenants", named("acme"))) == "409 name_taken"
+    expect answer(operator.post("/tenants", named("acme"))) == "409 name_taken"
     expect operator.post("/tenants", named("")).status() == 400
     expect operator.get("/tenants").json_at("items") == `[{"id":1,"name":"acme"}]`
   })

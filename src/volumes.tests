@@ -2,7 +2,7 @@ import tasks
 import server/db { Db }
 import server/scenarios
 import server/test_db
-import ./scene { Stage, add_host, add_volume, listed, log_in_operator, named, refusal, with_server }
+import ./scene { Stage, add_host, add_volume, answer, listed, log_in_operator, named, with_server }
 
 with scenarios
 
@@ -11,7 +11,7 @@ test "a host sees and removes only its own volumes" {
     operator = log_in_operator()
     (north, south) = (add_host(operator, "north"), add_host(operator, "south"))
     (first, second) = (add_volume(north, "data"), add_volume(south, "data"))
-    expect refusal(north.post("/volumes", named("data"))) == "409 name_taken"
+    expect answer(north.post("/volumes", named("data"))) == "409 name_taken"
     expect listed(north, "/volumes") == [first] and listed(south, "/volumes") == [second]
     expect listed(operator, "/volumes") == [first, second]
 
@@ -27,14 +27,13 @@ test "a volume with leftovers is removed only if its host says that the files ar
     path = "/volumes/{data}"
     expect scene.attach(olga, data, [web]).status() == 200
     for query in ["", "?files_gone=true"] {
-      expect refusal(north.delete(path + query)) == "409 attached"
+      expect answer(north.delete(path + query)) == "409 attached"
     }
 
     expect scene.detach(olga, data, web).status() == 204
     for query in ["", "?files_gone=false"] {
       refused = north.delete(path + query)
-      expect scene.answer(refused) == "409 files_remain"
-        and refused.json_at("leftover_ids") == "[1]"
+      expect answer(refused) == "409 files_remain" and refused.json_at("leftover_ids") == "[1]"
     }
 
     for value in ["maybe", "", "1", "on", "yes", "TRUE", "true&files_gone=false"] {
@@ -43,7 +42,7 @@ test "a volume with leftovers is removed only if its host says that the files ar
     }
 
     for query in ["", "?files_gone=true"] { expect south.delete(path + query).status() == 404 }
-    expect refusal(scene.attach(olga, data, [batch])) == "409 files_remain"
+    expect answer(scene.attach(olga, data, [batch])) == "409 files_remain"
     expect north.delete("{path}?files_gone=true").status() == 204
     expect listed(olga, "/leftovers").is_empty()
 
@@ -62,7 +61,7 @@ test "a refused removal lists just that volume's leftovers, unless something is 
 
     expect north.delete("/volumes/{data}").json_at("leftover_ids") == "[3,4]"
     expect scene.attach(olga, data, [web]).status() == 200
-    expect refusal(north.delete("/volumes/{data}")) == "409 attached"
+    expect answer(north.delete("/volumes/{data}")) == "409 attached"
   })
 }
 
