@@ -1,6 +1,6 @@
 import tasks
 import server/scenarios { TestClient, anonymous, wait }
-import ./scene { Site, answer, issue_key, log_in_operator, named, registered, with_server }
+import ./scene { Site, answer, issue_key, log_in_operator, named, snapshot, with_server }
 
 with scenarios
 
@@ -47,7 +47,7 @@ test "a key that has been revoked or replaced reads and changes nothing" {
     container = scene.add_container(north, acme, 100)
     repeater = north.with_header("idempotency-key", "once")
     expect repeater.post("/volumes", named("logs")).status() == 201
-    before = registered(olga)
+    before = snapshot(olga)
 
     if each(true, false) {
       expect olga.delete("/hosts/1/key").status() == 204
@@ -55,13 +55,11 @@ test "a key that has been revoked or replaced reads and changes nothing" {
       _ = issue_key(olga, 1)
     }
 
-    for path in ["/host", "/containers", "/volumes", "/attachments", "/grants", "/leftovers"] {
-      expect north.get(path).status() == 401
-    }
+    for path in scene.lists + ["/host"] { expect north.get(path).status() == 401 }
 
     expect repeater.post("/volumes", named("logs")).status() == 401
     expect try_each_change(north, acme, container, data) == [401, 401, 401, 401]
-    expect registered(olga) == before
+    expect snapshot(olga) == before
 
     // It was only the key that was wrong with those.
     expect try_each_change(issue_key(olga, 1), acme, container, data) == [201, 201, 204, 204]
@@ -85,7 +83,7 @@ test "a request that's still arriving when its key is revoked changes nothing" {
     (duration, refused_status) = each((1s, 401), (4s, 503))
     slow = north.with_slow_body(duration)
     expect slow.post("/volumes", named("in time")).status() == 201
-    before = registered(olga)
+    before = snapshot(olga)
 
     statuses = tasks.all(
       () => slow.post("/volumes", named("late")).status(),
@@ -95,7 +93,7 @@ test "a request that's still arriving when its key is revoked changes nothing" {
       },
     )
 
-    expect statuses == (refused_status, 204) and registered(olga) == before
+    expect statuses == (refused_status, 204) and snapshot(olga) == before
   })
 }
 

@@ -36,7 +36,7 @@ test "no route but the health check ignores a query parameter" {
   set_time_limit(10m)
   with_server(() => {
     Stage { olga, ann, north, .. } = set_up_stage()
-    before = scene.all_lists(olga)
+    before = scene.snapshot(olga)
     name = each("after", "limit", "volume_id", "container_id", "files_gone", "id", "dry_run")
     values: List<Text> = if name == "after" { ["=junk"] } else { ["=junk", "=", ""] }
     for (method, pattern) in scenarios.served_routes() {
@@ -52,7 +52,7 @@ test "no route but the health check ignores a query parameter" {
       }
     }
 
-    expect scene.all_lists(olga) == before
+    expect scene.snapshot(olga) == before
   })
 }
 

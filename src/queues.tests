@@ -238,11 +238,11 @@ test "a change that's still waiting when its key is revoked, or its admin remove
     set_peer("sql", :slow(round_trip))
     (statuses, at_removal) = behind(calls.size, calls, () => {
       expect olga.delete(removal).status() == 204
-      scene.all_lists(olga)
+      scene.snapshot(olga)
     })
 
     expect statuses.has(401) and statuses.all(status => status is 200 | 201 | 401)
-    expect scene.all_lists(olga) == at_removal
+    expect scene.snapshot(olga) == at_removal
   })
 }
 

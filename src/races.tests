@@ -313,7 +313,7 @@ test "a host's change that races with its key's revocation is saved before that,
       volume = add_volume(host, "{round.number}")
       scene.attach_and_detach(olga, volume, container)
       leftover = scene.leftovers(host, volume)[0]
-      before = rows_that_hosts_change(olga)
+      before = scene.snapshot(olga)
 
       change = HostChange.all[round.number % HostChange.all.size]
       name = "raced {round.number}"
@@ -328,19 +328,15 @@ test "a host's change that races with its key's revocation is saved before that,
         },
         () => {
           expect olga.delete("/hosts/1/key").status() == 204
-          rows_that_hosts_change(olga)
+          scene.snapshot(olga)
         },
       )
 
-      expect rows_that_hosts_change(olga) == at_revocation
+      expect scene.snapshot(olga) == at_revocation
       expect status == if at_revocation == before { 401 } else { change.done_status }
       status != 401
     })
   })
-}
-
-fn rows_that_hosts_change(operator: TestClient) -> List<Text> {
-  ["/containers", "/volumes", "/leftovers"].map(path => operator.get(path).body)
 }
 
 test "a grant that races with its admin's removal is saved before that, or never" {
@@ -659,8 +655,8 @@ fn Contest.send_removal(self) -> Text {
 
 // Both answers, and how many rows of each kind are left on the host.
 fn Contest.outcome(self, of_change: Str, of_removal: Str) -> Text {
-  paths = ["/containers", "/volumes", "/attachments", "/grants", "/leftovers"]
-  "{of_change}, {of_removal}, {paths.map(path => @site.north.get(path).int_at("items.size"))}"
+  counts = scene.lists.map(path => @site.north.get(path).int_at("items.size"))
+  "{of_change}, {of_removal}, {counts}"
 }
 
 test "a change that races with a removal ends as if one of them had come first" {

@@ -3,8 +3,8 @@ import server/db { Db }
 import server/scenarios { TestClient }
 import server/test_db
 import ./scene {
-  Stage, add_admin, all_lists, answer, attach, attached, leftovers, listed, mappings_json,
-  mappings_of, register, remap, set_up_stage, with_server,
+  Stage, add_admin, answer, attach, attached, leftovers, listed, mappings_json, mappings_of,
+  register, remap, set_up_stage, snapshot, with_server,
 }
 
 with scenarios
@@ -52,16 +52,16 @@ test "the same mappings in another order change nothing" {
     first = remap(north, web, both)
     expect first.status() == 200 and attach(olga, data, [web]).status() == 200
 
-    before = all_lists(olga)
+    before = snapshot(olga)
     again = remap(north, web, both.reversed())
-    expect again.status() == 200 and again.body == first.body and all_lists(olga) == before
+    expect again.status() == 200 and again.body == first.body and snapshot(olga) == before
   })
 }
 
 test "new mappings are refused just as they would be at registration" {
   with_server(() => {
     Stage { olga, north, acme, web, .. } = set_up_stage()
-    before = all_lists(olga)
+    before = snapshot(olga)
     flawed: List<(List<(Int, Int, Int)>, Text)> = [
       ([], "400 no_mappings"),
       ([(0, 400_000, 10), (9, 500_000, 10)], "400 container_overlap"),
@@ -82,7 +82,7 @@ test "new mappings are refused just as they would be at registration" {
     }
 
     expect north.put("/containers/{web}/mappings", `{}`).status() == 400
-    expect all_lists(olga) == before
+    expect snapshot(olga) == before
     expect remap(north, web, [(0, 4_294_967_295, 1)]).status() == 200
     expect remap(north, web, too_many[..340]).status() == 200
   })
@@ -91,7 +91,7 @@ test "new mappings are refused just as they would be at registration" {
 test "only a container's own host changes its mappings" {
   with_server(() => {
     Stage { olga, ann, north, south, web, .. } = set_up_stage()
-    before = all_lists(olga)
+    before = snapshot(olga)
     for mappings in [web_moved, web_at_first] { expect remap(south, web, mappings).status() == 404 }
     expect remap(north, 999_999, web_moved).status() == 404
     for client in [olga, ann] {
@@ -101,7 +101,7 @@ test "only a container's own host changes its mappings" {
 
     expect olga.delete("/hosts/1/key").status() == 204
     expect remap(north, web, web_moved).status() == 401
-    expect all_lists(olga) == before
+    expect snapshot(olga) == before
   })
 }
 
@@ -178,9 +178,9 @@ test "new mappings need a grant on each volume where they'd overlap another tena
     for volume in [data, logs] { expect attach(olga, volume, [web, batch]).status() == 200 }
     _ = scene.agree(ann, data, globex, gus)
 
-    before = all_lists(olga)
+    before = snapshot(olga)
     refused = remap(north, web, web_at_first)
-    expect answer(refused) == "409 needs_grant" and all_lists(olga) == before
+    expect answer(refused) == "409 needs_grant" and snapshot(olga) == before
     expect refused.text_at("error")
       == "volume 2: containers 1 and 2 both map host ID 165000, and their tenants have no grant for this volume"
 
@@ -201,11 +201,11 @@ test "another tenant's leftover is in the way of new mappings, only where they'r
     for volume in [data, logs] { scene.attach_and_detach(olga, volume, batch) }
     expect attach(olga, logs, [web]).status() == 200
 
-    before = all_lists(olga)
+    before = snapshot(olga)
     refused = remap(north, web, web_at_first)
     expect answer(refused) == "409 files_remain" and refused.json_at("leftover_ids") == "[2]"
     expect refused.text_at("error").starts_with("volume 2: container 1 and leftover 2 both map")
-    expect all_lists(olga) == before
+    expect snapshot(olga) == before
 
     expect scene.clear_leftover(north, logs, 2).status() == 204
     expect remap(north, web, web_at_first).status() == 200
@@ -240,9 +240,9 @@ test "a change needs room only if it adds a leftover" {
 
     // The first takes the last place, and the second leaves nothing.
     for mapping in [(0, 0, 1), (0, 0, 2)] { expect remap(north, web, [mapping]).status() == 200 }
-    before = (all_lists(olga), test_db.rows("select id from leftover order by id"))
+    before = (snapshot(olga), test_db.rows("select id from leftover order by id"))
     expect answer(remap(north, web, web_moved)) == "409 too_many_leftovers"
-    expect (all_lists(olga), test_db.rows("select id from leftover order by id")) == before
+    expect (snapshot(olga), test_db.rows("select id from leftover order by id")) == before
 
     // What this gives up is there already, so it's only replaced.
     expect scene.clear_leftover(north, logs, 1).status() == 204

@@ -12,7 +12,7 @@ test "a change that's repeated with the host's new key doesn't undo a later one"
     expect scene.attach(olga, data, [web]).status() == 200
     first = remap(under("k1", north), web, [(0, 400_000, 65_536)])
     expect remap(under("k2", north), web, [(0, 500_000, 65_536)]).status() == 200
-    before = scene.all_lists(olga)
+    before = scene.snapshot(olga)
 
     renewed = issue_key(olga, 1)
     repeat = remap(under("k1", renewed), web, [(0, 400_000, 65_536)])
@@ -22,7 +22,7 @@ test "a change that's repeated with the host's new key doesn't undo a later one"
 
     expect remap(under("k1", north), web, [(0, 400_000, 65_536)]).status() == 401
     expect answer(remap(under("k2", renewed), web, [(0, 600_000, 65_536)])) == "409 key_reused"
-    expect scene.all_lists(olga) == before
+    expect scene.snapshot(olga) == before
   })
 }
 
@@ -56,7 +56,7 @@ test "each of a host's changes is done once within a day" (events: Events) {
     first = send_each(stage.north, changes)
     expect first.all(((status, _)) => status < 300)
     expect remap(stage.north, stage.web, [(0, 500_000, 10)]).status() == 200
-    before = scene.all_lists(stage.olga)
+    before = scene.snapshot(stage.olga)
 
     var north = copy stage.north
     for event in events {
@@ -74,7 +74,7 @@ test "each of a host's changes is done once within a day" (events: Events) {
         :hours_pass => scenarios.move_clock(5h)
       }
 
-      expect send_each(north, changes) == first and scene.all_lists(stage.olga) == before
+      expect send_each(north, changes) == first and scene.snapshot(stage.olga) == before
     }
   })
 }

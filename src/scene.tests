@@ -230,19 +230,16 @@ pub fn prepare_host_changes(stage: Stage) -> List<Call> {
   ]
 }
 
-pub fn all_lists(operator: TestClient) -> List<Text> {
-  ["/containers", "/attachments", "/leftovers", "/grants"].map(path => operator.get(path).body)
-}
+// The lists of all that hosts and admins can change.
+pub const lists: List<Text> = ["/containers", "/volumes", "/leftovers", "/attachments", "/grants"]
+
+// Compare two of these to see that nothing has changed.
+pub fn snapshot(operator: TestClient) -> List<Text> { lists.map(path => operator.get(path).body) }
 
 // One field of each item in a list's first page.
 pub fn listed(client: TestClient, path: Str, field: Str = "id") -> List<Int> {
   page = client.get(path)
   List.filled_by(page.int_at("items.size"), i => page.int_at("items.{i}.{field}"))
-}
-
-// The ids of the containers and of the volumes that a client can see.
-pub fn registered(client: TestClient) -> (List<Int>, List<Int>) {
-  (listed(client, "/containers"), listed(client, "/volumes"))
 }
 
 // The status, and the error's code if it has one, as in "204" or "409 name_taken".
