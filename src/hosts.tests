@@ -1,6 +1,7 @@
 import tasks
-import server/scenarios { TestClient, anonymous, wait }
-import ./scene { Site, answer, issue_key, log_in_operator, named, snapshot, with_server }
+import server/scenarios { anonymous, wait }
+import ./host_changes { HostChange }
+import ./scene { Site, Stage, answer, issue_key, log_in_operator, named, snapshot, with_server }
 
 with scenarios
 
@@ -43,10 +44,11 @@ test "a key stops working when it's replaced or revoked" {
 
 test "a key that has been revoked or replaced reads and changes nothing" {
   with_server(() => {
-    Site { olga, north, acme, data, .. } = scene.set_up_site()
-    container = scene.add_container(north, acme, 100)
+    stage = scene.set_up_stage()
+    Stage { olga, north, .. } = stage
+    targets = host_changes.prepare_targets(stage)
     repeater = north.with_header("idempotency-key", "once")
-    expect repeater.post("/volumes", named("logs")).status() == 201
+    expect repeater.post("/volumes", named("spare")).status() == 201
     before = snapshot(olga)
 
     if each(true, false) {
@@ -56,23 +58,16 @@ test "a key that has been revoked or replaced reads and changes nothing" {
     }
 
     for path in scene.lists + ["/host"] { expect north.get(path).status() == 401 }
-
-    expect repeater.post("/volumes", named("logs")).status() == 401
-    expect try_each_change(north, acme, container, data) == [401, 401, 401, 401]
+    expect repeater.post("/volumes", named("spare")).status() == 401
+    for request in targets.all_requests(north) { expect request.send().status() == 401 }
     expect snapshot(olga) == before
 
     // It was only the key that was wrong with those.
-    expect try_each_change(issue_key(olga, 1), acme, container, data) == [201, 201, 204, 204]
+    renewed = issue_key(olga, 1)
+    for change in HostChange.all {
+      expect change.request(renewed, targets).send().status() == change.done_status
+    }
   })
-}
-
-fn try_each_change(host: TestClient, tenant_id: Int, container: Int, volume: Int) -> List<Int> {
-  [
-    scene.register(host, "new", tenant_id, [(0, 0, 1)]).status(),
-    host.post("/volumes", named("new")).status(),
-    host.delete("/containers/{container}").status(),
-    host.delete("/volumes/{volume}").status(),
-  ]
 }
 
 test "a request that's still arriving when its key is revoked changes nothing" {

@@ -3,6 +3,7 @@ import tasks
 import server/db { Db }
 import server/scenarios { Call, Reply, TestClient, set_peer, wait }
 import server/test_db
+import ./host_changes { HostChange }
 import ./scene { Stage, agree, revoke, set_up_stage, with_server }
 
 with scenarios
@@ -107,7 +108,8 @@ fn recording(admin: TestClient, volume_id: Int, other_tenant_id: Int) -> Call {
 fn Queue.prepare(self, stage: Stage, grant_id: Int) -> List<Call> {
   Stage { olga, ann, gus, north, acme, globex, data, web, .. } = stage
   match self {
-    :every_host_change => scene.prepare_host_changes(stage) + [remapping(north, web, 900)]
+    :every_host_change =>
+      host_changes.prepare_targets(stage).all_requests(north) + [remapping(north, web, 900)]
     :new_mappings => {
       expect scene.attach(olga, data, [web]).status() == 200
       List.filled_by(48, i => remapping(north, web, i))
@@ -125,12 +127,11 @@ fn Queue.prepare(self, stage: Stage, grant_id: Int) -> List<Call> {
   }
 }
 
-// If this fails, add the new route to `scene.prepare_host_changes` or to `Queue`.
+// If this fails, add the new route to `HostChange` or to `Queue`.
 test "the tests know of every route by which a host or an admin changes something" {
   with_server(() => {
     stage = set_up_stage()
-    (client, known_count) =
-      each((stage.north, scene.prepare_host_changes(stage).size), (stage.gus, 3))
+    (client, known_count) = each((stage.north, HostChange.all.size), (stage.gus, 3))
     count = scenarios.served_routes().count(((method, pattern)) => {
       method is not "GET" | "HEAD"
         and pattern is not "/login" | "/logout" | "/password"

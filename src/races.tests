@@ -2,6 +2,7 @@
 import tasks
 import server/scenarios { TestClient, set_peer, wait }
 import server/test_db
+import ./host_changes { HostChange, Targets }
 import ./scene {
   Site, accept, add_admin, add_container, add_volume, agree, answer, attach, attached, grant,
   listed, remap, remove_operator, revoke, set_up_site, with_server,
@@ -294,15 +295,6 @@ test "two admins who accept a grant at once are both told of the first" {
   })
 }
 
-table HostChange   | done_status: Int {
-  add_container    | 201
-  add_volume       | 201
-  remove_container | 204
-  remove_volume    | 204
-  clear_leftover   | 204
-  remap            | 200
-}
-
 test "a host's change that races with its key's revocation is saved before that, or never" {
   set_time_limit(10m)
   with_server(() => {
@@ -312,20 +304,20 @@ test "a host's change that races with its key's revocation is saved before that,
       container = add_container(host, acme, round.number)
       volume = add_volume(host, "{round.number}")
       scene.attach_and_detach(olga, volume, container)
-      leftover = scene.leftovers(host, volume)[0]
-      before = scene.snapshot(olga)
+      targets = Targets {
+        new_name: "raced {round.number}",
+        tenant: acme,
+        removed_container: container,
+        removed_volume: volume,
+        volume_of_leftover: volume,
+        leftover: scene.leftovers(host, volume)[0],
+        remapped_container: container,
+      }
 
+      before = scene.snapshot(olga)
       change = HostChange.all[round.number % HostChange.all.size]
-      name = "raced {round.number}"
       (status, at_revocation) = round.race(
-        () => match change {
-          :add_container => scene.register(host, name, acme, [(0, 0, 1)]).status()
-          :add_volume => host.post("/volumes", scene.named(name)).status()
-          :remove_container => host.delete("/containers/{container}").status()
-          :remove_volume => host.delete("/volumes/{volume}?files_gone=true").status()
-          :clear_leftover => scene.clear_leftover(host, volume, leftover).status()
-          :remap => remap(host, container, [(0, 500, 10)]).status()
-        },
+        () => change.request(host, targets).send().status(),
         () => {
           expect olga.delete("/hosts/1/key").status() == 204
           scene.snapshot(olga)

@@ -1,5 +1,6 @@
 // A host repeats a change under its idempotency key.
 import server/scenarios { TestClient, kill, start, wait }
+import ./host_changes { HostChange, Targets }
 import ./scene { Stage, answer, issue_key, named, remap, set_up_stage, with_server }
 
 with scenarios
@@ -52,8 +53,8 @@ test "each of a host's changes is done once within a day" (events: Events) {
   set_time_limit(10m)
   with_server(() => {
     stage = set_up_stage()
-    changes = scene.prepare_host_changes(stage)
-    first = send_each(stage.north, changes)
+    targets = host_changes.prepare_targets(stage)
+    first = send_each(stage.north, targets)
     expect first.all(((status, _)) => status < 300)
     expect remap(stage.north, stage.web, [(0, 500_000, 10)]).status() == 200
     before = scene.snapshot(stage.olga)
@@ -64,7 +65,7 @@ test "each of a host's changes is done once within a day" (events: Events) {
         :new_key => north = issue_key(stage.olga, 1)
         :revocation_and_new_key => {
           expect stage.olga.delete("/hosts/1/key").status() == 204
-          expect send_each(north, changes).all(((status, _)) => status == 401)
+          expect send_each(north, targets).all(((status, _)) => status == 401)
           north = issue_key(stage.olga, 1)
         }
         :restart => {
@@ -74,15 +75,15 @@ test "each of a host's changes is done once within a day" (events: Events) {
         :hours_pass => scenarios.move_clock(5h)
       }
 
-      expect send_each(north, changes) == first and scene.snapshot(stage.olga) == before
+      expect send_each(north, targets) == first and scene.snapshot(stage.olga) == before
     }
   })
 }
 
 // Sends each under a key of its own, and returns the replies' statuses and bodies.
-fn send_each(host: TestClient, changes: [scenarios.Call]) -> List<(Int, Text)> {
-  changes.map(change => {
-    reply = under(change.path, host).call(change.method, change.path, change.body)
+fn send_each(host: TestClient, targets: Targets) -> List<(Int, Text)> {
+  HostChange.all.map(change => {
+    reply = change.request(under(change.name, host), targets).send()
     (reply.status(), reply.body)
   })
 }
@@ -90,11 +91,9 @@ fn send_each(host: TestClient, changes: [scenarios.Call]) -> List<(Int, Text)> {
 test "a request with another method, path or body isn't a repeat" {
   with_server(() => {
     stage = set_up_stage()
-    changes = scene.prepare_host_changes(stage)
+    targets = host_changes.prepare_targets(stage)
     north = under("once", stage.north)
     expect north.post("/volumes", named("spare")).status() == 201
-    for change in changes {
-      expect answer(north.call(change.method, change.path, change.body)) == "409 key_reused"
-    }
+    for request in targets.all_requests(north) { expect answer(request.send()) == "409 key_reused" }
   })
 }

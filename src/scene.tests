@@ -1,7 +1,7 @@
 // Helpers for the tests that run the real server beside an empty database.
 import json
 import server/db { Db, Schema }
-import server/scenarios { Call, Reply, TestClient, anonymous, as_user, start }
+import server/scenarios { Reply, TestClient, anonymous, as_user, start }
 import server/test_db
 import ./database
 import ./main
@@ -211,23 +211,6 @@ pub fn set_up_stage() -> Stage {
     web: register(north, "web", acme, [(0, 100_000, 65_536)]).int_at("id"),
     batch: register(north, "batch", globex, [(0, 165_000, 65_536)]).int_at("id"),
   }
-}
-
-// Attaches web to data, beside a leftover. Returns a request for each route by which
-// north can then change something.
-pub fn prepare_host_changes(stage: Stage) -> List<Call> {
-  Stage { olga, north, acme, data, logs, web, batch, .. } = stage
-  attach_and_detach(olga, data, add_container(north, acme, 0))
-  expect attach(olga, data, [web]).status() == 200
-  mappings = "\"mappings\":{mappings_json([(0, 400_000, 10)])}"
-  [
-    north.new_request("POST", "/containers", "\{\"name\":\"new\",\"tenant_id\":{acme},{mappings}}"),
-    north.new_request("PUT", "/containers/{web}/mappings", "\{{mappings}}"),
-    north.new_request("DELETE", "/containers/{batch}", ""),
-    north.new_request("POST", "/volumes", named("new")),
-    north.new_request("DELETE", "/volumes/{logs}", ""),
-    north.new_request("DELETE", "/volumes/{data}/leftovers/{leftovers(north, data)[0]}", ""),
-  ]
 }
 
 // The lists of all that hosts and admins can change.
