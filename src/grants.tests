@@ -118,6 +118,16 @@ test "a grant outlasts its admin, but not its volume" {
   })
 }
 
+test "a removed admin's waiting grant can still be accepted" {
+  with_server(() => {
+    Stage { olga, ann, gus, acme, globex, data, web, batch, .. } = set_up_stage()
+    id = grant(ann, data, globex).int_at("id")
+    expect olga.delete("/tenants/{acme}/admins/{scene.id_of("ann")}").status() == 204
+    expect scene.accept(gus, data, id).status() == 200
+    expect attach(olga, data, [web, batch]).status() == 200
+  })
+}
+
 test "only an admin of the other tenant accepts a grant" {
   with_server(() => {
     Stage { olga, ann, gus, north, acme, globex, data, logs, .. } = set_up_stage()

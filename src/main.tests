@@ -252,6 +252,18 @@ test "the server agrees with a plain model" (actions: Actions) {
   })
 }
 
+// ## Serving other machines
+
+test "another host name gets 421 until HOSTS lists it" {
+  with_server(() => {
+    olga = scene.log_in_operator().with_host("broker.example.com")
+    expect olga.get("/hosts").status() == 421
+
+    start(["HOSTS=broker.example.com,127.0.0.1", "STET_BEHIND_PROXY=https"])
+    expect olga.get("/hosts").status() == 200
+  })
+}
+
 // ## Failures
 
 test "whatever fails, a grant and its attachments go together, and leave their leftovers" {

@@ -70,3 +70,23 @@ test "every list takes a limit and an empty after" {
 test "a caller who isn't signed in gets 401, whatever the query" {
   with_server(() => expect anonymous().get("/leftovers?volumeId=1").status() == 401)
 }
+
+test "a bad query is refused after the caller's role, and before the route's own refusals" {
+  with_server(() => {
+    Stage { olga, ann, north, data, web, .. } = set_up_stage()
+    expect [north, ann, olga].map(client => client.get("/hosts?x=1").status()) == [401, 403, 400]
+
+    expect scene.attach(olga, data, [web]).status() == 200
+    expect north.delete("/volumes/{data}?files_gone=maybe").status() == 400
+  })
+}
+
+test "a filter that's sent twice, or is null, is refused" {
+  with_server(() => {
+    Stage { north, .. } = set_up_stage()
+    for path in ["/attachments?volume_id=1&volume_id=1", "/grants?volume_id=null"] {
+      refused = north.get(path)
+      expect refused.status() == 400 and refused.text_at("error").starts_with("volume_id: ")
+    }
+  })
+}

@@ -232,6 +232,43 @@ test "a container that moves off an overlap stops relying on the grant, but the 
   })
 }
 
+test "a grant covers the host IDs that its pair later maps" {
+  with_server(() => {
+    Stage { olga, ann, gus, north, acme, globex, data, web, batch, .. } = set_up_stage()
+    id = scene.agree(ann, data, globex, gus)
+    expect attach(olga, data, [web, batch]).status() == 200
+    expect remap(north, web, [(0, 165_000, 65_536)]).status() == 200
+    expect attached(north, data) == [web, batch]
+
+    expect scene.revoke(gus, data, id).status() == 204 and attached(north, data).is_empty()
+    tenants = listed(north, "/leftovers", "tenant_id")
+    starts = listed(north, "/leftovers", "mappings.0.host_start")
+    expect List.filled_by(tenants.size, i => (tenants[i], starts[i])).sorted()
+      == [(acme, 100_000), (acme, 165_000), (globex, 165_000)]
+  })
+}
+
+test "a refusal of new mappings says if the grant is waiting, for a container or a leftover" {
+  with_server(() => {
+    Stage { olga, ann, north, globex, data, web, batch, .. } = set_up_stage()
+    expect remap(north, web, web_moved).status() == 200
+    expect attach(olga, data, [web, batch]).status() == 200
+    expect scene.grant(ann, data, globex).status() == 201
+
+    by_container = remap(north, web, web_at_first)
+    expect answer(by_container) == "409 needs_grant"
+    expect by_container.text_at("error")
+      == "volume 1: containers 1 and 2 both map host ID 165000, and their tenants' grant is waiting to be accepted"
+
+    expect scene.detach(olga, data, batch).status() == 204
+    by_leftover = remap(north, web, web_at_first)
+    expect answer(by_leftover) == "409 files_remain"
+    expect by_leftover.json_at("leftover_ids") == "[1]"
+    expect by_leftover.text_at("error")
+      == "volume 1: container 1 and leftover 1 both map host ID 165000, and their tenants' grant is waiting to be accepted"
+  })
+}
+
 test "a change needs room only if it adds a leftover" {
   with_server(() => {
     Stage { olga, north, acme, data, logs, web, .. } = set_up_stage()

@@ -1,7 +1,7 @@
-// A host repeats a change under its idempotency key.
+// A host or an admin repeats a change under its idempotency key.
 import server/scenarios { TestClient, kill, start, wait }
 import ./host_changes { HostChange, Targets }
-import ./scene { Stage, answer, issue_key, named, remap, set_up_stage, with_server }
+import ./scene { Site, Stage, answer, issue_key, named, remap, set_up_stage, with_server }
 
 with scenarios
 
@@ -41,6 +41,49 @@ test "a host's repeats outlast its key's revocation, and aren't another host's" 
 
     other = under("k3", south).post("/volumes", named("spare"))
     expect other.status() == 201 and other.int_at("id") != spare and other.int_at("host_id") == 2
+  })
+}
+
+test "a repeat doesn't bring back a volume or a container that has since been removed" {
+  with_server(() => {
+    Site { north, acme, data, .. } = scene.set_up_site()
+    spare = scene.add_volume(under("k1", north), "spare")
+    expect north.delete("/volumes/{spare}").status() == 204
+    expect answer(under("k1", north).post("/volumes", named("spare"))) == "409 already_done"
+    expect scene.listed(north, "/volumes") == [data]
+
+    db = scene.register(under("k2", north), "db", acme, [(0, 0, 1)]).int_at("id")
+    expect north.delete("/containers/{db}").status() == 204
+    expect answer(scene.register(under("k2", north), "db", acme, [(0, 0, 1)])) == "409 already_done"
+    expect scene.listed(north, "/containers").is_empty()
+  })
+}
+
+test "a refused removal doesn't use up its key, and one with another query isn't a repeat" {
+  with_server(() => {
+    Stage { olga, north, data, web, .. } = set_up_stage()
+    scene.attach_and_detach(olga, data, web)
+    answers = ["", "?files_gone=true", "?files_gone=true", ""].map(query => {
+      answer(under("k1", north).delete("/volumes/{data}{query}"))
+    })
+
+    expect answers == ["409 files_remain", "204", "204", "409 key_reused"]
+  })
+}
+
+test "an admin's repeat records no second grant, and doesn't revoke a later one" {
+  with_server(() => {
+    Stage { ann, globex, data, .. } = set_up_stage()
+    first = scene.grant(under("k1", ann), data, globex)
+    repeat = scene.grant(under("k1", ann), data, globex)
+    id = first.int_at("id")
+    expect (first.status(), repeat.status(), repeat.int_at("id")) == (201, 201, id)
+
+    expect scene.revoke(under("k2", ann), data, id).status() == 204
+    later = scene.grant(ann, data, globex).int_at("id")
+    expect scene.revoke(under("k2", ann), data, id).status() == 204
+    expect scene.revoke(ann, data, id).status() == 404
+    expect scene.listed(ann, "/grants") == [later]
   })
 }
 
