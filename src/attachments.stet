@@ -12,10 +12,7 @@ import ./volume_store
 
 pub fn add_routes(edit router: http.Router<Text>) {
   router.with(volume_store.limits, group => {
-    group.with_errors(volume_store.reply_with_leftover_ids, attaching => {
-      attaching.change("POST /volumes/:id/attachments", attach)
-    })
-
+    group.change("POST /volumes/:id/attachments", attach)
     group.change("DELETE /volumes/:id/attachments/:container_id", detach)
   })
 

@@ -17,9 +17,7 @@ pub fn add_routes(edit router: http.Router<Text>) {
   changes.add_for_hosts(edit router, "POST /containers", register)
   changes.add_for_hosts(edit router, "DELETE /containers/:id", unregister)
   router.with(volume_store.limits, group => {
-    group.with_errors(volume_store.reply_with_leftover_ids, remapping => {
-      changes.add_for_hosts(edit remapping, "PUT /containers/:id/mappings", remap)
-    })
+    changes.add_for_hosts(edit group, "PUT /containers/:id/mappings", remap)
   })
 
   router.with(access.for_viewers, group => group.read("GET /containers", list))

@@ -23,6 +23,7 @@ import ./hosts
 import ./leftovers
 import ./operators
 import ./queries
+import ./refusals
 import ./tenants
 import ./volume_store
 import ./volumes
@@ -40,16 +41,19 @@ claim never uses db_group.update except [
 claim never uses db_group.update_each except [volume_store.remap_as_host]
 
 fn add_routes(edit router: http.Router<Text>) {
-  accounts.add_routes(edit router)
-  operators.add_routes(edit router)
-  tenants.add_routes(edit router)
-  hosts.add_routes(edit router)
-  containers.add_routes(edit router)
-  volumes.add_routes(edit router)
-  attachments.add_routes(edit router)
-  admins.add_routes(edit router)
-  grants.add_routes(edit router)
-  leftovers.add_routes(edit router)
+  router.with_errors(refusals.reply, group => {
+    accounts.add_routes(edit group)
+    operators.add_routes(edit group)
+    tenants.add_routes(edit group)
+    hosts.add_routes(edit group)
+    containers.add_routes(edit group)
+    volumes.add_routes(edit group)
+    attachments.add_routes(edit group)
+    admins.add_routes(edit group)
+    grants.add_routes(edit group)
+    leftovers.add_routes(edit group)
+  })
+
   router.health("/healthz", () => true)
 }
 

@@ -1,13 +1,13 @@
 // The only way to change a volume's attachments, grants and leftovers.
 import error
-import json
 import server/db { Tx }
 import server/db_group
 import server/http
 import server/row
 import ./access { Admin, Host, Operator }
 import ./id_map { IdMap }
-import ./sharing { Clash, Container, Grant, Refusal, Volume }
+import ./refusals
+import ./sharing { Container, Grant, Refusal, Volume }
 
 // For the routes that change a volume, since a full volume takes more than the usual CPU time. The
 // largest attach computes for about 3 seconds, and has to succeed on a slower machine too.
@@ -219,7 +219,7 @@ fn update<T: Owned>(
   access.lock_volume(edit tx, volume_id)
   key = db_group.key(["{volume_id}"])
   db_group.update(edit tx, key, Volume {}, tables_of, Volume.is_safe, volume => {
-    keep_rules(edit volume, change) catch refusal { fail explain(refusal) }
+    keep_rules(edit volume, change) catch refusal { fail refusals.explain(refusal) }
   })
 }
 
@@ -245,7 +245,7 @@ pub fn remap_as_host(edit tx: Tx, host: Host, container_id: Int, ids: IdMap) {
     },
     (volume, id) => {
       keep_rules(edit volume, same => same.remap(container_id, host.id, ids)) catch refusal {
-        fail explain(refusal, prefix: "volume {id}: ")
+        fail refusals.explain(refusal, prefix: "volume {id}: ")
       }
     },
   )
@@ -270,66 +270,4 @@ fn check_remap_size(edit tx: Tx, host: Host, volume_ids: [Int], ids: IdMap) {
       )
     }
   }
-}
-
-// `prefix` says which volume refused, if the request's path doesn't.
-fn explain(refusal: Refusal, prefix: error.Sentence = "") -> error.Error {
-  match refusal {
-    :other_host(id) =>
-      error.conflict("container {id} isn't on the volume's host", code: "other_host")
-    :clash(clash) if clash.is_grant_waiting => error.conflict(
-      "{prefix}containers {clash.container_id} and {clash.other_id} both map host ID {clash.shared_id}, and their tenants' grant is waiting to be accepted",
-      code: "needs_grant",
-    )
-    :clash(clash) => error.conflict(
-      "{prefix}containers {clash.container_id} and {clash.other_id} both map host ID {clash.shared_id}, and their tenants have no grant for this volume",
-      code: "needs_grant",
-    )
-    :files_remain(clash, leftover_ids) =>
-      with_leftover_ids(explain_files_remain(clash, prefix), leftover_ids)
-    :too_many_attachments => error.conflict(
-      "a volume can have at most {sharing.max_attachments} attachments",
-      code: "too_many_attachments",
-    )
-    :too_many_leftovers => error.conflict(
-      "{prefix}a volume can have at most {sharing.max_attachments_and_leftovers} attachments and leftovers together",
-      code: "too_many_leftovers",
-    )
-    :same_tenant => error.bad_request("a grant is for two different tenants", code: "same_tenant")
-    :already_granted =>
-      error.conflict("these tenants already have a grant for this volume", code: "already_granted")
-    :too_many_grants => error.conflict(
-      "a volume can have at most {sharing.max_grants} grants, and {sharing.max_grants_per_tenant} from one tenant",
-      code: "too_many_grants",
-    )
-    :own_grant =>
-      error.conflict("an admin of the other tenant has to accept this grant", code: "own_grant")
-    :not_attached | :no_such_grant | :no_such_leftover => error.not_found()
-  }
-}
-
-fn explain_files_remain(clash: Clash, prefix: error.Sentence) -> error.Error {
-  about_grant: error.Sentence = if clash.is_grant_waiting {
-    "their tenants' grant is waiting to be accepted"
-  } else {
-    "their tenants have no grant for this volume"
-  }
-
-  error.conflict(
-    "{prefix}container {clash.container_id} and leftover {clash.other_id} both map host ID {clash.shared_id}, and {about_grant}",
-    code: "files_remain",
-  )
-}
-
-// The route has to be added under `reply_with_leftover_ids`.
-pub fn with_leftover_ids(take refusal: error.Error, ids: List<Int>) -> error.Error {
-  error.with_attachment(refusal, "leftover_ids", json.encode(ids).into_bytes())
-}
-
-// Writes the reply for `files_remain`, which has a field that others don't. It passes the rest on.
-pub fn reply_with_leftover_ids(_: http.Request, refusal: error.Error) -> http.Response {
-  [(name, encoded)] = refusal.attachments() else fail refusal
-  ids = json.decode<List<Int>>(encoded) catch _ { panic("the attachment is a list of ids") }
-  body = json.object().put("error", "{refusal.public_message()}").put("code", refusal.code)
-  http.json(refusal.status, body.put(name, ids).finish())
 }

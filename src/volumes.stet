@@ -9,14 +9,11 @@ import server/verbs { Verbs }
 import ./access { Host, Volumes }
 import ./api { Name, Paging }
 import ./changes
-import ./volume_store
+import ./refusals
 
 pub fn add_routes(edit router: http.Router<Text>) {
   changes.add_for_hosts(edit router, "POST /volumes", register)
-  router.with_errors(volume_store.reply_with_leftover_ids, removing => {
-    changes.add_for_hosts(edit removing, "DELETE /volumes/:id", unregister)
-  })
-
+  changes.add_for_hosts(edit router, "DELETE /volumes/:id", unregister)
   router.with(access.for_viewers, group => group.read("GET /volumes", list))
 }
 
@@ -50,11 +47,10 @@ fn unregister(host: Host, edit tx: Tx, id: Int, removal: Removal) {
   leftovers = access.own_leftovers(host).where("volume_id = {id}")
   leftover_ids = tx.all<Int>("select id from {leftovers} order by id")
   if not leftover_ids.is_empty() and removal.files_gone != "true" {
-    refusal = error.conflict(
+    fail refusals.files_remain(
       "this volume has leftovers, so clear them, or send files_gone=true if its files are gone",
-      code: "files_remain",
+      leftover_ids,
     )
-    fail volume_store.with_leftover_ids(refusal, leftover_ids)
   }
 
   tx.must_change("delete from {volumes} where id = {id}")
