@@ -8,7 +8,7 @@ limits src/main.stet
   // One file says which rows a statement can reach. Plain SQL can reach any (stet doc POSTGRES).
   only src/access may use server/tables
 
-  // Attachments, grants and leftovers are written in one file, where the rules are proved.
+  // Attachments, grants and leftovers are written in one file, which holds each change to the rules.
   only src/volume_store may use db.unchecked, server/db_group
 
   // Only an operator's removal may reach an account whose role is as high as the caller's.
