@@ -1,5 +1,5 @@
 // Who is calling, and which rows they may reach. A statement can't name a table, and has to take
-// its rows from one of these functions.
+// its rows from one of these functions. Those that lock rows are in src/locks.stet.
 import error
 import sql
 import server/api_keys_sql
@@ -11,6 +11,8 @@ import server/row_ids
 import server/tables
 import server/verbs
 import ./database
+
+part locks
 
 // ## Callers
 
@@ -140,12 +142,6 @@ pub fn own_containers(host: Host) -> sql.Writable<Containers, sql.Everyone> {
   Containers.rows().restrict_to("host_id = {host.id}")
 }
 
-// Reads those of the containers that exist. Their removal, or a change to their mappings, then
-// waits until the transaction has ended.
-pub fn lock_containers<R: sql.Row + Owned>(edit tx: Tx, _: Operator, ids: [Int]) -> List<R> {
-  tx.all<R>("select * from {Containers.rows()} where id = any({ids}) order by id for share")
-}
-
 pub fn visible_containers(reader: Viewer) -> sql.Rows<Containers> {
   match reader.party {
     :operator => Containers.rows().read_only()
@@ -164,22 +160,6 @@ pub Volumes is row_ids.Table {
 
 pub fn own_volumes(host: Host) -> sql.Writable<Volumes, sql.Everyone> {
   Volumes.rows().restrict_to("host_id = {host.id}")
-}
-
-// The volume's removal then waits until the transaction has ended. If that came first, this is 404.
-pub fn lock_volume(edit tx: Tx, id: Int) {
-  _ = error.found(tx.one<Int>("select id from {Volumes.rows()} where id = {id} for no key update"))
-}
-
-// Locks the volumes that a container is attached to, as `lock_volume` does, and returns their ids.
-// The caller has to have locked the container, so that it can't gain any.
-pub fn lock_volumes_of(edit tx: Tx, host: Host, container_id: Int) -> List<Int> {
-  attachments = own_attachments(host).where("container_id = {container_id}")
-  volumes = own_volumes(host).where("id in (select attachment.volume_id from {attachments})")
-  _ = tx.all<Int>("select id from {volumes} order by id for no key update")
-
-  // It may have been detached from some while this waited for them.
-  tx.all<Int>("select volume_id from {attachments} order by volume_id")
 }
 
 // An admin may record a grant for the volumes of any host that has one of their containers.

@@ -25,10 +25,9 @@ data NewAttachments is Json { container_ids: ContainerIds }
 data Attached is Json { volume_id: Int, container_ids: List<Int> }
 data Registered is Row { id: Int, container: Container }
 
-// Attaches all of the containers or none, and replies with all that the volume now has. They're
-// locked before the volume is, as they are for a change of mappings.
+// Attaches all of the containers or none, and replies with all that the volume now has.
 fn attach(operator: Operator, edit tx: Tx, id: Int, new: NewAttachments) -> Attached {
-  found = access.lock_containers<Registered>(edit tx, operator, new.container_ids)
+  found = access.lock_containers_to_attach<Registered>(edit tx, operator, new.container_ids)
   if new.container_ids.first_where(wanted => not found.any(row => row.id == wanted))
       is some(missing) {
     fail error.bad_request("there's no container {missing}", code: "unknown_container")

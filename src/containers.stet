@@ -78,33 +78,26 @@ fn register(host: Host, edit tx: Tx, new: NewContainer) -> Created<ContainerView
   Created(container.view())
 }
 
-// The container is locked first, so that an attach that's under way is seen, and a later one gets
-// the new mappings.
 fn remap(host: Host, edit tx: Tx, id: Int, new: NewMappings) -> ContainerView {
   ids = IdMap(new.mappings) catch flaw { fail explain(flaw) }
-  containers = access.own_containers(host)
-
-  // The last build's attach wouldn't wait for the weaker lock of `find_for_update`.
-  container =
-    error.found(tx.one<Container>("select * from {containers} where id = {id} for update"))
+  container = access.lock_container_to_remap<Container>(edit tx, host, id)
   if container.id_map.value == ids { return container.view() }
 
   volume_store.remap_as_host(edit tx, host, id, ids)
+  containers = access.own_containers(host)
   tx.must_change("update {containers} set id_map = {json.AsText(ids)} where id = {id}")
   Container { ..container, id_map: json.AsText(ids) }.view()
 }
 
-// The container is locked first, so that an attach that's under way is seen, and a later one waits.
 fn unregister(host: Host, edit tx: Tx, id: Int) {
-  containers = access.own_containers(host)
-  _ = error.found(tx.one<Int>("select id from {containers} where id = {id} for update"))
+  access.lock_container_to_remove(edit tx, host, id)
 
   attachments = access.own_attachments(host).where("container_id = {id}")
   if tx.one<Int>("select volume_id from {attachments} limit 1") is not none {
     fail error.conflict("an operator has to detach it first", code: "attached")
   }
 
-  tx.must_change("delete from {containers} where id = {id}")
+  tx.must_change("delete from {access.own_containers(host)} where id = {id}")
 }
 
 fn list(caller: SignedIn<Text>, paging: Paging) -> Page<ContainerView> {

@@ -1,5 +1,5 @@
 // The only way to change a volume's attachments, grants and leftovers. It loads them, holds the
-// change to the claims in src/volume_rules.stet, and saves them.
+// change to the claims in src/volume_rules.stet, and saves them. src/locks.stet explains the locks.
 import server/db { Tx }
 import server/db_group
 import server/http
@@ -21,9 +21,7 @@ fn tables_of(edit volume: Volume, edit tables: db_group.Tables) {
   tables.rows("leftover (volume_id, id)", edit volume.leftovers)
 }
 
-// The same rows, for a change to many volumes. A volume's own group lock may be shared with other
-// hosts' volumes, so taking thousands would hold those up, and this takes one for the host instead.
-// It's the lock on the volume's row that makes the two kinds of change wait for each other.
+// The same rows, for a change to many volumes, under one lock for their host.
 fn tables_by_host(edit volume: Volume, edit tables: db_group.Tables) {
   tables.lock_by(["host_id"])
   tables.required_row("volume (host_id, id)", edit volume.location)
@@ -69,8 +67,7 @@ fn update<T: Owned>(
   volume_id: Int,
   change: pure fn(edit Volume) -> T fails Refusal,
 ) -> (T, Volume) {
-  // A removal and a change of mappings don't take this group's lock.
-  access.lock_volume(edit tx, volume_id)
+  access.lock_volume_to_change(edit tx, volume_id)
   key = db_group.key(["{volume_id}"])
   db_group.update(edit tx, key, Volume {}, tables_of, Volume.is_safe, volume => {
     volume_rules.keep_rules(edit volume, change) catch refusal { fail refusals.explain(refusal) }
@@ -80,11 +77,7 @@ fn update<T: Owned>(
 // Gives a container new mappings on all of its volumes, or else fails. The caller has to have
 // locked the container, and to save the same mappings in its own row.
 pub fn remap_as_host(edit tx: Tx, host: Host, container_id: Int, ids: IdMap) {
-  // Those at other copies wait here, and not for the host's group lock with their volumes locked.
-  tx.execute(
-    "select pg_advisory_xact_lock(hashtextextended(current_schema() || ' remap', {host.id}))"
-  )
-  volume_ids = access.lock_volumes_of(edit tx, host, container_id)
+  volume_ids = access.lock_volumes_to_remap(edit tx, host, container_id)
   remap_size.require_within_limit(edit tx, host, volume_ids, ids)
 
   // As this adds thousands of leftovers, Postgres may start workers for each small read, and so

@@ -34,10 +34,8 @@ type TrueOrFalse = Text where it == "true" or it == "false", "has to be true or 
 
 data Removal is http.Query { files_gone: TrueOrFalse = "false" }
 
-// The volume is locked first, so that a change that's under way is seen, and a later one waits.
 fn unregister(host: Host, edit tx: Tx, id: Int, removal: Removal) {
-  volumes = access.own_volumes(host)
-  _ = error.found(tx.one<Int>("select id from {volumes} where id = {id} for update"))
+  access.lock_volume_to_remove(edit tx, host, id)
 
   attachments = access.own_attachments(host).where("volume_id = {id}")
   if tx.one<Int>("select volume_id from {attachments} limit 1") is not none {
@@ -53,7 +51,7 @@ fn unregister(host: Host, edit tx: Tx, id: Int, removal: Removal) {
     )
   }
 
-  tx.must_change("delete from {volumes} where id = {id}")
+  tx.must_change("delete from {access.own_volumes(host)} where id = {id}")
 }
 
 fn list(caller: SignedIn<Text>, paging: Paging) -> Page<VolumeView> {
