@@ -7,7 +7,7 @@ import server/http { SignedIn }
 import server/verbs { Verbs }
 import ./access { Operator }
 import ./api { Paging }
-import ./sharing { Container }
+import ./sharing { Footprint }
 import ./volume_store
 
 pub fn add_routes(edit router: http.Router<Text>) {
@@ -23,7 +23,7 @@ type ContainerIds = List<Int> where 1 <= it.size <= sharing.max_attachments
 
 data NewAttachments is Json { container_ids: ContainerIds }
 data Attached is Json { volume_id: Int, container_ids: List<Int> }
-data Registered is Row { id: Int, container: Container }
+data Registered is Row { id: Int, container: Footprint }
 
 // Attaches all of the containers or none, and replies with all that the volume now has.
 fn attach(operator: Operator, edit tx: Tx, id: Int, new: NewAttachments) -> Attached {

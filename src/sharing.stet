@@ -14,8 +14,9 @@ pub const max_attachments_and_leftovers = 512
 // This keeps one tenant from using up a volume's grants.
 pub const max_grants_per_tenant = 100
 
-// What the rules need to know of a container. Only its mappings ever change.
-pub data Container is Row { host_id: Int, tenant_id: Int, id_map: json.AsText<IdMap> }
+// Whose files may be on a volume, and under which host IDs. It's all that the rules need to know of
+// an attached container, and all that a leftover keeps of one.
+pub data Footprint is Row { host_id: Int, tenant_id: Int, id_map: json.AsText<IdMap> }
 
 // Lets two tenants share host IDs on one volume. An admin of `tenant_id` recorded it, and one of
 // `other_tenant_id` has to accept it.
@@ -33,11 +34,11 @@ pub data Location is Row { host_id: Int = 0 }
 
 pub data Volume {
   location: Location = Location {},
-  attached: Map<Int, Container> = Map(),  // by the container's id
+  attached: Map<Int, Footprint> = Map(),  // by the container's id
   grants: Map<Int, Grant> = Map(),
-  // What containers were before they were detached or gave up a host ID, by the leftover's own id.
+  // What containers left when they were detached or gave up a host ID, by the leftover's own id.
   // They were all on the volume's host, so two are equal if they have the same tenant and mappings.
-  leftovers: Map<Int, Container> = Map(),
+  leftovers: Map<Int, Footprint> = Map(),
 }
 
 // ## The terms that the claims use
@@ -45,7 +46,7 @@ pub data Volume {
 // claim gives each limit as a number, and not as the code's constant.
 
 // The containers are two tenants', and some host ID falls in the ranges of both.
-pub spec fn aliases(a: Container, b: Container) -> Bool {
+pub spec fn aliases(a: Footprint, b: Footprint) -> Bool {
   a.tenant_id != b.tenant_id and any id: Int {
     a.id_map.value.has_host_id(id) and b.id_map.value.has_host_id(id)
   }
@@ -68,7 +69,7 @@ spec fn count_recorded_by(volume: Volume, tenant_id: Int) -> Int {
   volume.grants.count((_, grant) => grant.tenant_id == tenant_id)
 }
 
-pub spec fn may_share(volume: Volume, a: Container, b: Container) -> Bool {
+pub spec fn may_share(volume: Volume, a: Footprint, b: Footprint) -> Bool {
   not aliases(a, b) or is_granted(volume, a.tenant_id, b.tenant_id)
 }
 
@@ -85,48 +86,48 @@ pub spec fn is_safe_with_leftovers(volume: Volume) -> Bool {
   }
 }
 
-spec fn is_needed_for(grant: Grant, a: Container, b: Container) -> Bool {
+spec fn is_needed_for(grant: Grant, a: Footprint, b: Footprint) -> Bool {
   aliases(a, b) and names_pair(grant, a.tenant_id, b.tenant_id)
 }
 
-pub spec fn relies_on(volume: Volume, container: Container, grant: Grant) -> Bool {
+pub spec fn relies_on(volume: Volume, container: Footprint, grant: Grant) -> Bool {
   any _, other in volume.attached { is_needed_for(grant, container, other) }
     or any _, left in volume.leftovers { is_needed_for(grant, container, left) }
 }
 
 // The container's files are on record: it's attached, or there's a leftover like it.
-pub spec fn remembers(volume: Volume, container: Container) -> Bool {
+pub spec fn remembers(volume: Volume, container: Footprint) -> Bool {
   any _, other in volume.attached { other == container }
     or any _, left in volume.leftovers { left == container }
 }
 
 pub spec fn forgets_no_files(before: Volume, after: Volume) -> Bool {
-  every container: Container {
+  every container: Footprint {
     if remembers(before, container) { remembers(after, container) }
   }
 }
 
 // One of the tenant's attached containers or leftovers has this host ID.
 spec fn remembers_host_id(volume: Volume, tenant_id: Int, id: Int) -> Bool {
-  any container: Container {
+  any container: Footprint {
     remembers(volume, container)
       and container.tenant_id == tenant_id
       and container.id_map.value.has_host_id(id)
   }
 }
 
-spec fn gives_up_host_id(container: Container, ids: IdMap) -> Bool {
+spec fn gives_up_host_id(container: Footprint, ids: IdMap) -> Bool {
   any id: Int {
     container.id_map.value.has_host_id(id) and not ids.has_host_id(id)
   }
 }
 
-spec fn has_leftover(volume: Volume, container: Container) -> Bool {
+spec fn has_leftover(volume: Volume, container: Footprint) -> Bool {
   any _, left in volume.leftovers { left == container }
 }
 
 // There's a leftover like this container, under an id that wasn't in use before.
-pub spec fn has_new_leftover(before: Volume, after: Volume, container: Container) -> Bool {
+pub spec fn has_new_leftover(before: Volume, after: Volume, container: Footprint) -> Bool {
   any id, left in after.leftovers { not before.leftovers.has(id) and left == container }
 }
 
@@ -142,7 +143,7 @@ spec fn older_ones_stay_unless_replaced(before: Volume, after: Volume) -> Bool {
   }
 }
 
-spec fn was_detached(before: Volume, after: Volume, container: Container) -> Bool {
+spec fn was_detached(before: Volume, after: Volume, container: Footprint) -> Bool {
   any id, other in before.attached { other == container and not after.attached.has(id) }
 }
 
@@ -163,7 +164,7 @@ pub spec fn leftovers_follow_detaches(before: Volume, after: Volume) -> Bool {
 }
 
 // The only new leftover is like this container, and it replaced any older one that was.
-spec fn gained_just(before: Volume, after: Volume, container: Container) -> Bool {
+spec fn gained_just(before: Volume, after: Volume, container: Footprint) -> Bool {
   older_ones_stay_unless_replaced(before, after) and any new_id, _ in after.leftovers {
     not before.leftovers.has(new_id)
       and after.leftovers.get(new_id) == some(container)
@@ -174,20 +175,20 @@ spec fn gained_just(before: Volume, after: Volume, container: Container) -> Bool
 pub spec fn room_taken(volume: Volume) -> Int { volume.attached.size + volume.leftovers.size }
 
 // A container of `wanted` that isn't attached yet may not share the volume with this leftover.
-spec fn is_in_the_way(volume: Volume, left: Container, wanted: Map<Int, Container>) -> Bool {
+spec fn is_in_the_way(volume: Volume, left: Footprint, wanted: Map<Int, Footprint>) -> Bool {
   any id, container in wanted {
     not volume.attached.has(id) and not may_share(volume, container, left)
   }
 }
 
 // The container is on the volume's host, and may share the volume with each that's attached.
-spec fn may_join(volume: Volume, container: Container) -> Bool {
+spec fn may_join(volume: Volume, container: Footprint) -> Bool {
   container.host_id == volume.location.host_id
     and every _, other in volume.attached { may_share(volume, container, other) }
 }
 
 // Those of `wanted` that aren't attached yet may join the volume, and share it with each other.
-spec fn may_all_join(volume: Volume, wanted: Map<Int, Container>) -> Bool {
+spec fn may_all_join(volume: Volume, wanted: Map<Int, Footprint>) -> Bool {
   every a_id, a in wanted {
     volume.attached.has(a_id)
       or (may_join(volume, a)
@@ -196,13 +197,13 @@ spec fn may_all_join(volume: Volume, wanted: Map<Int, Container>) -> Bool {
 }
 
 // The container may join the volume, and share it with each leftover.
-spec fn may_stay(volume: Volume, container: Container) -> Bool {
+spec fn may_stay(volume: Volume, container: Footprint) -> Bool {
   may_join(volume, container)
     and every _, left in volume.leftovers { may_share(volume, container, left) }
 }
 
-spec fn with_mappings(container: Container, host_id: Int, ids: IdMap) -> Container {
-  Container { host_id, tenant_id: container.tenant_id, id_map: json.AsText(ids) }
+spec fn with_mappings(container: Footprint, host_id: Int, ids: IdMap) -> Footprint {
+  Footprint { host_id, tenant_id: container.tenant_id, id_map: json.AsText(ids) }
 }
 
 // ## Comparing containers
@@ -223,21 +224,21 @@ fn Volume.has_accepted_grant(self, a: Int, b: Int) -> Bool {
   @grants.any((_, grant) => grant.is_for(a, b) and grant.accepted)
 }
 
-fn aliased_host_id(a: Container, b: Container) -> Int? {
+fn aliased_host_id(a: Footprint, b: Footprint) -> Int? {
   claim (result is not none) == aliases(a, b)
 
   if a.tenant_id == b.tenant_id { return none }
   shared_host_id(a.id_map.value, b.id_map.value)
 }
 
-fn Grant.covers_overlap(self, a: Container, b: Container) -> Bool {
+fn Grant.covers_overlap(self, a: Footprint, b: Footprint) -> Bool {
   claim result == is_needed_for(self, a, b)
 
   @is_for(a.tenant_id, b.tenant_id) and aliased_host_id(a, b) is not none
 }
 
 // Returns a host ID that keeps these two from sharing the volume, if there is one.
-fn Volume.ungranted_host_id(self, a: Container, b: Container) -> Int? {
+fn Volume.ungranted_host_id(self, a: Footprint, b: Footprint) -> Int? {
   claim (result is none) == may_share(self, a, b)
 
   host_id = try aliased_host_id(a, b)
@@ -276,7 +277,7 @@ pub type Refusal =
 
 // Attaching a container that's already attached does nothing. This doesn't look at leftovers, since
 // `attach_all` has to give the other refusals first.
-fn Volume.attach(edit self, container_id: Int, container: Container) {
+fn Volume.attach(edit self, container_id: Int, container: Footprint) {
   spec before = old self
   spec is_new = not before.attached.has(container_id)
   claim succeeds == (not is_new or (may_join(before, container) and before.attached.size < 256))
@@ -309,9 +310,9 @@ fn Volume.attach(edit self, container_id: Int, container: Container) {
 // Finds a container of `wanted` that this leftover is in the way of.
 fn Volume.clash_with_leftover(
   self,
-  wanted: Map<Int, Container>,
+  wanted: Map<Int, Footprint>,
   leftover_id: Int,
-  left: Container,
+  left: Footprint,
 ) -> Clash? {
   claim (result is not none) == is_in_the_way(self, left, wanted)
   claim if result is some(clash) { clash.other_id == leftover_id }
@@ -326,7 +327,7 @@ fn Volume.clash_with_leftover(
   none
 }
 
-fn Volume.check_leftovers(self, wanted: Map<Int, Container>) {
+fn Volume.check_leftovers(self, wanted: Map<Int, Footprint>) {
   claim fails == any _, left in @leftovers { is_in_the_way(self, left, wanted) }
 
   // The refusal lists exactly those leftovers.
@@ -343,7 +344,7 @@ fn Volume.check_leftovers(self, wanted: Map<Int, Container>) {
 }
 
 // Attaches all of the containers, or none.
-pub fn Volume.attach_all(edit self, wanted: Map<Int, Container>) {
+pub fn Volume.attach_all(edit self, wanted: Map<Int, Footprint>) {
   spec before = old self
   spec new_count = wanted.count((id, _) => not before.attached.has(id))
   claim succeeds
@@ -398,7 +399,7 @@ pub fn Volume.attach_all(edit self, wanted: Map<Int, Container>) {
 
 // Each of `leaving` leaves a leftover, in place of any that's the same. The new ones are added
 // before the older ones are removed, so that none can take an older one's id.
-fn Volume.detach_all(edit self, leaving: Map<Int, Container>) {
+fn Volume.detach_all(edit self, leaving: Map<Int, Footprint>) {
   proved require every id, container in leaving { @attached.get(id) == some(container) }
   spec before = old self
   claim every id: Int {
@@ -483,7 +484,7 @@ pub fn Volume.detach(edit self, container_id: Int) {
 }
 
 // Detaches a container, with or without a leftover.
-fn Volume.take_off(edit self, container_id: Int, container: Container, is_leaving_files: Bool) {
+fn Volume.take_off(edit self, container_id: Int, container: Footprint, is_leaving_files: Bool) {
   proved require @attached.get(container_id) == some(container)
   spec before = old self
   claim succeeds
@@ -499,7 +500,7 @@ fn Volume.take_off(edit self, container_id: Int, container: Container, is_leavin
     identical(@leftovers, before.leftovers)
   }
 
-  claim every files: Container {
+  claim every files: Footprint {
     has_leftover(self, files)
       == (has_leftover(before, files) or (is_leaving_files and files == container))
   }
@@ -519,7 +520,7 @@ fn Volume.take_off(edit self, container_id: Int, container: Container, is_leavin
 }
 
 // `attach_all`, for one container that isn't attached.
-fn Volume.attach_afresh(edit self, container_id: Int, container: Container) {
+fn Volume.attach_afresh(edit self, container_id: Int, container: Footprint) {
   proved require not @attached.has(container_id)
   spec before = old self
   claim succeeds
@@ -583,7 +584,7 @@ pub fn Volume.remap(edit self, container_id: Int, host_id: Int, ids: IdMap) {
   claim if is_safe_with_leftovers(before) { is_safe_with_leftovers(self) }
 
   container = @attached.get(container_id) else fail Refusal.not_attached
-  remapped = Container { host_id, tenant_id: container.tenant_id, id_map: json.AsText(ids) }
+  remapped = Footprint { host_id, tenant_id: container.tenant_id, id_map: json.AsText(ids) }
 
   var changed = copy self
   changed.take_off(
@@ -595,7 +596,7 @@ pub fn Volume.remap(edit self, container_id: Int, host_id: Int, ids: IdMap) {
   prove may_stay(without, remapped) == may_stay(before, remapped)
 
   changed.attach_afresh(container_id, remapped)
-  prove every each: Container {
+  prove every each: Footprint {
     if remembers(before, each) and (each != container or gives_up_host_id(container, ids)) {
       remembers(changed, each)
     }

@@ -5,13 +5,13 @@ const globex = 2
 const initech = 3
 
 // Maps ten IDs, from 0 in the container.
-fn container(tenant_id: Int, host_start: UserId) -> Container {
+fn container(tenant_id: Int, host_start: UserId) -> Footprint {
   ids = IdMap([Mapping { container_start: 0, host_start, count: 10 }])
-  Container { host_id: 0, tenant_id, id_map: json.AsText(ids) }
+  Footprint { host_id: 0, tenant_id, id_map: json.AsText(ids) }
 }
 
-fn acme_containers(first_id: Int, end_id: Int) -> Map<Int, Container> {
-  var containers = Map<Int, Container>()
+fn acme_containers(first_id: Int, end_id: Int) -> Map<Int, Footprint> {
+  var containers = Map<Int, Footprint>()
   for id in first_id..end_id { containers[id] = container(acme, 100) }
   containers
 }

@@ -2,7 +2,7 @@
 // that it's given, so its claims are proved for every change that a route passes to
 // src/volume_store.stet. A new route that could break one isn't released.
 import ./access { Admin, Host }
-import ./sharing { Container, Grant, Refusal, Volume }
+import ./sharing { Footprint, Grant, Refusal, Volume }
 
 // These hold of every change, whoever makes it.
 pub fn keep_rules<T: Owned>(
@@ -17,7 +17,7 @@ pub fn keep_rules<T: Owned>(
 
   // Nothing new comes to own another tenant's files without their grant, even on an unsafe volume.
   claim every id, container in volume.attached {
-    every files: Container {
+    every files: Footprint {
       if succeeds
           and before.attached.get(id) != some(container)
           and sharing.remembers(before, files) {
