@@ -14,10 +14,10 @@ import ./id_map { Flaw, IdMap, Mapping, Mappings }
 import ./volume_store
 
 pub fn add_routes(edit router: http.Router<Text>) {
-  changes.add_for_hosts(edit router, "POST /containers", register)
-  changes.add_for_hosts(edit router, "DELETE /containers/:id", unregister)
+  changes.add(edit router, "POST /containers", register)
+  changes.add(edit router, "DELETE /containers/:id", unregister)
   router.with(volume_store.limits, group => {
-    changes.add_for_hosts(edit group, "PUT /containers/:id/mappings", remap)
+    changes.add(edit group, "PUT /containers/:id/mappings", remap)
   })
 
   router.with(access.for_viewers, group => group.read("GET /containers", list))

@@ -17,18 +17,13 @@ import ./volume_store
 
 pub fn add_routes(edit router: http.Router<Text>) {
   router.with(volume_store.limits, group => {
-    changes.add_for_admins(edit group, "POST /volumes/:id/grants", record)
-    changes.add_for_admins(edit group, "POST /volumes/:id/grants/:grant_id/accept", accept)
+    changes.add(edit group, "POST /volumes/:id/grants", record)
+    changes.add(edit group, "POST /volumes/:id/grants/:grant_id/accept", accept)
 
     // A revocation may have to wait for a slow change from each other tenant at each copy, and
     // that mustn't make it fail.
     group.with(http.Options { time_limit: 10m }, revoking => {
-      changes.add_for_admins(
-        edit revoking,
-        "DELETE /volumes/:id/grants/:grant_id",
-        revoke,
-        is_urgent: true,
-      )
+      changes.add(edit revoking, "DELETE /volumes/:id/grants/:grant_id", revoke, is_urgent: true)
     })
   })
 

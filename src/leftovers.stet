@@ -14,7 +14,7 @@ import ./volume_store
 
 pub fn add_routes(edit router: http.Router<Text>) {
   router.with(volume_store.limits, group => {
-    changes.add_for_hosts(edit group, "DELETE /volumes/:id/leftovers/:leftover_id", clear)
+    changes.add(edit group, "DELETE /volumes/:id/leftovers/:leftover_id", clear)
   })
 
   router.with(access.for_viewers, group => group.read("GET /leftovers", list))

@@ -12,8 +12,8 @@ import ./changes
 import ./refusals
 
 pub fn add_routes(edit router: http.Router<Text>) {
-  changes.add_for_hosts(edit router, "POST /volumes", register)
-  changes.add_for_hosts(edit router, "DELETE /volumes/:id", unregister)
+  changes.add(edit router, "POST /volumes", register)
+  changes.add(edit router, "DELETE /volumes/:id", unregister)
   router.with(access.for_viewers, group => group.read("GET /volumes", list))
 }
 
