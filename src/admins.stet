@@ -9,8 +9,8 @@ import server/members
 import server/members_sql
 import server/verbs { Verbs }
 import ./access { Operator }
-import ./api { Paging }
 import ./database
+import ./queries { Paging }
 
 pub fn add_routes(edit router: http.Router<Text>) {
   router.with(members.slow, group => group.write("POST /tenants/:id/admins", add_admin))

@@ -1,7 +1,3 @@
-// What the routes have in common.
-import server/owned
+// What the routes' bodies have in common.
 
 pub type Name = Text where 1 <= it.char_count() <= 253
-
-// Reads a list's `after` and `limit` from the query string.
-pub type Paging = owned.Wanted<100>

@@ -6,7 +6,7 @@ import server/db { Page, Tx }
 import server/http { SignedIn }
 import server/verbs { Verbs }
 import ./access { Operator }
-import ./api { Paging }
+import ./queries { ByVolumeAndContainer, Paging }
 import ./sharing { Footprint }
 import ./volume_store
 
@@ -43,15 +43,16 @@ fn detach(operator: Operator, edit tx: Tx, id: Int, container_id: Int) {
   _ = volume_store.update_as_operator(edit tx, operator, id, volume => volume.detach(container_id))
 }
 
-data Filter { volume_id: Int? = none, container_id: Int? = none }
-Filter is http.Query { null_is_none = false }
-
 data AttachmentView is Json, Row { volume_id: Int, container_id: Int, tenant_id: Int }
 data ListedVolume is Row { volume_id: Int }
 
 // This pages by volume, and reads all of a volume's rows in one statement. If they came from two
 // moments, a host could be told to mount it in containers that were never safe together.
-fn list(caller: SignedIn<Text>, filter: Filter, paging: Paging) -> Page<AttachmentView> {
+fn list(
+  caller: SignedIn<Text>,
+  filter: ByVolumeAndContainer,
+  paging: Paging,
+) -> Page<AttachmentView> {
   var rows = access.visible_attachments(access.viewer(caller))
   if filter.volume_id is some(id) { rows = rows.where("volume_id = {id}") }
   if filter.container_id is some(id) { rows = rows.where("container_id = {id}") }

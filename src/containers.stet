@@ -8,9 +8,10 @@ import server/http { Created, SignedIn }
 import server/row_ids { Id }
 import server/verbs { Verbs }
 import ./access { Containers, Host }
-import ./api { Name, Paging }
+import ./api { Name }
 import ./changes
 import ./id_map { Flaw, IdMap, Mapping, Mappings }
+import ./queries { Paging }
 import ./volume_store
 
 pub fn add_routes(edit router: http.Router<Text>) {

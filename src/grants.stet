@@ -10,8 +10,8 @@ import server/row
 import server/row_ids { Id }
 import server/verbs { Verbs }
 import ./access { Admin, Grants }
-import ./api { Paging }
 import ./changes
+import ./queries { ByVolume, Paging }
 import ./sharing { Grant }
 import ./volume_store
 
@@ -85,10 +85,7 @@ fn revoke(admin: Admin, edit tx: Tx, id: Int, grant_id: Int) {
   })
 }
 
-data Filter { volume_id: Int? = none }
-Filter is http.Query { null_is_none = false }
-
-fn list(caller: SignedIn<Text>, filter: Filter, paging: Paging) -> Page<GrantView> {
+fn list(caller: SignedIn<Text>, filter: ByVolume, paging: Paging) -> Page<GrantView> {
   var rows = access.visible_grants(access.viewer(caller))
   if filter.volume_id is some(id) { rows = rows.where("volume_id = {id}") }
   db.page<GrantView>(rows, "id", paging.page())

@@ -14,8 +14,9 @@ import server/row_ids { Id }
 import server/verbs { Verbs }
 import ./access { Hosts, Operator }
 import ./accounts
-import ./api { Name, Paging }
+import ./api { Name }
 import ./database
+import ./queries { Paging }
 
 pub fn add_routes(edit router: http.Router<Text>) {
   router.change("POST /hosts", add_host)

@@ -7,9 +7,9 @@ import server/db { Page, Tx }
 import server/http { SignedIn }
 import server/verbs { Verbs }
 import ./access { Host }
-import ./api { Paging }
 import ./changes
 import ./id_map { IdMap, Mapping }
+import ./queries { ByVolume, Paging }
 import ./volume_store
 
 pub fn add_routes(edit router: http.Router<Text>) {
@@ -55,10 +55,7 @@ fn Leftover.view(self) -> LeftoverView {
   }
 }
 
-data Filter { volume_id: Int? = none }
-Filter is http.Query { null_is_none = false }
-
-fn list(caller: SignedIn<Text>, filter: Filter, paging: Paging) -> Page<LeftoverView> {
+fn list(caller: SignedIn<Text>, filter: ByVolume, paging: Paging) -> Page<LeftoverView> {
   var rows = access.visible_leftovers(access.viewer(caller))
   if filter.volume_id is some(id) { rows = rows.where("volume_id = {id}") }
   page = db.page<Leftover>(rows, "id", paging.page())

@@ -9,8 +9,8 @@ import server/members
 import server/verbs { Verbs }
 import ./access { Operator }
 import ./accounts
-import ./api { Paging }
 import ./database
+import ./queries { Paging }
 
 pub fn add_routes(edit router: http.Router<Text>) {
   router.read("GET /operators", list_operators)

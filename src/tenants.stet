@@ -7,7 +7,8 @@ import server/http { Created }
 import server/row_ids { Id }
 import server/verbs { Verbs }
 import ./access { Operator, Tenants }
-import ./api { Name, Paging }
+import ./api { Name }
+import ./queries { Paging }
 
 pub fn add_routes(edit router: http.Router<Text>) {
   router.change("POST /tenants", add_tenant)

@@ -7,8 +7,9 @@ import server/http { Created, SignedIn }
 import server/row_ids { Id }
 import server/verbs { Verbs }
 import ./access { Host, Volumes }
-import ./api { Name, Paging }
+import ./api { Name }
 import ./changes
+import ./queries { Paging, Removal }
 import ./refusals
 
 pub fn add_routes(edit router: http.Router<Text>) {
@@ -28,11 +29,6 @@ fn register(host: Host, edit tx: Tx, new: NewVolume) -> Created<VolumeView> {
     else fail error.conflict("this host has a volume of that name", code: "name_taken")
   Created(volume)
 }
-
-// A Bool would also be read from words such as "1" and "on".
-type TrueOrFalse = Text where it == "true" or it == "false", "has to be true or false"
-
-data Removal is http.Query { files_gone: TrueOrFalse = "false" }
 
 fn unregister(host: Host, edit tx: Tx, id: Int, removal: Removal) {
   access.lock_volume_to_remove(edit tx, host, id)
