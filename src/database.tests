@@ -98,78 +98,6 @@ test "an unsafe volume takes only a change that makes it safe" {
   })
 }
 
-// What the last build stored for acme's and globex's overlapping containers, on one volume.
-const rows_before_acceptance: Sql = `
-  insert into tenant (name) values ('acme'), ('globex');
-  insert into host (name) values ('north');
-  insert into volume (host_id, name) values (1, 'data');
-  insert into container (host_id, tenant_id, name, id_map) values
-    (1, 1, 'web', '{"mappings":[{"container_start":0,"host_start":100000,"count":65536}]}'),
-    (1, 2, 'batch', '{"mappings":[{"container_start":0,"host_start":165000,"count":65536}]}');
-  insert into sharing_grant (volume_id, tenant_id, other_tenant_id, recorded_by)
-    values (1, 1, 2, 'ann');
-  insert into attachment (volume_id, container_id, host_id, tenant_id, id_map)
-    select 1, id, host_id, tenant_id, id_map from container
-  `
-
-test "a grant that was stored before grants had to be accepted counts as accepted" {
-  settings = ["OPERATOR_NAME=olga", "OPERATOR_PASSWORD={scene.password}"]
-  steps = Migrations.steps[..18]
-  test_db.run(main.main, steps, settings: settings, inserts: [rows_before_acceptance], () => {
-    operator = scene.log_in_operator()
-    gus = scene.add_admin(operator, 2, "gus")
-    listed = gus.get("/grants")
-    expect listed.json_at("items.0.accepted") == "true" and not listed.contains("accepted_")
-    expect scene.attached(operator, 1) == [1, 2]
-    expect scene.accept(gus, 1, 1).body == listed.json_at("items.0")
-
-    expect scene.detach(operator, 1, 2).status() == 204
-    expect scene.attach(operator, 1, [2]).status() == 200
-    expect scene.revoke(gus, 1, 1).status() == 204 and scene.attached(operator, 1).is_empty()
-    expect scene.grant(gus, 1, 1).json_at("accepted") == "false"
-  })
-}
-
-// What the last build stored once web was attached to data, and batch had been detached from logs.
-const rows_before_leftovers: Sql = `
-  insert into tenant (name) values ('acme'), ('globex');
-  insert into host (name) values ('north');
-  insert into volume (host_id, name) values (1, 'data'), (1, 'logs');
-  insert into container (host_id, tenant_id, name, id_map) values
-    (1, 1, 'web', '{"mappings":[{"container_start":0,"host_start":100000,"count":65536}]}'),
-    (1, 2, 'batch', '{"mappings":[{"container_start":0,"host_start":165000,"count":65536}]}');
-  insert into attachment (volume_id, container_id, host_id, tenant_id, id_map)
-    select 1, id, host_id, tenant_id, id_map from container where name = 'web'
-  `
-
-test "an upgraded volume has no leftovers until what was attached is detached" {
-  settings = ["OPERATOR_NAME=olga", "OPERATOR_PASSWORD={scene.password}"]
-  steps = Migrations.steps[..19]
-  test_db.run(main.main, steps, settings: settings, inserts: [rows_before_leftovers], () => {
-    operator = scene.log_in_operator()
-    expect scene.listed(operator, "/leftovers").is_empty() and scene.attached(operator, 1) == [1]
-    expect scene.attach(operator, 2, [1]).status() == 200
-
-    expect scene.detach(operator, 1, 1).status() == 204 and scene.leftovers(operator, 1) == [1]
-    expect scene.answer(scene.attach(operator, 1, [2])) == "409 files_remain"
-  })
-}
-
-test "a container that was registered and attached before the upgrade can be changed" {
-  settings = ["OPERATOR_NAME=olga", "OPERATOR_PASSWORD={scene.password}"]
-  steps = Migrations.steps[..21]
-  test_db.run(main.main, steps, settings: settings, inserts: [rows_before_leftovers], () => {
-    operator = scene.log_in_operator()
-    host = scene.issue_key(operator, 1)
-    for id in [1, 2] {
-      expect scene.remap(host, id, [(0, 100_000, 10)]).status() == 200
-    }
-
-    expect scene.attached(host, 1) == [1] and scene.leftovers(host, 1) == [1]
-    expect scene.answer(scene.attach(operator, 1, [2])) == "409 needs_grant"
-  })
-}
-
 fn insert_grant(volume_id: Int, tenant_id: Int, other_tenant_id: Int) -> Int {
   db.execute("""
     insert into sharing_grant (volume_id, tenant_id, other_tenant_id, recorded_by)
@@ -190,4 +118,78 @@ fn copy_leftover(host_id: Int) -> Int {
     insert into leftover (volume_id, host_id, tenant_id, id_map)
     select volume_id, {host_id}, tenant_id, id_map from leftover
     """)
+}
+
+// ## Upgrades
+
+// Each of these is an old build, by the number of migrations that it had run.
+const before_acceptance = 18  // The upgrade starts at "add_grant_acceptance".
+const before_leftovers = 19   // It starts at "create_leftover".
+const before_remapping = 21   // It starts at "container_changes_only_mappings".
+
+// Acme's web and globex's batch overlap, and web is attached to data. If batch was ever on logs, a
+// build from before leftovers has no record of it.
+const web_attached: Sql = `
+  insert into tenant (name) values ('acme'), ('globex');
+  insert into host (name) values ('north');
+  insert into volume (host_id, name) values (1, 'data'), (1, 'logs');
+  insert into container (host_id, tenant_id, name, id_map) values
+    (1, 1, 'web', '{"mappings":[{"container_start":0,"host_start":100000,"count":65536}]}'),
+    (1, 2, 'batch', '{"mappings":[{"container_start":0,"host_start":165000,"count":65536}]}');
+  insert into attachment (volume_id, container_id, host_id, tenant_id, id_map)
+    select 1, id, host_id, tenant_id, id_map from container where name = 'web'
+  `
+
+// Batch joins web on data, under a grant that Ann recorded.
+const batch_attached: Sql = `
+  insert into sharing_grant (volume_id, tenant_id, other_tenant_id, recorded_by)
+    values (1, 1, 2, 'ann');
+  insert into attachment (volume_id, container_id, host_id, tenant_id, id_map)
+    select 1, id, host_id, tenant_id, id_map from container where name = 'batch'
+  `
+
+// Starts this build on an old one's database.
+fn after_upgrade(old_build: Size, old_rows: [Sql], play: fn()) {
+  steps = Migrations.steps.first_items(old_build)
+  test_db.run(main.main, steps, settings: scene.settings, inserts: old_rows, play)
+}
+
+test "a grant that was stored before grants had to be accepted counts as accepted" {
+  after_upgrade(before_acceptance, [web_attached, batch_attached], () => {
+    olga = scene.log_in_operator()
+    gus = scene.add_admin(olga, 2, "gus")
+    listed = gus.get("/grants")
+    expect listed.json_at("items.0.accepted") == "true" and not listed.contains("accepted_")
+    expect scene.attached(olga, 1) == [1, 2]
+    expect scene.accept(gus, 1, 1).body == listed.json_at("items.0")
+
+    expect scene.detach(olga, 1, 2).status() == 204
+    expect scene.attach(olga, 1, [2]).status() == 200
+    expect scene.revoke(gus, 1, 1).status() == 204 and scene.attached(olga, 1).is_empty()
+    expect scene.grant(gus, 1, 1).json_at("accepted") == "false"
+  })
+}
+
+test "an upgraded volume has no leftovers until what was attached is detached" {
+  after_upgrade(before_leftovers, [web_attached], () => {
+    olga = scene.log_in_operator()
+    expect scene.listed(olga, "/leftovers").is_empty() and scene.attached(olga, 1) == [1]
+    expect scene.attach(olga, 2, [1]).status() == 200
+
+    expect scene.detach(olga, 1, 1).status() == 204 and scene.leftovers(olga, 1) == [1]
+    expect scene.answer(scene.attach(olga, 1, [2])) == "409 files_remain"
+  })
+}
+
+test "a container that was registered and attached before the upgrade can be changed" {
+  after_upgrade(before_remapping, [web_attached], () => {
+    olga = scene.log_in_operator()
+    north = scene.issue_key(olga, 1)
+    for id in [1, 2] {
+      expect scene.remap(north, id, [(0, 100_000, 10)]).status() == 200
+    }
+
+    expect scene.attached(north, 1) == [1] and scene.leftovers(north, 1) == [1]
+    expect scene.answer(scene.attach(olga, 1, [2])) == "409 needs_grant"
+  })
 }

@@ -7,9 +7,9 @@ import ./database
 import ./main
 
 pub const password: Str = "a password for tests"
+pub const settings: [Str] = ["OPERATOR_NAME=olga", "OPERATOR_PASSWORD={password}"]
 
 pub fn with_server(scene: fn()) {
-  settings = ["OPERATOR_NAME=olga", "OPERATOR_PASSWORD={password}"]
   test_db.run(main.main, database.Migrations.steps, settings: settings, scene)
 }
 
