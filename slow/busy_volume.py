@@ -9,7 +9,7 @@ import time
 from concurrent.futures import ThreadPoolExecutor
 from contextlib import contextmanager
 
-from broker import MAX_ATTACHMENTS, MAX_MAPPINGS, Site, Volume, expect, mappings_of, running, send
+from broker import Site, Volume, expect, mappings_of, running, send
 
 COPIES = 3
 
@@ -42,12 +42,11 @@ def kept_going(request):
 
 def add_full_volume(site):
     volume = Volume(site)
-    containers = [site.add_container(f"large {n}", site.tenants[n % 2], [2**31 + n + 1024 * k for k in range(MAX_MAPPINGS)])
-                  for n in range(2 * MAX_ATTACHMENTS)]
-    for container in containers[:MAX_ATTACHMENTS]:
-        assert site.attach(volume.id, [container]) == 200
-        assert send(site.operator, "DELETE", f"{volume.path}/attachments/{container}")[0] == 204
-    volume.attach(200, containers[MAX_ATTACHMENTS:])
+    gone, staying = [site.add_largest_containers(batch, site.tenants[:2], overlapping=False) for batch in range(2)]
+    for container in gone:
+        volume.attach(200, [container])
+        volume.detach(container)
+    volume.attach(200, staying)
     return volume
 
 
@@ -73,21 +72,15 @@ def behind_a_tenant(site):
 
 
 def behind_a_host(site):
-    def remap(container, host_id):
-        return send(site.host, "PUT", f"/containers/{container}/mappings", {"mappings": mappings_of([host_id])})[0]
-
     site.move_to_new_host("east")
     containers = [site.add_container(f"{n}", site.tenants[0], [n]) for n in range(100)]
-    others = [site.add(site.host, "/volumes", name=f"{n}") for n in range(199)]
-    volume = Volume(site)
-    for each in others + [volume.id]:
-        assert site.attach(each, containers) == 200
+    volume = site.add_volumes(200, containers)[-1]
     volume.agree(0, 1)
     alone = timed(lambda: site.remap(200, containers[0], [1000]))
     site.remap(200, containers[0], [0])
 
     with ThreadPoolExecutor(100) as pool:
-        replies = pool.map(remap, containers, range(2000, 2100))
+        replies = pool.map(site.try_remap, containers, [[2000 + n] for n in range(100)])
         time.sleep(2)
         busy = timed(lambda: volume.revoke(0, 1))
         statuses = list(replies)
@@ -97,7 +90,7 @@ def behind_a_host(site):
         assert listed == [mappings_of([n + 2000 * (status == 200)]) for n, status in enumerate(statuses)]
 
         quick = list(pool.map(lambda n: site.add_container(f"quick {n}", site.tenants[0], [n]), range(100)))
-        assert list(pool.map(remap, quick, range(3000, 3100))) == [200] * 100
+        assert list(pool.map(site.try_remap, quick, [[3000 + n] for n in range(100)])) == [200] * 100
 
 
 with running(copies=COPIES):

@@ -24,10 +24,10 @@ with running(copies=1):
     volume.revoke(0, 1)
     volume.agree(0, 1)
     volume.attach(200, crowd)
-    assert (len(site.attached(volume.id)), len(volume.leftovers()), len(volume.grants)) == (256, 256, 1000)
+    assert (len(volume.attached()), len(volume.leftovers()), len(volume.grants)) == (256, 256, 1000)
 
     # The first would add a leftover. The second only has the same host IDs stand for other users.
-    host_ids = [2**31 + 257 + 1024 * k for k in range(339)] + [2**32 - 1]
+    host_ids = site.registered_ids[crowd[1]]
     assert site.remap(409, crowd[1], [0] + host_ids[1:])["code"] == "too_many_leftovers"
     site.remap(200, crowd[1], reversed(host_ids))
 
@@ -39,6 +39,6 @@ with running(copies=1):
     # Only leftovers overlap under the first of these grants. Six containers rely on the second.
     volume.revoke(0, 1)
     volume.agree(0, 1)
-    assert site.attached(volume.id) == crowd
+    assert volume.attached() == crowd
     volume.revoke(0, 2)
-    assert (len(site.attached(volume.id)), len(volume.leftovers())) == (250, 262)
+    assert (len(volume.attached()), len(volume.leftovers())) == (250, 262)

@@ -4,15 +4,13 @@
 This takes over a minute, so the gate leaves it out. To run it, copy it into test/, and use
 `stet test --scripts --only many_volumes -v`.
 """
-from broker import Site, expect, running
+from broker import Site, running
 
 with running(copies=1):
     site = Site(admin_count=0)
     container = site.add_container("everywhere", site.tenants[0], range(25))
-    for n in range(10_000):
-        volume = site.add(site.host, "/volumes", name=f"{n}")
-        assert site.attach(volume, [container]) == 200
+    volumes = site.add_volumes(10_000, [container])
 
     assert site.remap(409, container, range(100, 126))["code"] == "too_much_to_check"
     site.remap(200, container, range(100, 125))
-    assert len(expect(200, site.host, "GET", f"/leftovers?volume_id={volume}")["items"]) == 1
+    assert len(volumes[-1].leftovers()) == 1

@@ -1,6 +1,6 @@
 #!/usr/bin/env python3
 """Has the largest revocations fill a volume of the built broker with the largest leftovers."""
-from broker import Site, Volume, expect, running
+from broker import LAST_ID, Site, Volume, expect, running
 
 with running(copies=1):
     site = Site(admin_count=2)
@@ -10,11 +10,11 @@ with running(copies=1):
         volume.agree(0, 1)
         volume.attach(200, containers)
         volume.revoke(0, 1)
-        assert site.attached(volume.id) == []
+        assert volume.attached() == []
 
     leftovers = volume.leftovers()
     assert len(leftovers) == 512
-    stranger = site.add_container("stranger", site.tenants[2], [2**32 - 1])
+    stranger = site.add_container("stranger", site.tenants[2], [LAST_ID])
     refused = volume.attach(409, [stranger])
     assert refused["code"] == "files_remain" and refused["leftover_ids"] == leftovers
 

@@ -2,67 +2,58 @@
 """Runs two copies of the built broker on one database, races them, and fills a volume and a page to their limits."""
 from concurrent.futures import ThreadPoolExecutor
 
-from broker import MAX_ATTACHMENTS, MAX_MAPPINGS, OPERATORS, PASSWORD, Site, expect, log_in, running, send
+from broker import MAX_ATTACHMENTS, OPERATORS, PASSWORD, Site, Volume, expect, interleaved_ids, log_in, running, send
 
 
 def race(site):
     rivals = [site.add_container(f"rival {tenant}", tenant, [7]) for tenant in site.tenants[:8]]
     with ThreadPoolExecutor(8) as pool:
-        for round in range(20):
-            volume = site.add(site.host, "/volumes", name=f"raced {round}")
-            statuses = pool.map(lambda n: site.attach(volume, [rivals[n]], n % 2), range(8))
+        for _ in range(20):
+            volume = Volume(site)
+            statuses = pool.map(lambda n: volume.try_attach([rivals[n]], n % 2), range(8))
             assert sorted(statuses) == [200] + [409] * 7
-            assert len(site.attached(volume)) == 1
+            assert len(volume.attached()) == 1
 
-            volume = site.add(site.host, "/volumes", name=f"revoked {round}")
-            grant = site.add(site.admins[0], f"/volumes/{volume}/grants", other_tenant_id=site.tenants[1])
-            expect(200, site.admins[1], "POST", f"/volumes/{volume}/grants/{grant}/accept")
-            attach = pool.submit(site.attach, volume, rivals[:2], 1)
-            expect(204, site.admins[1], "DELETE", f"/volumes/{volume}/grants/{grant}")
-            assert attach.result() in (200, 409) and site.attached(volume) == []
+            volume = Volume(site)
+            volume.agree(0, 1)
+            attach = pool.submit(volume.try_attach, rivals[:2], 1)
+            volume.revoke(1, 0)
+            assert attach.result() in (200, 409) and volume.attached() == []
 
 
 def fill(site):
-    # The containers' host IDs interleave, so comparing any two has to visit all of their mappings.
-    # Only the first two overlap, at their last ID.
-    containers = []
-    for n, tenant in enumerate(site.tenants):
-        host_ids = [2**31 + n + MAX_ATTACHMENTS * k for k in range(MAX_MAPPINGS)]
-        if n < 2:
-            host_ids[-1] = 2**32 - 1
-        containers.append(site.add_container(f"large {n}", tenant, host_ids))
+    containers = [site.add_container(f"large {n}", tenant, interleaved_ids(n, overlapping=n < 2))
+                  for n, tenant in enumerate(site.tenants)]
     assert len(expect(200, site.operator, "GET", "/containers")["items"]) == 100
 
-    volume = site.add(site.host, "/volumes", name="full")
-    grants = [site.add(admin, f"/volumes/{volume}/grants", other_tenant_id=other)
-              for n, admin in enumerate(site.admins) for other in site.tenants[n + 1:n + 101]]
-    assert len(grants) == 1000
+    volume = Volume(site)
+    for a in range(len(site.admins)):
+        for b in range(a + 1, a + 101):
+            volume.record(a, b)
+    assert len(volume.grants) == 1000
 
-    path = f"/volumes/{volume}/attachments"
-    assert expect(409, site.operator, "POST", path, {"container_ids": containers})["code"] == "needs_grant"
-    expect(200, site.admins[1], "POST", f"/volumes/{volume}/grants/{grants[0]}/accept")
-    expect(200, site.operator, "POST", path, {"container_ids": containers})
-    expect(200, site.admins[2], "POST", f"/volumes/{volume}/grants/{grants[1]}/accept")
+    assert volume.attach(409, containers)["code"] == "needs_grant"
+    volume.accept(0, 1)
+    volume.attach(200, containers)
+    volume.accept(0, 2)
     extra = site.add_container("extra", site.tenants[0], [0])
-    assert expect(409, site.operator, "POST", path, {"container_ids": [extra]})["code"] == "too_many_attachments"
-    expect(204, site.operator, "DELETE", f"{path}/{containers[-1]}")
-    expect(204, site.admins[1], "DELETE", f"/volumes/{volume}/grants/{grants[0]}")
-    assert site.attached(volume) == containers[2:-1]
-    site.add(site.admins[0], f"/volumes/{volume}/grants", other_tenant_id=site.tenants[1])
+    assert volume.attach(409, [extra])["code"] == "too_many_attachments"
+    volume.detach(containers[-1])
+    volume.revoke(1, 0)
+    assert volume.attached() == containers[2:-1]
+    volume.record(0, 1)
 
 
 def list_largest_page(site):
     site.move_to_new_host("south")
     containers = [site.add_container(f"small {n}", site.tenants[0], [n]) for n in range(MAX_ATTACHMENTS)]
-    volumes = [site.add(site.host, "/volumes", name=f"listed {n}") for n in range(101)]
-    for volume in volumes:
-        assert site.attach(volume, containers) == 200
+    volumes = site.add_volumes(101, containers)
 
     first = expect(200, site.host, "GET", "/attachments")
     last = expect(200, site.host, "GET", f"/attachments?after={first['next']}")
     for page, listed in [(first, volumes[:100]), (last, volumes[100:])]:
         found = [(item["volume_id"], item["container_id"]) for item in page["items"]]
-        assert found == [(volume, container) for volume in listed for container in containers]
+        assert found == [(volume.id, container) for volume in listed for container in containers]
     assert "next" not in last
 
 
