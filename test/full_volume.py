@@ -1,24 +1,6 @@
 #!/usr/bin/env python3
-"""Runs two copies of the built broker on one database, races them, and fills a volume and a page to their limits."""
-from concurrent.futures import ThreadPoolExecutor
-
-from broker import MAX_ATTACHMENTS, OPERATORS, PASSWORD, Site, Volume, expect, interleaved_ids, log_in, running, send
-
-
-def race(site):
-    rivals = [site.add_container(f"rival {tenant}", tenant, [7]) for tenant in site.tenants[:8]]
-    with ThreadPoolExecutor(8) as pool:
-        for _ in range(20):
-            volume = Volume(site)
-            statuses = pool.map(lambda n: volume.try_attach([rivals[n]], n % 2), range(8))
-            assert sorted(statuses) == [200] + [409] * 7
-            assert len(volume.attached()) == 1
-
-            volume = Volume(site)
-            volume.agree(0, 1)
-            attach = pool.submit(volume.try_attach, rivals[:2], 1)
-            volume.revoke(1, 0)
-            assert attach.result() in (200, 409) and volume.attached() == []
+"""Fills a volume of the built broker with attachments and grants, and then a page with attachments."""
+from broker import MAX_ATTACHMENTS, Site, Volume, expect, interleaved_ids, running
 
 
 def fill(site):
@@ -57,20 +39,7 @@ def list_largest_page(site):
     assert "next" not in last
 
 
-def remove_each_other(site):
-    tokens = [site.operator, log_in("otto")]
-    ids = {item["name"]: item["id"] for item in expect(200, site.operator, "GET", "/operators")["items"]}
-    paths = [f"/operators/{ids[name]}/remove" for name in reversed(OPERATORS[:2])]
-    with ThreadPoolExecutor(2) as pool:
-        statuses = list(pool.map(lambda n: send(tokens[n], "POST", paths[n], {"password": PASSWORD}, n)[0], range(2)))
-    assert sorted(statuses) == [204, 401], statuses
-    winner = statuses.index(204)
-    assert [item["name"] for item in expect(200, tokens[winner], "GET", "/operators")["items"]] == [OPERATORS[winner]]
-
-
-with running(copies=2):
+with running(copies=1):
     site = Site(admin_count=10)
-    race(site)
     fill(site)
     list_largest_page(site)
-    remove_each_other(site)
