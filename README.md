@@ -1,43 +1,67 @@
 # Shared Volume Ownership Broker
 
-An HTTP service, on Postgres, that decides when a volume may be attached to the containers of several tenants. Hosts register their containers, ID mappings and volumes. An operator's attach is refused if two tenants' containers would share a host user ID, unless an admin of one of them has recorded a grant for that volume and pair, and an admin of the other has accepted it. A detached container leaves a *leftover*, which stands for its files and needs the same grant, until the host clears it. A host can change a container's mappings, under the same rules. Hosts read the attachments to learn what they may mount. NOTES.md has the finer rules.
+This is an HTTP service for machines that run containers for several customers. It decides when one volume may safely be mounted in the containers of different customers, so that none of them comes to own another's files by accident. The broker only decides, and each machine does its own mounting.
 
-## Running it
-`stet build` writes tmp/main. It needs Postgres 14 or later, and adds its own tables. Any number of copies can share a database. To upgrade from a build without leftovers, stop all of its copies first, since they'd ignore leftovers and leave none, and the oldest would take every grant for accepted. That build won't start again afterward.
+## How it works
+A *host* is a machine, and a *tenant* is a customer whose containers run there. Each host signs in with a key of its own, and registers its containers and its volumes.
 
-Earlier builds knew a host's repeats by its key, and this one can't recognize what a host sent to them. Such a change is done again if it's repeated after the upgrade, even with the same key. So let hosts finish their retries first, and don't run the two builds side by side.
+Every file on a volume is owned by one of the host's user IDs, which is called a *host ID*. A container has user IDs of its own, and a *mapping* says which host IDs a range of them stands for. For example, if 65536 IDs from 0 are mapped to host ID 100000, then the container's root is host ID 100000, and its user 65000 is host ID 165000. If another tenant's container has its root at 165000, that root owns all of this user's files.
+
+So two tenants *overlap* on a volume if both map the same host ID there, even if it's the same user ID in both containers. Only what's on that volume counts, and one tenant's containers may share host IDs freely.
+
+An *operator* is a person who runs the broker, and who *attaches* a volume to containers on its own host. Hosts read the list of attachments to learn what they may mount. An attach that would make two tenants overlap is refused, unless they have a grant.
+
+A *grant* is two tenants' agreement to overlap on one volume. Each tenant has *admins*, who speak for it. An admin of one tenant records the grant, and it allows nothing until an admin of the other has accepted it. Either tenant can revoke it, which detaches the containers on both sides of each of their overlaps.
+
+A detached container's files stay on the volume, so it leaves a *leftover*, which is a record of its tenant and its mappings. Another tenant's container needs a grant to overlap a leftover too, and is detached if that grant is revoked. A leftover stays even if its container is removed or attached again, until the host has dealt with the files and clears it.
+
+NOTES.md has the rules that must always hold, and the finer ones that this page leaves out.
+
+## Trying it
+Start the broker with the name and password of its first operator. `stet run` builds it, and gives it a Postgres database for development.
 
     export OPERATOR_NAME=olga OPERATOR_PASSWORD='choose a long password'
-    DATABASE_URL=postgres://broker@localhost/broker tmp/main
+    stet run
 
-It listens on 127.0.0.1:8080, unless `HOST` and `PORT` are set. In another shell, with the same two `OPERATOR_` variables:
+It listens on 127.0.0.1:8080. The rest runs in another shell, and needs curl 7.82 or later. The ids are those that an empty database gives.
 
     call() { curl -s "127.0.0.1:8080$3" -X "$2" -H "Authorization: Bearer $1" ${4:+--json "$4"}; echo; }
     field() { sed "s/.*\"$1\":\"\([^\"]*\)\".*/\1/"; }
     log_in() { curl -s 127.0.0.1:8080/login --json "{\"name\":\"$1\",\"password\":\"$2\"}" | field token; }
 
-    operator=$(log_in "$OPERATOR_NAME" "$OPERATOR_PASSWORD")
+The operator adds two tenants, an admin for each, and a host with its key:
+
+    operator=$(log_in olga 'choose a long password')
     call $operator POST /tenants '{"name":"acme"}'
     call $operator POST /tenants '{"name":"globex"}'
     call $operator POST /tenants/1/admins '{"name":"ann","password":"one just for ann"}'
     call $operator POST /tenants/2/admins '{"name":"gus","password":"one just for gus"}'
     call $operator POST /hosts '{"name":"north"}'
-    host=$(call $operator POST /hosts/1/key "{\"password\":\"$OPERATOR_PASSWORD\"}" | field key)
+    host=$(call $operator POST /hosts/1/key '{"password":"choose a long password"}' | field key)
+
+The host registers a volume, acme's container web, and globex's container batch. Both map host IDs 165000 to 165535, so the operator can't attach both:
 
     call $host POST /volumes '{"name":"data"}'
     call $host POST /containers '{"name":"web","tenant_id":1,"mappings":[{"container_start":0,"host_start":100000,"count":65536}]}'
     call $host POST /containers '{"name":"batch","tenant_id":2,"mappings":[{"container_start":0,"host_start":165000,"count":65536}]}'
-
     call $operator POST /volumes/1/attachments '{"container_ids":[1,2]}'   # refused: needs_grant
+
+Ann records a grant for acme, and Gus accepts it for globex. Now the attach succeeds, and the host sees what it may mount:
+
     ann=$(log_in ann 'one just for ann')
+    gus=$(log_in gus 'one just for gus')
     call $ann POST /volumes/1/grants '{"other_tenant_id":2}'
-    call $(log_in gus 'one just for gus') POST /volumes/1/grants/1/accept
+    call $gus POST /volumes/1/grants/1/accept
     call $operator POST /volumes/1/attachments '{"container_ids":[1,2]}'   # attached
+    call $host GET /attachments                                            # web and batch
+
+When Ann revokes the grant, both are detached in the same change:
+
     call $ann DELETE /volumes/1/grants/1
     call $host GET /attachments                                            # empty again
 
 ### Getting a volume back after a revocation
-The revocation detached both containers, and each left a leftover. Web can't come back while globex's files are there under host IDs that it maps:
+Each of the two containers left a leftover. Web can't come back while globex's files are there under host IDs that it maps:
 
     call $operator POST /volumes/1/attachments '{"container_ids":[1]}'     # refused: files_remain, with leftover_ids [2]
     call $host GET '/leftovers?volume_id=1'                                # leftover 2 has globex's id and batch's mappings
@@ -57,16 +81,30 @@ Before it restarts web with other host IDs, the host sends the whole new list:
 The reply is the container, which stays attached. On each of its volumes the new mappings are checked as for an attach, and if any volume refuses, nothing changes. The 409 then names that volume, and is `needs_grant`, `files_remain` or `too_many_leftovers`. Web's files are still under its old host IDs. So if it gives up any of those, its old mappings become a leftover on each of its volumes, which the host clears once it has dealt with the files. Only adding host IDs leaves none.
 
 ### Removing a volume
-A volume's leftovers would go with it, so the host has to clear them first, or say that all of its files are gone:
+A volume's grants and leftovers go with it, so the host has to clear the leftovers first, or say that all of its files are gone:
 
     call $operator DELETE /volumes/1/attachments/1
     call $host DELETE /volumes/1                                           # refused: files_remain, with all of its leftover_ids
     call $host DELETE '/volumes/1?files_gone=true'                         # removed
 
-`files_gone=false` is like leaving it out, and any other value gets 400. A volume that's attached gets 409 `attached` either way.
+`files_gone=false` is like leaving it out, and any other value gets 400. A volume that's attached gets 409 `attached` either way, and so does the removal of an attached container.
+
+## Running it in production
+`stet build` writes the program to tmp/main. It needs Postgres 14 or later, and adds its own tables. Any number of copies can share a database. To add another operator, start a copy with a new `OPERATOR_NAME` and `OPERATOR_PASSWORD`.
+
+    DATABASE_URL=postgres://broker@localhost/broker tmp/main
+
+### Serving other machines
+The broker listens on 127.0.0.1:8080, unless `HOST` and `PORT` are set. A request that's sent to a name such as broker.example.com gets 421 until `HOSTS` lists that name. An IP address or a name with no dot, such as localhost, needn't be listed.
+
+Once `HOSTS` lists such a name, the broker won't start until it's told whether its traffic is encrypted. Behind a proxy that handles TLS and passes the `Host` header on, start it like this:
+
+    HOSTS=broker.example.com,127.0.0.1 STET_BEHIND_PROXY=https DATABASE_URL=postgres://broker@localhost/broker tmp/main
+
+For plain HTTP, set `STET_BEHIND_PROXY` to `http` if there's a proxy, or to `none` if there isn't. Passwords and keys then cross the network unencrypted.
 
 ### After removing an operator
-The hosts' keys that they made and the admins that they added go on working, and they may have kept those keys and passwords. `GET /hosts` gives `key_made_by`, the id of the operator who made each host's current key, and `GET /tenants/:id/admins` gives `added_by`. Both outlast that operator, and only operators see them. `key_made_by` is absent if the host has no key. `added_by` is absent for an admin who was added before the upgrade that brought it, whereas keys from before then do have their maker.
+Their attachments stay. The hosts' keys that they made and the admins that they added go on working, and they may have kept those keys and passwords. `GET /hosts` gives `key_made_by`, the id of the operator who made each host's current key, and `GET /tenants/:id/admins` gives `added_by`. Both outlast that operator, and only operators see them. `key_made_by` is absent if the host has no key. `added_by` is absent for an admin who was added by a build that didn't record it.
 
 Look for each key and admin whose maker is absent, or is no longer in `GET /operators`. Then:
 1. Give each such host a new key, and have it check its containers, mappings, volumes and leftovers.
@@ -93,13 +131,35 @@ Look for each key and admin whose maker is absent, or is no longer in `GET /oper
 | Operator or host | `GET /volumes` | |
 | Operator, host or admin | `GET /containers`, `/attachments?volume_id=&container_id=`, `/grants?volume_id=` and `/leftovers?volume_id=` | |
 
-The body is that of the row's first `POST` or `PUT`. A list has up to 100 `items`, or fewer with `?limit=`, and a `next` to pass as `?after=` if there are more. For `/attachments` that limit counts volumes, so that all of a volume's attachments come on one page, as they were at one moment. On every route but `/healthz`, a query parameter that the route doesn't take, or an empty filter, gets a 400 that names it, and changes nothing. An empty `after` means the first page. A refusal has an `error` in words, and usually a `code`. One whose code is `files_remain` also has `leftover_ids`, ascending. A change to tenants, hosts, containers, volumes, attachments, grants or leftovers that's repeated within a day with the same `Idempotency-Key` header is done once. A host's counts as a repeat whichever of its keys sends it, though a key that has ended gets 401. The repeat may get the first reply, even if what that attached has since been detached, or the mappings that it shows have since changed.
+The body is that of the row's first `POST` or `PUT`. Every route but `/login` and `/healthz` takes a bearer token, which is a host's key or the `token` from a login.
+
+### Paging
+A list has up to 100 `items`, or fewer with `?limit=`. If there are more, it also has a `next`, which you pass as `?after=`. An empty `after` means the first page. For `/attachments` the limit counts volumes, so that all of a volume's attachments come on one page, as they were at one moment.
+
+### Query parameters
+A parameter that the route doesn't take, or a filter that's empty, gets a 400 that names it, and the request changes nothing. Only `/healthz` ignores its query.
+
+### Refusals
+A refusal has an `error` in words, and usually a `code`. One whose code is `files_remain` also has `leftover_ids`, in ascending order.
+
+### Repeats
+To retry a change safely, send it with an `Idempotency-Key` header. A change to tenants, hosts, containers, volumes, attachments, grants or leftovers that's repeated within a day under the same one is done once. A host's change counts as a repeat whichever of its keys sends it, though a key that has ended gets 401.
+
+A repeat may get the first reply, even if what that attached has since been detached, or the mappings that it shows have since changed. But if the container or volume that it made has been removed, the repeat gets 409 `already_done`, and doesn't make it again. A different request under the same `Idempotency-Key` gets 409 `key_reused`.
 
 ## Limits
-- Only user IDs are compared. The broker knows nothing of group IDs.
-- Containers that were detached before the upgrade to leftovers are unknown. Another tenant's container with their host IDs can be attached with no grant, and owns any files that they left.
-- A host is trusted when it clears a leftover or sends `files_gone=true`. The broker can't see whether the files are gone.
+### Sizes
+- A container has at most 340 mappings, as in Linux. A host has at most 10,000 containers and 10,000 volumes.
+- A volume has at most 256 attachments. It has at most 1,000 grants, accepted or not, of which one tenant may record 100.
+- An attach or a change of mappings that would take a volume's attachments and leftovers together past 512 gets 409 `too_many_leftovers`. A container that's attached again counts beside its own leftover. A detach or a revocation is never refused for room.
 - A change of mappings gets 409 `too_much_to_check` if it has over 500,000 mappings to check. That counts those of every attachment and leftover on the container's volumes, the new ones once for each volume, and ten for each grant there. It allows any two volumes, five that each have 256 containers of 340 mappings, or all 10,000 for a container of 25 mappings that's alone on them. Past it, the host has to clear leftovers, or an operator to detach the container from some volumes.
+
+### What to watch for
+- Only user IDs are compared. The broker knows nothing of group IDs.
+- A grant names a volume and two tenants, and no containers or host IDs. So it covers whatever host IDs the pair later maps there, and a host can widen their overlap without asking either admin.
+- A grant and its acceptance outlast the admins who gave them. So a removed admin's waiting grant can still be accepted, unless another of their tenant's admins revokes it.
+- One container's changes of mappings can fill a volume, since each that gives up a host ID leaves a leftover. No other container can then be attached, even one that overlaps nothing. Only the host can make room, by clearing leftovers.
+- A host is trusted when it clears a leftover or sends `files_gone=true`. The broker can't see whether the files are gone.
 - An operator can't clear a volume's grants. Ten tenants on a host can use up a volume's 1,000 without being attached to it. Its real users can then record none, and only those grants' own tenants can revoke them.
 - If another program leaves a volume unsafe, only a change that makes it safe is saved. If no single change does, as with three tenants who all overlap, even a detach gets 500, and it has to be mended in SQL. Hosts are still shown its attachments. A detach that does make it safe leaves its leftover as usual, though what stays attached overlaps that.
 - Callers have no rate limit.
@@ -113,10 +173,21 @@ Changes to one volume take turns. Each copy also runs one change at a time for e
 - **All callers share a copy's cores and database connections.** A flood of large lists made that revocation take up to 3 seconds. A change holds a connection while it waits for its volume, so if 14 are waiting at one copy, from as many hosts and tenants or from operators, changes to other volumes wait too. `SQL_POOL`, which is 16 by default, raises that number.
 - **Two unrelated volumes or hosts can share a lock by chance,** as about one pair in 16,000 does. Their changes then take turns.
 
-## What's proved
-Here an *overlap* is a host ID that two tenants both map on a volume, in an attached container or a leftover.
+## Upgrading from an older build
+The broker brings its own tables up to date when it starts. What else to do depends on how old the build that it replaces is.
 
-Of each decision:
+**From a build without leftovers,** stop all of its copies first. They'd ignore leftovers and leave none, and the oldest would take every grant for accepted. That build won't start again afterward. A container that's still attached leaves a leftover like any other, but those that were detached before the upgrade are unknown. Another tenant's container with their host IDs can be attached with no grant, and owns any files that they left.
+
+**From a build whose grants didn't have to be accepted,** the stored grants count as accepted, though only one tenant agreed to them. They have no `accepted_by` or `accepted_at`.
+
+**From a build that knew a host's repeats by its key,** let hosts finish their retries first, and don't run the two builds side by side. This one can't recognize what a host sent to that one, so such a change is done again if it's repeated after the upgrade, even with the same key.
+
+**From a build that didn't list who added each admin,** the older admins have no `added_by`. The older keys do have their `key_made_by`.
+
+## What's proved
+`stet prove` checks the proofs. An overlap here is one host ID that two tenants both map on a volume, in an attached container or a leftover.
+
+These are proved of each decision:
 - A list of up to 340 mappings is accepted exactly if it isn't empty, no two share an ID on either side, and none runs past the last 32-bit ID. None of them is lost or altered in the process.
 - A list of containers is attached exactly if those that are new to the volume are on its host, fit, and have an accepted grant for each overlap, including with each other. They fit if the volume ends with at most 256 attachments, and 512 attachments and leftovers together. They're then all attached, and nothing else changes. A list that's refused changes nothing.
 - A detach succeeds exactly if the container is attached. It removes that one container and leaves its leftover, and changes nothing else.
@@ -127,45 +198,67 @@ Of each decision:
 - A grant is accepted exactly if it exists and the tenant that didn't record it asks. The first acceptance stores who gave it and when, and changes nothing else. A later one changes nothing.
 - A grant is revoked exactly if it exists and one of its two tenants asks. That removes the grant and exactly the attachments that relied on it, for an overlap with the other tenant's container or leftover. They leave their leftovers, and nothing else changes. If the pair had no accepted grant, nothing is detached, unless a container there already lacked a grant that it needed.
 
-Of every attach, detach, grant, acceptance, revocation, clearing and change of mappings:
+These are proved of every attach, detach, grant, acceptance, revocation, clearing and change of mappings:
 - If no two tenants' containers shared a host ID on the volume without an accepted grant for that pair, none do afterward. If no container shared one that way with a leftover either, none does afterward.
 - A container that's newly attached, or has new mappings, has an accepted grant for each overlap with another tenant's container or leftover that was there.
 - The attachments and leftovers together don't grow past 512.
 - The volume stays on its host, and gains only that host's containers.
 
-Of each of those but a change of mappings, by who makes it:
+These are proved of each of those but a change of mappings, by who makes it:
 - An operator's change leaves the grants alone. A host's only takes leftovers away, from its own volume.
 - In an operator's or an admin's, each container that's detached leaves a leftover with its tenant and mappings, and there's then just one like it. No other is added, none is edited, and one goes exactly if a new one replaces it. So they can't make the volume forget anyone's files.
 - An admin's attaches nothing, records grants only unaccepted and in their own name and their tenant's, and takes away only grants that name their tenant. It detaches exactly the containers that relied on those.
 - An admin's change edits a grant only to accept it, in their own name, and only if another tenant recorded it for theirs. So no admin can allow any sharing alone.
 
-The last two lists also hold of any change that a later route makes through src/volume_store.stet's three `update_as_` functions.
+The last two lists are the claims in src/volume_rules.stet. They also hold of any change that a later route makes through src/volume_store.stet's three `update_as_` functions.
 
 A request that these rules allow can still be refused. A change of mappings may have too much to check, or be refused by another of its volumes. An admin can't record a grant on a host that has none of their containers. And any change can run out of time, or meet a volume that another program has left unsafe.
 
 The proofs are about one volume once it has been loaded, and stop before it's saved. So it's only tested that new mappings reach all of a container's volumes or none. The proofs take as given who the caller is, which tenant an admin speaks for, what a request asked for, and which volumes a container is on. They show that a new leftover has an id that none on the volume had, but it's the database that never uses one again. They don't cover a volume's removal, which takes its grants and leftovers with it, or SQL that writes attachments, grants or leftovers directly. No route has such SQL, but the proofs wouldn't notice one that did.
 
 ## What's checked at run time
-- At each attach, detach, grant, acceptance, revocation, clearing and change of mappings, that no two tenants' attached containers then share a host ID on the volume without an accepted grant. If another program has left it unsafe, only a change that makes it safe is saved. This check leaves out leftovers, or no detach could mend such a volume.
-- Each time a container's or a leftover's mappings are read from the database, that they're still sound.
-- By the database, on every write: an attachment has its container's real host, tenant and mappings. Only their mappings are ever edited, and only together. A container or a volume that's attached isn't removed. A leftover has its volume's host, is never edited, and goes with its volume. A pair of tenants has one grant on a volume. A host has at most 10,000 containers and 10,000 volumes.
+- At each attach, detach, grant, acceptance, revocation, clearing and change of mappings, the broker checks that no two tenants' attached containers then share a host ID on the volume without an accepted grant. If another program has left it unsafe, only a change that makes it safe is saved. This check leaves out leftovers, or no detach could mend such a volume.
+- Each time that a container's or a leftover's mappings are read from the database, the broker checks that they're still sound.
+- On every write, the database checks that an attachment has its container's real host, tenant and mappings. Only their mappings are ever edited, and only together. A container or a volume that's attached isn't removed. A leftover has its volume's host, is never edited, and goes with its volume. A pair of tenants has one grant on a volume. A host has at most 10,000 containers and 10,000 volumes.
 
 ## What's only tested
-- Signing in, who may call each route, and on which hosts an admin may record a grant.
-- That a key which has been revoked or replaced reads and changes nothing, even if its request was already under way.
-- That each of a host's changes is done once, whichever of its keys repeats it.
-- That no host's or tenant's queue holds up a revocation or another host's volumes. The gate tests that on one copy with a slowed database. slow/busy_volume.py, which is run by hand, times it on three copies and a full volume.
-- That a removed operator can do nothing, even by a request that was already under way or by a restart with their name, and that a removal always leaves an operator.
-- That each host's key and each admin is listed with the operator who made it.
-- Which rows each caller's lists and filters show, and that a request changes only the rows that it names.
-- That no route ignores a query parameter.
-- That a list of attachments shows each volume as it was at one moment, whatever changes between its pages.
-- That no reply, even a refusal, tells an outsider a container's name or mappings, a volume's name, or which other tenants a grant is for. How many there are isn't hidden, since ids count up.
-- Loading the right rows, and saving a change whole or not at all, even when the server crashes or two copies run. The whole server is also compared with a plain model.
-- That only a container's own host changes its mappings, that they change in the container and on all of its volumes or nowhere, and that sending the same ones does nothing.
-- That a volume with leftovers is removed only with `files_gone=true`, and that no other removal takes a leftover away.
-- The limit on what a change of mappings checks, and that it can replace a leftover on a full volume.
-- Which refusal an attach or a change of mappings gets, its words, and the `leftover_ids` in its reply.
-- Races: an attach with another attach, a detach, a revocation, or the removal of its container or volume; a clearing with the detach that replaces its leftover; a grant with another grant, or the removal of its volume or admin; an acceptance with another, or with a revocation and a new grant; any change to a volume with the removal of the volume or a container, which has to end as if one had come first; a change of mappings with another, an attach, a detach, a revocation or its container's removal; a host's change with its key's revocation; an operator's change with their removal; and two operators who remove each other. Each is tried at 40 offsets in time, and most in a sample of orders too, which isn't every order.
-- That the grants which an older build stored count as accepted, that its volumes start with no leftovers, and that its containers' mappings can be changed.
-- The limits on names and on the number of mappings. On a volume that's at all of its limits, with 256 containers and 256 leftovers of 340 mappings each and 1,000 grants, every change succeeds, in three to five seconds. That's slow/crowded_volume.py, which is run by hand. Without the leftovers, a change takes about two. A change of mappings on 10,000 volumes is in slow/many_volumes.py.
+`stet test --scripts` runs the tests. The scripts in slow/ are run by hand, and each says how.
+
+### Callers
+- Signing in works, each route takes only its own callers, and an admin records a grant only on a host that has one of their containers.
+- A key that has been revoked or replaced reads and changes nothing, even if its request was already under way.
+- A removed operator can do nothing, even by a request that was already under way or by a restart with their name, and a removal always leaves an operator.
+- Each host's key and each admin is listed with the operator who made it.
+- Each caller's lists and filters show the right rows, and a request changes only the rows that it names.
+- No reply, even a refusal, tells an outsider a container's name or mappings, a volume's name, or which other tenants a grant is for. How many there are isn't hidden, since ids count up.
+- Another host name gets 421 until `HOSTS` lists it.
+
+### Requests
+- The right rows are loaded, and a change is saved whole or not at all, even when the server crashes or two copies run. The whole server is also compared with a plain model.
+- Only a container's own host changes its mappings. They change in the container and on all of its volumes or nowhere, and sending the same ones does nothing.
+- A change of mappings keeps to the limit on what it checks, and can replace a leftover on a full volume.
+- A volume with leftovers is removed only with `files_gone=true`, and no other removal takes a leftover away.
+- An attach or a change of mappings gets the right refusal, with the right words and `leftover_ids`.
+- Each of a host's changes is done once, whichever of its keys repeats it. An admin's repeat records no second grant, and doesn't revoke a later one.
+- No route ignores a query parameter.
+- A list of attachments shows each volume as it was at one moment, whatever changes between its pages.
+- The grants that an older build stored count as accepted, its volumes start with no leftovers, and its containers' mappings can be changed.
+
+### Races
+Each of these is tried at 40 offsets in time, and most in a sample of orders too, which isn't every order.
+- An attach races another attach, a detach, a revocation, or the removal of its container or volume.
+- A change of mappings races another, an attach, a detach, a revocation or its container's removal.
+- A grant races another grant, or the removal of its volume or admin.
+- An acceptance races another, or a revocation and a new grant.
+- A clearing races the detach that replaces its leftover.
+- Any change to a volume races the removal of the volume or a container, and has to end as if one had come first.
+- A host's change races its key's revocation.
+- An operator's change races their removal, and two operators remove each other.
+
+On two copies of the built program, test/races.py also races attaches, a revocation, changes of mappings and operators' removals.
+
+### Sizes and waits
+- Names and the number of mappings are held to their limits.
+- Every change succeeds on a volume that's at all of its limits, with 256 containers and 256 leftovers of 340 mappings each and 1,000 grants. In slow/crowded_volume.py each has taken up to five seconds. Without the leftovers, one has taken up to about two.
+- A change of mappings succeeds on 10,000 volumes, in slow/many_volumes.py.
+- No host's or tenant's queue holds up a revocation or another host's volumes. The gate tests that on one copy with a slowed database, and slow/busy_volume.py times it on three copies and a full volume.
